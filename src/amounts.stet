@@ -3,9 +3,47 @@
 pub type Kg = Decimal(3)  // Its units are grams.
 pub type PositiveKg = Kg where it > 0, "must be above 0"
 
+pub type Money = Decimal(2)  // Its units are cents.
+pub type Price = Money where it >= 0, "can't be negative"
+
+// A price for each of something, which may be finer than a cent.
+pub type FineMoney = Decimal(4)
+pub type Rate = FineMoney where it >= 0, "can't be negative"
+
 // An amount doesn't fit in 64 bits. The inputs have no other upper limit.
 pub data TooLarge {}
 
 TooLarge is Shown {
   fn text(self) -> LogLine { "an amount is too large to work out exactly" }
+}
+
+// The fraction `numerator / denominator`, rounded to the nearest whole number. A half goes up.
+pub spec fn nearest(numerator: Int, denominator: Int) -> Int {
+  claim if numerator >= 0 and denominator > 0 {
+    -denominator < 2 * (result * denominator - numerator) <= denominator
+  }
+
+  if denominator > 0 { (2 * numerator + denominator) / (2 * denominator) } else { 0 }
+}
+
+// Multiplies exactly, and rounds once, to the cent. Every charge is rounded here.
+pub fn round_cents(a: Int, b: Int, divisor: Int) -> Price {
+  require a >= 0, b >= 0, divisor > 0
+  claim fails == (nearest(a * b, divisor) > Int.max_value())
+  claim if succeeds { result.units == nearest(a * b, divisor) }
+
+  cents = (2 * i128(a) * b + divisor) / (2 * i128(divisor))
+  Money.units(Int.of(cents) else fail TooLarge {})
+}
+
+test "half a cent rounds up" {
+  expect round_cents(1, 149, 100) == 0.01
+  expect round_cents(1, 150, 100) == 0.02
+  expect round_cents(1, 250, 100) == 0.03
+}
+
+test "the largest amounts are exact, or else refused" {
+  most = Int.max_value()
+  expect round_cents(most, most, most).units == most
+  expect round_cents(most, 3, 2) fails TooLarge {}
 }
