@@ -2,10 +2,10 @@
 import json { Json }
 import ./amounts { Kg, PositiveKg, TooLarge }
 
-type Cm = Decimal(2)
+pub type Cm = Decimal(2)
 type Length = Cm where it > 0, "must be above 0"
 type PositiveInt = Int where it > 0, "must be above 0"
-type Density = Decimal(3)
+pub type Density = Decimal(3)
 type PositiveDensity = Density where it > 0, "must be above 0"
 
 // Twelve places hold the product of three Cm exactly.

@@ -1,0 +1,53 @@
+// Finds which of several dated rates is in force on a day. Tariffs, surcharges and exchange rates
+// all go by this one rule.
+import json { Json }
+import time { Date }
+
+// Both days are included.
+pub data Period { from: Date, to: Date } where from <= to, "ends before it starts"
+
+pub Period is Json
+
+pub fn Period.has(self, day: Date) -> Bool {
+  claim result == (not day < @from and not @to < day)
+
+  @from <= day <= @to
+}
+
+// Why there's no rate to use on a day.
+pub type Gap = missing | expired(last_day: Date) | not_yet(first_day: Date) | conflict
+
+// Completes a sentence that starts with the name of a rate.
+pub fn Gap.describe(self) -> Text {
+  match self {
+    :missing => "is missing"
+    :expired(last_day) => "expired on {last_day}"
+    :not_yet(first_day) => "doesn't start until {first_day}"
+    :conflict => "has more than one version in force"
+  }
+}
+
+pub type Lookup = at(Size) | gap(Gap)
+
+// Returns the position of the only period that has the day. The periods may be in any order.
+pub fn find_in_force(periods: [Period], day: Date) -> Lookup {
+  claim match result {
+    :at(at) => {
+      at < periods.size and every i in 0..periods.size { periods[i].has(day) == (i == at) }
+    }
+    :gap(:conflict) => periods.count(period => period.has(day)) > 1
+    :gap(_) => every period in periods { not period.has(day) }
+  }
+
+  if periods.find_where(period => period.has(day)) is some(at) {
+    is_shared = periods[at + 1..].any(period => period.has(day))
+    return if is_shared { :gap(:conflict) } else { :at(at) }
+  }
+
+  if periods.map(period => period.to).filter(to => to < day).max() is some(last_day) {
+    return :gap(:expired(last_day))
+  }
+
+  first_day = periods.map(period => period.from).min() else return :gap(:missing)
+  :gap(:not_yet(first_day))
+}

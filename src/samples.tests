@@ -1,0 +1,23 @@
+// Values that several modules' tests share.
+import time { Date }
+import ./amounts { Rate }
+import ./breaks { Break, Scale }
+import ./periods { Period }
+import ./tariffs { Lane, Tariff }
+
+// A day in January 2027.
+pub fn jan(day: Int) -> Date { Date.of(2027, 1, day) else panic("January has that day") }
+
+pub fn days(from: Int, to: Int) -> Period { Period { from: jan(from), to: jan(to) } }
+
+pub const flight = Lane { carrier: "Skyway", mode: :air, from: "PVG", to: "FRA" }
+
+// A tariff with one rate for each kg, at which a cubic meter weighs 100 kg.
+pub fn flat_tariff(lane: Lane, valid: Period, rate: Rate) -> Tariff {
+  Tariff {
+    lane,
+    valid,
+    volumetric: :kg_per_m3(100),
+    freight: Scale { allow_heavier_break: false, breaks: [Break { from_kg: 0, rate }] },
+  }
+}

@@ -1,0 +1,40 @@
+// Carriers' price lists, and which of them prices a leg.
+import json { Json }
+import time { Date }
+import ./amounts { PositiveKg }
+import ./breaks { Scale }
+import ./cargo { Factor }
+import ./periods { Gap, Period, find_in_force }
+
+pub type Name = Text where not it.is_blank(), "can't be blank"
+pub type Mode = air | sea | road
+
+// One carrier's service between two places, in one direction.
+pub data Lane { carrier: Name, mode: Mode, from: Name, to: Name }
+
+pub data Tariff {
+  lane: Lane,
+  valid: Period,
+  volumetric: Factor,
+  round_up_to_kg: PositiveKg = 0.001,
+  freight: Scale,
+}
+
+pub Lane is Json
+pub Tariff is Json
+
+pub spec fn Tariff.applies(self, lane: Lane, day: Date) -> Bool {
+  @lane == lane and @valid.from <= day <= @valid.to
+}
+
+// Fails unless just one tariff is in force on that lane and day.
+pub fn find_tariff(tariffs: [Tariff], lane: Lane, day: Date) -> Tariff {
+  claim succeeds == (tariffs.count(tariff => tariff.applies(lane, day)) == 1)
+  claim if succeeds { tariffs.has(result) and result.applies(lane, day) }
+
+  versions = tariffs.filter(tariff => tariff.lane == lane)
+  match find_in_force(versions.map(tariff => tariff.valid), day) {
+    :at(at) => versions[at]
+    :gap(gap) => fail gap
+  }
+}
