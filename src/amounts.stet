@@ -36,6 +36,8 @@ pub fn round_cents(a: Int, b: Int, divisor: Int) -> Price {
   Money.units(Int.of(cents) else fail TooLarge {})
 }
 
+pub fn add(a: Price, b: Price) -> Price { a.checked_add(b) else fail TooLarge {} }
+
 test "half a cent rounds up" {
   expect round_cents(1, 149, 100) == 0.01
   expect round_cents(1, 150, 100) == 0.02

@@ -2,6 +2,7 @@
 import time { Date }
 import ./amounts { Rate }
 import ./breaks { Break, Scale }
+import ./cargo { Piece }
 import ./periods { Period }
 import ./tariffs { Lane, Tariff }
 
@@ -21,3 +22,8 @@ pub fn flat_tariff(lane: Lane, valid: Period, rate: Rate) -> Tariff {
     freight: Scale { allow_heavier_break: false, breaks: [Break { from_kg: 0, rate }] },
   }
 }
+
+pub const truck = Lane { carrier: "Haulier", mode: :road, from: "FRA", to: "Mainz" }
+
+// It weighs 50 kg, and takes up a cubic meter.
+pub const crate = Piece { weight_kg: 50, length_cm: 100, width_cm: 100, height_cm: 100 }

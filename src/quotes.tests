@@ -1,0 +1,70 @@
+import ./breaks { Break }
+import ./samples { crate, days, flat_tariff, flight, jan, truck }
+import ./shipments { Leg, Routings }
+import ./tariffs { Tariff }
+
+fn fly_and_drive(name: Str, fly: Int, drive: Int) -> Routing {
+  legs: List<Leg> = [
+    Leg { lane: flight, departs: jan(fly) },
+    Leg { lane: truck, departs: jan(drive) },
+  ]
+  Routing { name, legs }
+}
+
+// Both carriers' rates change on the 11th, and end on the 20th.
+fn january() -> List<Tariff> {
+  [
+    flat_tariff(flight, days(1, 10), 4),
+    flat_tariff(flight, days(11, 20), 3),
+    Tariff { ..flat_tariff(truck, days(1, 10), 1), volumetric: :kg_per_m3(10) },
+    Tariff { ..flat_tariff(truck, days(11, 20), 2), volumetric: :kg_per_m3(10) },
+  ]
+}
+
+fn compare_crate(routings: Routings, tariffs: [Tariff] = january()) -> Comparison {
+  compare(Shipment { pieces: [crate], routings }, Market { tariffs })
+}
+
+fn Comparison.totals(self) -> Text {
+  @ranked.map(quoted => "{quoted.routing.name} {quoted.total}").join(", ")
+}
+
+test "each leg goes by its own factor, and by its own day" {
+  [quoted] = compare_crate([fly_and_drive("a", 10, 11)]).ranked else panic("it has a price")
+  expect quoted.legs.map(leg => "{leg.chargeable} kg at {leg.freight.rate}")
+    == ["100.000 kg at 4.0000", "50.000 kg at 2.0000"]
+}
+
+test "the cheapest comes first, and ties keep their order" {
+  comparison = compare_crate([
+    fly_and_drive("z", 10, 11),
+    fly_and_drive("y", 11, 12),
+    fly_and_drive("x", 1, 2),
+    fly_and_drive("w", 12, 12),
+  ])
+
+  expect comparison.totals() == "y 400.00, w 400.00, x 450.00, z 500.00"
+}
+
+test "a routing with an expired leg isn't ranked, though its other legs are cheap" {
+  comparison = compare_crate([
+    fly_and_drive("late", 20, 21),
+    fly_and_drive("early", 1, 2),
+    fly_and_drive("later", 21, 22),
+  ])
+
+  expired = NoRate.tariff(:expired(jan(20)))
+  expect comparison.totals() == "early 450.00"
+  expect comparison.unquotable.map(refused => refused.obstacles) == [
+    [Obstacle { at: 1, reason: expired }],
+    [Obstacle { at: 0, reason: expired }, Obstacle { at: 1, reason: expired }],
+  ]
+}
+
+test "a weight that no break covers is a missing rate" {
+  var tariffs = january()
+  tariffs[0].freight.breaks = [Break { from_kg: 300, rate: 1 }]
+  comparison = compare_crate([fly_and_drive("a", 1, 2)], tariffs)
+  expect comparison.ranked.is_empty()
+  expect comparison.unquotable[0].obstacles == [Obstacle { at: 0, reason: :weight(100) }]
+}
