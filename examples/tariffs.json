@@ -1,0 +1,53 @@
+[
+  {
+    "lane": {"carrier": "Jade Trucking", "mode": "road", "from": "Suzhou", "to": "Shanghai"},
+    "valid": {"from": "2027-01-01", "to": "2027-12-31"},
+    "volumetric": {"kg_per_m3": 300},
+    "round_up_to_kg": 1,
+    "freight": {
+      "minimum": 350, "allow_heavier_break": false,
+      "breaks": [{"from_kg": 0, "rate": 1.8}, {"from_kg": 500, "rate": 1.2}]
+    }
+  },
+  {
+    "lane": {"carrier": "Skyway", "mode": "air", "from": "Shanghai", "to": "Frankfurt"},
+    "valid": {"from": "2027-01-01", "to": "2027-03-31"},
+    "volumetric": {"cm3_per_kg": 6000},
+    "round_up_to_kg": 0.5,
+    "freight": {
+      "minimum": 75, "allow_heavier_break": true,
+      "breaks": [
+        {"from_kg": 0, "rate": 6.5}, {"from_kg": 45, "rate": 5.2}, {"from_kg": 100, "rate": 4.4}
+      ]
+    }
+  },
+  {
+    "lane": {"carrier": "Blue Line", "mode": "sea", "from": "Shanghai", "to": "Hamburg"},
+    "valid": {"from": "2027-01-01", "to": "2027-01-31"},
+    "volumetric": {"kg_per_m3": 1000},
+    "freight": {
+      "per": "tonne", "minimum": 45, "allow_heavier_break": false,
+      "breaks": [{"from_kg": 0, "rate": 95}]
+    }
+  },
+  {
+    "lane": {"carrier": "Adler", "mode": "road", "from": "Frankfurt", "to": "Munich"},
+    "valid": {"from": "2027-01-01", "to": "2027-06-30"},
+    "volumetric": {"kg_per_m3": 333},
+    "round_up_to_kg": 10,
+    "freight": {
+      "per": "100kg", "minimum": 60, "allow_heavier_break": true,
+      "breaks": [{"from_kg": 0, "rate": 48}, {"from_kg": 300, "rate": 39}]
+    }
+  },
+  {
+    "lane": {"carrier": "Adler", "mode": "road", "from": "Hamburg", "to": "Munich"},
+    "valid": {"from": "2027-01-01", "to": "2027-06-30"},
+    "volumetric": {"kg_per_m3": 333},
+    "round_up_to_kg": 10,
+    "freight": {
+      "per": "100kg", "minimum": 80, "allow_heavier_break": true,
+      "breaks": [{"from_kg": 0, "rate": 71}, {"from_kg": 300, "rate": 58}]
+    }
+  }
+]

@@ -1,0 +1,80 @@
+// These tests run the real main on a simulated machine, which has the files of examples/.
+import server/scenarios { CommandResult, run_command, write_file }
+
+const shipment_file: Str = embed "../examples/shipment.json"
+const tariff_file: Str = embed "../examples/tariffs.json"
+const expected: Str = embed "../examples/quotes.txt"
+const arguments = "shipment.json tariffs.json"
+
+fn with_examples(scene: fn()) {
+  files: [(Str, [u8])] = [("shipment.json", shipment_file), ("tariffs.json", tariff_file)]
+  scenarios.run(main, autostart: false, files: files, scene)
+}
+
+fn refused(message: Str) -> CommandResult {
+  CommandResult { exit_code: 2, stderr: "freight: {message}\n" }
+}
+
+test "the example is ranked and itemized" with scenarios {
+  with_examples(() => {
+    expect run_command(arguments) == CommandResult { stdout: expected }
+  })
+}
+
+test "tariffs may be spread over several files" with scenarios {
+  with_examples(() => {
+    write_file("others.json", tariff_file.replace("2027", "2026"))
+    expect run_command("{arguments} others.json") == CommandResult { stdout: expected }
+  })
+}
+
+test "it exits with 1 if no routing has a price" with scenarios {
+  with_examples(() => {
+    write_file("tariffs.json", "[]")
+    outcome = run_command(arguments)
+    expect outcome.exit_code == 1
+    expect outcome.stdout.contains("No routing can be quoted.")
+    expect outcome.stdout.count("The tariff is missing") == 9
+  })
+}
+
+test "a mistake in a file is refused, with its place" with scenarios {
+  (right, wrong, message) = each(
+    (`1.8`, `-1.8`, `"[0].freight.breaks[0].rate": can't be negative`),
+    (
+      `minimum`,
+      `minimun`,
+      `"[0].freight": line 8: minimun isn't allowed here. Did you mean minimum?`,
+    ),
+    (`350`, `350.001`, `"[0].freight.minimum": must have at most 2 digits after the point`),
+    (`500`, `0`, `"[0].freight.breaks": must be in rising order of from_kg, with no weight twice`),
+    (`2027-12-31`, `2026-12-31`, `"[0].valid": ends before it starts`),
+    (`2027-12-31`, `2027-02-30`, `"[0].valid.to": must be a date, such as 2026-01-02`),
+    (`6000`, `0`, `"[1].volumetric.cm3_per_kg": must be above 0`),
+  )
+
+  with_examples(() => {
+    write_file("tariffs.json", tariff_file.replace(right, wrong))
+    expect run_command(arguments) == refused("tariffs.json: {message}")
+  })
+}
+
+test "a missing file or a huge amount is refused" with scenarios {
+  with_examples(() => {
+    expect run_command("{arguments} x") == refused("x: no such file or folder")
+    write_file("shipment.json", shipment_file.replace(`"count": 3`, `"count": 3000000000000`))
+    expect run_command(arguments) == refused("an amount is too large to work out exactly")
+  })
+}
+
+test "a name can't send control codes to the terminal" with scenarios {
+  with_examples(() => {
+    write_file(
+      "shipment.json",
+      shipment_file.replace(" via ", `\u001b\n`).replace("Later", `\u001b`),
+    )
+    outcome = run_command(arguments)
+    expect outcome.exit_code == 0 and not outcome.stdout.contains("\u{1b}")
+    expect outcome.stdout.lines().size == expected.lines().size
+  })
+}

@@ -1,0 +1,92 @@
+// Lays out a comparison as text. It works out no prices.
+import printf
+import unicode
+import ./amounts { Kg, Money, Rate }
+import ./legs { NoRate, PricedLeg }
+import ./quotes { Comparison, Quote, Unquotable }
+import ./shipments { Leg, Shipment }
+
+fn money(amount: Money) -> Text { amount.text().with_commas() }
+fn kg(weight: Kg) -> Text { "{weight.text().without_trailing_zeros().with_commas()} kg" }
+fn rate(value: Rate) -> Text { value.text().without_trailing_zeros().with_commas() }
+
+// Names come from other people's files, so they mustn't reach the terminal as control codes.
+fn line(text: Str) -> Text { "{printf.replace_control_chars(text)}\n" }
+
+fn leg_title(at: Int, leg: Leg) -> Text {
+  lane = leg.lane
+  "Leg {at + 1}: {lane.from} to {lane.to} by {lane.mode.name}, {lane.carrier}, departs {leg.departs}"
+}
+
+fn freight_working(priced: PricedLeg) -> Text {
+  freight = priced.freight
+  working = "{kg(freight.billed)} at {rate(freight.rate)}/{priced.tariff.freight.per.label}"
+  remark = if freight.billed > priced.chargeable { ", heavier break" } else { "" }
+  "{working}{remark}{if freight.is_minimum { ", minimum" } else { "" }}"
+}
+
+fn charge_rows(priced: PricedLeg) -> List<List<Text>> {
+  [["Freight", freight_working(priced), money(priced.freight.amount)]]
+}
+
+fn leg_terms(priced: PricedLeg) -> Text {
+  valid = priced.tariff.valid
+  weights = "Volumetric {kg(priced.volumetric)}, chargeable {kg(priced.chargeable)}"
+  line("    {weights}, by the tariff of {valid.from} to {valid.to}")
+}
+
+fn itemized(rank: Int, quote: Quote) -> Text {
+  // The charges of all the legs are one table, so that their columns line up.
+  rows = quote.legs.map(priced => charge_rows(priced))
+  table = unicode.format_table(rows.flat_map(of_leg => of_leg), [:left, :left, :right])
+  charges = table.lines()
+
+  var text = line("{rank}. {quote.routing.name}"), done = 0
+  for at, priced in quote.legs {
+    text += line("  {leg_title(at, priced.leg)}") + leg_terms(priced)
+    for charge in charges[done..done + rows[at].size] { text += "    {charge}\n" }
+    done += rows[at].size
+  }
+
+  text + "  Total {money(quote.total)}\n"
+}
+
+fn explain(reason: NoRate) -> Text {
+  match reason {
+    :tariff(gap) => "The tariff {gap.describe()}"
+    :weight(chargeable) => "The tariff has no rate for {kg(chargeable)}"
+  }
+}
+
+fn refusal(refused: Unquotable) -> Text {
+  var text = line("Unquotable: {refused.routing.name}")
+  for obstacle in refused.obstacles {
+    text += line("  {leg_title(obstacle.at, refused.routing.legs[obstacle.at])}")
+    text += line("    {explain(obstacle.reason)}")
+  }
+
+  text
+}
+
+fn ranking(ranked: [Quote]) -> Text {
+  if ranked.is_empty() { return "No routing can be quoted.\n" }
+  var rows: List<List<Text>> = [["Rank", "Routing", "Total"]]
+  for at, quote in ranked {
+    rows.push(["{at + 1}", quote.routing.name, money(quote.total)])
+  }
+
+  unicode.format_table(rows, [:right, :left, :right])
+}
+
+fn heading(shipment: Shipment, comparison: Comparison) -> Text {
+  routing = shipment.routings[0]
+  volume = comparison.cargo.volume.text().without_trailing_zeros().with_commas()
+  line("{routing.origin()} to {routing.destination()}: {kg(comparison.cargo.weight)}, {volume} m³")
+}
+
+pub fn render(shipment: Shipment, comparison: Comparison) -> Text {
+  var parts: List<Text> = [heading(shipment, comparison), ranking(comparison.ranked)]
+  for at, quote in comparison.ranked { parts.push(itemized(at + 1, quote)) }
+  for refused in comparison.unquotable { parts.push(refusal(refused)) }
+  parts.join("\n")
+}
