@@ -38,6 +38,16 @@ test "it exits with 1 if no routing has a price" with scenarios {
   })
 }
 
+test "a lapsed fuel surcharge makes its routing unquotable" with scenarios {
+  with_examples(() => {
+    write_file("shipment.json", shipment_file.replace("2027-02-0", "2027-03-0"))
+    printed = run_command(arguments).stdout
+    expect printed.contains("Unquotable: Air via Frankfurt\n")
+    expect printed.contains("    The rate for Fuel expired on 2027-02-28\n")
+    expect printed.count("Air via Frankfurt") == 1
+  })
+}
+
 test "a mistake in a file is refused, with its place" with scenarios {
   (right, wrong, message) = each(
     (`1.8`, `-1.8`, `"[0].freight.breaks[0].rate": can't be negative`),
@@ -50,6 +60,7 @@ test "a mistake in a file is refused, with its place" with scenarios {
     (`500`, `0`, `"[0].freight.breaks": must be in rising order of from_kg, with no weight twice`),
     (`2027-12-31`, `2026-12-31`, `"[0].valid": ends before it starts`),
     (`2027-12-31`, `2027-02-30`, `"[0].valid.to": must be a date, such as 2026-01-02`),
+    (`Unstuffing`, `Stuffing`, `"[2].surcharges": must have different names`),
     (`6000`, `0`, `"[1].volumetric.cm3_per_kg": must be above 0`),
   )
 

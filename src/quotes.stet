@@ -20,7 +20,7 @@ spec fn Quote.is_right(self, cargo: Cargo, market: Market) -> Bool {
     and (every at in 0..@legs.size {
       @legs[at].leg == @routing.legs[at] and @legs[at].is_right(cargo, market)
     })
-    and @total.units == @legs.sum(leg => leg.freight.amount.units)
+    and @total.units == @legs.sum(leg => leg.total.units)
 }
 
 // Tries every leg, so that the agent hears of each one that lacks a rate.
@@ -39,7 +39,7 @@ fn quote(routing: Routing, cargo: Cargo, market: Market) -> Outcome {
       continue
     }
 
-    total = add(total, priced.freight.amount)
+    total = add(total, priced.total)
     legs.push(priced)
   }
 

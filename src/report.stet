@@ -5,6 +5,7 @@ import ./amounts { Kg, Money, Rate }
 import ./legs { NoRate, PricedLeg }
 import ./quotes { Comparison, Quote, Unquotable }
 import ./shipments { Leg, Shipment }
+import ./surcharges { Levy, Surcharge }
 
 fn money(amount: Money) -> Text { amount.text().with_commas() }
 fn kg(weight: Kg) -> Text { "{weight.text().without_trailing_zeros().with_commas()} kg" }
@@ -25,8 +26,31 @@ fn freight_working(priced: PricedLeg) -> Text {
   "{working}{remark}{if freight.is_minimum { ", minimum" } else { "" }}"
 }
 
+fn surcharge_working(surcharge: Surcharge, levy: Levy) -> Text {
+  match levy {
+    :charged(value, _, is_minimum) => {
+      working = match surcharge.basis {
+        :per_shipment => "per shipment"
+        :per_actual_kg => "{rate(value)}/kg of actual weight"
+        :per_chargeable_kg => "{rate(value)}/kg of chargeable weight"
+        :per_chargeable_tonne => "{rate(value)}/t of chargeable weight"
+        :percent_of_freight => "{rate(value)}% of the freight"
+      }
+
+      if is_minimum { "{working}, minimum" } else { working }
+    }
+    :not_in_force(gap) => "none: {gap.describe()}"
+  }
+}
+
 fn charge_rows(priced: PricedLeg) -> List<List<Text>> {
-  [["Freight", freight_working(priced), money(priced.freight.amount)]]
+  var rows: List<List<Text>> = [["Freight", freight_working(priced), money(priced.freight.amount)]]
+  for i, surcharge in priced.tariff.surcharges {
+    levy = priced.levies[i]
+    rows.push([surcharge.name, surcharge_working(surcharge, levy), money(levy.amount())])
+  }
+
+  rows
 }
 
 fn leg_terms(priced: PricedLeg) -> Text {
@@ -54,6 +78,7 @@ fn itemized(rank: Int, quote: Quote) -> Text {
 fn explain(reason: NoRate) -> Text {
   match reason {
     :tariff(gap) => "The tariff {gap.describe()}"
+    :surcharge(name, gap) => "The rate for {name} {gap.describe()}"
     :weight(chargeable) => "The tariff has no rate for {kg(chargeable)}"
   }
 }

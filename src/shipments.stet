@@ -2,7 +2,8 @@
 import json { Json }
 import time { Date }
 import ./cargo { Pieces }
-import ./tariffs { Lane, Name }
+import ./names { Name, are_distinct }
+import ./tariffs { Lane }
 
 pub data Leg { lane: Lane, departs: Date }
 
@@ -29,8 +30,6 @@ pub type Routings = List<Routing>
   where it.size > 0, "must have at least one routing",
     are_distinct(it.map(routing => routing.name)), "must have different names",
     have_same_ends(it), "must all start at one place, and all end at one place"
-
-fn are_distinct(names: [Name]) -> Bool { Set.of(names).size == names.size }
 
 pub data Shipment { pieces: Pieces, routings: Routings }
 

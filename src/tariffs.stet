@@ -4,9 +4,10 @@ import time { Date }
 import ./amounts { PositiveKg }
 import ./breaks { Scale }
 import ./cargo { Factor }
+import ./names { Name }
 import ./periods { Gap, Period, find_in_force }
+import ./surcharges { Surcharges }
 
-pub type Name = Text where not it.is_blank(), "can't be blank"
 pub type Mode = air | sea | road
 
 // One carrier's service between two places, in one direction.
@@ -18,6 +19,7 @@ pub data Tariff {
   volumetric: Factor,
   round_up_to_kg: PositiveKg = 0.001,
   freight: Scale,
+  surcharges: Surcharges = [],
 }
 
 pub Lane is Json

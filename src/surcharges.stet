@@ -1,0 +1,104 @@
+// Dated charges on top of a leg's freight.
+import json { Json }
+import time { Date }
+import ./amounts { PositiveKg, Price, Rate, nearest, round_cents }
+import ./breaks { cents_by_weight, price_by_weight }
+import ./names { Name, are_distinct }
+import ./periods { Gap, Period, find_in_force }
+
+pub type Basis =
+  | per_shipment
+  | per_actual_kg
+  | per_chargeable_kg
+  | per_chargeable_tonne
+  | percent_of_freight
+
+const always_valid = Period {
+  from: Date { year: 0, month: 1, day: 1 },
+  to: Date { year: 9999, month: 12, day: 31 },
+}
+
+pub data DatedRate { rate: Rate, valid: Period = always_valid }
+
+// On a day that none of its rates covers, a required surcharge leaves the leg without a price, and
+// any other isn't charged.
+pub data Surcharge {
+  name: Name,
+  basis: Basis,
+  minimum: Price = 0,
+  required: Bool = false,
+  rates: List<DatedRate>,
+}
+
+pub Surcharge is Json
+
+// Two with the same name would both be charged, where a new rate was surely meant.
+pub type Surcharges = List<Surcharge>
+  where are_distinct(it.map(surcharge => surcharge.name)), "must have different names"
+
+// What a leg's surcharges are worked out from.
+pub data Base { actual: PositiveKg, chargeable: PositiveKg, freight: Price }
+
+pub type Levy = charged(rate: Rate, amount: Price, is_minimum: Bool) | not_in_force(Gap)
+
+pub fn Levy.amount(self) -> Price {
+  match self {
+    :charged(_, amount, _) => amount
+    :not_in_force(_) => 0
+  }
+}
+
+pub data NoSurchargeRate { gap: Gap }
+
+spec fn exact_cents(basis: Basis, rate: Rate, base: Base) -> Int {
+  match basis {
+    :per_shipment => nearest(rate.units, 100)
+    :per_actual_kg => cents_by_weight(base.actual.units, rate, :kg)
+    :per_chargeable_kg => cents_by_weight(base.chargeable.units, rate, :kg)
+    :per_chargeable_tonne => cents_by_weight(base.chargeable.units, rate, :tonne)
+    :percent_of_freight => nearest(base.freight.units * rate.units, 1_000_000)
+  }
+}
+
+fn price(basis: Basis, rate: Rate, base: Base) -> Price {
+  claim if succeeds { result.units == exact_cents(basis, rate, base) }
+
+  match basis {
+    :per_shipment => round_cents(1, rate.units, 100)
+    :per_actual_kg => price_by_weight(base.actual, rate, :kg)
+    :per_chargeable_kg => price_by_weight(base.chargeable, rate, :kg)
+    :per_chargeable_tonne => price_by_weight(base.chargeable, rate, :tonne)
+    :percent_of_freight => round_cents(base.freight.units, rate.units, 100 * 10_000)
+  }
+}
+
+// Whether the tariff says what's due on that day, even if that's nothing.
+pub spec fn Surcharge.is_known(self, day: Date) -> Bool {
+  in_force = @rates.count(dated => dated.valid.has(day))
+  in_force == 1 or (in_force == 0 and not @required)
+}
+
+pub spec fn Surcharge.is_due(self, levy: Levy, day: Date, base: Base) -> Bool {
+  match levy {
+    :charged(rate, amount, _) => {
+      (any dated in @rates { dated.valid.has(day) and dated.rate == rate })
+        and amount.units == max(@minimum.units, exact_cents(@basis, rate, base))
+    }
+    :not_in_force(_) => every dated in @rates { not dated.valid.has(day) }
+  }
+}
+
+pub fn Surcharge.levy(self, day: Date, base: Base) -> Levy {
+  claim if succeeds { @is_known(day) and @is_due(result, day, base) }
+  claim if fails NoSurchargeRate(_) { not @is_known(day) }
+
+  match find_in_force(@rates.map(dated => dated.valid), day) {
+    :at(at) => {
+      rate = @rates[at].rate
+      amount = price(@basis, rate, base)
+      :charged(rate, max(amount, @minimum), amount < @minimum)
+    }
+    :gap(gap) if @required or gap is :conflict => fail NoSurchargeRate { gap }
+    :gap(gap) => :not_in_force(gap)
+  }
+}
