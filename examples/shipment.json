@@ -1,4 +1,5 @@
 {
+  "currency": "USD",
   "pieces": [
     {"count": 3, "weight_kg": 18.5, "length_cm": 60, "width_cm": 50, "height_cm": 50},
     {"weight_kg": 12, "length_cm": 80, "width_cm": 40, "height_cm": 30}

@@ -2,6 +2,7 @@
   {
     "lane": {"carrier": "Jade Trucking", "mode": "road", "from": "Suzhou", "to": "Shanghai"},
     "valid": {"from": "2027-01-01", "to": "2027-12-31"},
+    "currency": "CNY",
     "volumetric": {"kg_per_m3": 300},
     "round_up_to_kg": 1,
     "freight": {
@@ -15,6 +16,7 @@
   {
     "lane": {"carrier": "Skyway", "mode": "air", "from": "Shanghai", "to": "Frankfurt"},
     "valid": {"from": "2027-01-01", "to": "2027-03-31"},
+    "currency": "USD",
     "volumetric": {"cm3_per_kg": 6000},
     "round_up_to_kg": 0.5,
     "freight": {
@@ -37,6 +39,7 @@
   {
     "lane": {"carrier": "Blue Line", "mode": "sea", "from": "Shanghai", "to": "Hamburg"},
     "valid": {"from": "2027-01-01", "to": "2027-01-31"},
+    "currency": "USD",
     "volumetric": {"kg_per_m3": 1000},
     "freight": {
       "per": "tonne", "minimum": 45, "allow_heavier_break": false,
@@ -53,6 +56,7 @@
   {
     "lane": {"carrier": "Adler", "mode": "road", "from": "Frankfurt", "to": "Munich"},
     "valid": {"from": "2027-01-01", "to": "2027-06-30"},
+    "currency": "EUR",
     "volumetric": {"kg_per_m3": 333},
     "round_up_to_kg": 10,
     "freight": {
@@ -66,6 +70,7 @@
   {
     "lane": {"carrier": "Adler", "mode": "road", "from": "Hamburg", "to": "Munich"},
     "valid": {"from": "2027-01-01", "to": "2027-06-30"},
+    "currency": "EUR",
     "volumetric": {"kg_per_m3": 333},
     "round_up_to_kg": 10,
     "freight": {

@@ -1,7 +1,10 @@
 // Prices one leg, by the rates that are in force on the day that it departs.
-import ./amounts { Kg, PositiveKg, Price, add }
+import ./amounts { Kg, PositiveKg, Price }
 import ./breaks { Freight }
 import ./cargo { Cargo }
+import ./exchange {
+  Currency, ExchangeRate, PositiveRatio, convert, converted_cents, find_rate, is_rate,
+}
 import ./names { Name }
 import ./periods { Gap }
 import ./shipments { Leg }
@@ -9,7 +12,10 @@ import ./surcharges { Base, Levy, NoSurchargeRate }
 import ./tariffs { Tariff, find_tariff }
 
 // All the rates that the agent has.
-pub data Market { tariffs: List<Tariff> }
+pub data Market { tariffs: List<Tariff>, exchange: List<ExchangeRate> = [] }
+
+// One line of a quote. `local` is in the tariff's currency, and `amount` is in the quote's.
+pub data Charge { local: Price, amount: Price }
 
 pub data PricedLeg {
   leg: Leg,
@@ -18,44 +24,73 @@ pub data PricedLeg {
   chargeable: PositiveKg,
   freight: Freight,
   levies: List<Levy>,  // one for each of the tariff's surcharges
-  total: Price,
+  ratio: PositiveRatio,
+  charges: List<Charge>,  // the freight's, and then each levy's
 }
 
 // Why a leg has no price.
-pub type NoRate = tariff(Gap) | weight(chargeable: PositiveKg) | surcharge(Name, Gap)
+pub type NoRate =
+  | tariff(Gap)
+  | weight(chargeable: PositiveKg)
+  | surcharge(Name, Gap)
+  | exchange(from: Currency, into: Currency, gap: Gap)
 
-pub spec fn PricedLeg.is_right(self, cargo: Cargo, market: Market) -> Bool {
-  base = Base { actual: cargo.weight, chargeable: @chargeable, freight: @freight.amount }
+spec fn PricedLeg.has_right_freight(self, cargo: Cargo, market: Market) -> Bool {
   market.tariffs.has(@tariff)
     and @tariff.applies(@leg.lane, @leg.departs)
     and cargo.is_chargeable(@chargeable.units, @tariff.volumetric, @tariff.round_up_to_kg)
     and @tariff.freight.is_best(@freight, @chargeable)
-    and @levies.size == @tariff.surcharges.size
-    and (every i, surcharge in @tariff.surcharges {
-      surcharge.is_known(@leg.departs) and surcharge.is_due(@levies[i], @leg.departs, base)
-    })
-    and @total.units == @freight.amount.units + @levies.sum(levy => levy.amount().units)
 }
 
-pub fn price_leg(leg: Leg, cargo: Cargo, market: Market) -> PricedLeg {
-  claim if succeeds { result.leg == leg and result.is_right(cargo, market) }
+spec fn PricedLeg.has_right_levies(self, cargo: Cargo) -> Bool {
+  base = Base { actual: cargo.weight, chargeable: @chargeable, freight: @freight.amount }
+  @levies.size == @tariff.surcharges.size and every i, surcharge in @tariff.surcharges {
+    surcharge.is_known(@leg.departs) and surcharge.is_due(@levies[i], @leg.departs, base)
+  }
+}
+
+spec fn PricedLeg.has_right_charges(self, currency: Currency, market: Market) -> Bool {
+  is_rate(@ratio, market.exchange, @tariff.currency, currency, @leg.departs)
+    and @charges.size == 1 + @levies.size
+    and @charges[0].local == @freight.amount
+    and (every i, levy in @levies { @charges[1 + i].local == levy.amount() })
+    and every charge in @charges { charge.amount.units == converted_cents(charge.local, @ratio) }
+}
+
+pub spec fn PricedLeg.is_right(self, cargo: Cargo, currency: Currency, market: Market) -> Bool {
+  @has_right_freight(cargo, market)
+    and @has_right_levies(cargo)
+    and @has_right_charges(currency, market)
+}
+
+pub fn price_leg(leg: Leg, cargo: Cargo, currency: Currency, market: Market) -> PricedLeg {
+  claim if succeeds {
+    result.leg == leg and result.is_right(cargo, currency, market)
+  }
 
   tariff = find_tariff(market.tariffs, leg.lane, leg.departs) catch gap { fail NoRate.tariff(gap) }
+  ratio = find_rate(market.exchange, tariff.currency, currency, leg.departs) catch gap {
+    fail NoRate.exchange(tariff.currency, currency, gap)
+  }
+
   volumetric = cargo.volumetric_weight(tariff.volumetric)
   chargeable = cargo.chargeable_weight(tariff.volumetric, tariff.round_up_to_kg)
   freight = tariff.freight.freight(chargeable) else fail NoRate.weight(chargeable)
+  var charges: List<Charge> = [
+    Charge { local: freight.amount, amount: convert(freight.amount, ratio) },
+  ]
 
   // A heavier break doesn't raise the weight here, or it could make the whole leg dearer.
   base = Base { actual: cargo.weight, chargeable, freight: freight.amount }
-  var levies = List<Levy>(), total = freight.amount
+  var levies = List<Levy>()
   for surcharge in tariff.surcharges {
     levy = surcharge.levy(leg.departs, base) catch NoSurchargeRate(e) {
       fail NoRate.surcharge(surcharge.name, e.gap)
     }
 
-    total = add(total, levy.amount())
+    charges.push(Charge { local: levy.amount(), amount: convert(levy.amount(), ratio) })
     levies.push(levy)
   }
 
-  PricedLeg { leg, tariff, volumetric, chargeable, freight, levies, total }
+  PricedLeg { leg, tariff, volumetric, chargeable, freight, levies, ratio, charges }
 }

@@ -1,9 +1,11 @@
 // The command. It reads the files, and leaves the pricing to modules that use no ports.
 import cli
+import csv
 import io
 import json { Json }
 import system
 import ./amounts { TooLarge }
+import ./exchange { ExchangeRate }
 import ./legs { Market }
 import ./quotes
 import ./report
@@ -16,6 +18,7 @@ type TariffFiles = List<cli.File> where it.size > 0, "name at least one file of 
 data Options {
   shipment: cli.File,    // the cargo and its routings, as JSON
   tariffs: TariffFiles,  // lists of tariffs, as JSON
+  exchange: cli.File?,   // exchange rates, as CSV
 }
 
 Options is cli.Cli { shipment as "SHIPMENT", tariffs as "TARIFFS" }
@@ -31,10 +34,21 @@ fn read_json<T: Json + Owned>(file: cli.File) -> T {
   json.decode_strict<T>(text) catch e { fail BadInput { message: "{file.text()}: {e}" } }
 }
 
+fn read_csv<T: csv.Csv + Owned>(file: cli.File) -> List<T> {
+  text = read_file(file)
+  csv.decode<T>(text, ',', csv.RecordOptions { trim_cells: true }) catch e {
+    fail BadInput { message: "{file.text()}: {e}" }
+  }
+}
+
 // Returns the report, and whether it has any quote.
 fn run(options: Options) -> (Text, Bool) {
   shipment = read_json<Shipment>(options.shipment)
-  market = Market { tariffs: options.tariffs.flat_map(file => read_json<List<Tariff>>(file)) }
+  market = Market {
+    tariffs: options.tariffs.flat_map(file => read_json<List<Tariff>>(file)),
+    exchange: if options.exchange is some(file) { read_csv<ExchangeRate>(file) } else { [] },
+  }
+
   comparison = quotes.compare(shipment, market) catch TooLarge(e) {
     fail BadInput { message: "{e}" }
   }

@@ -3,11 +3,16 @@ import server/scenarios { CommandResult, run_command, write_file }
 
 const shipment_file: Str = embed "../examples/shipment.json"
 const tariff_file: Str = embed "../examples/tariffs.json"
+const exchange_file: Str = embed "../examples/exchange.csv"
 const expected: Str = embed "../examples/quotes.txt"
-const arguments = "shipment.json tariffs.json"
+const arguments = "shipment.json tariffs.json --exchange exchange.csv"
 
 fn with_examples(scene: fn()) {
-  files: [(Str, [u8])] = [("shipment.json", shipment_file), ("tariffs.json", tariff_file)]
+  files: [(Str, [u8])] = [
+    ("shipment.json", shipment_file),
+    ("tariffs.json", tariff_file),
+    ("exchange.csv", exchange_file),
+  ]
   scenarios.run(main, autostart: false, files: files, scene)
 }
 
@@ -48,13 +53,23 @@ test "a lapsed fuel surcharge makes its routing unquotable" with scenarios {
   })
 }
 
+test "a routing that needs a missing exchange rate is unquotable" with scenarios {
+  with_examples(() => {
+    write_file("exchange.csv", exchange_file.replace("EUR,USD,1.095", "GBP,USD,1.095"))
+    printed = run_command(arguments).stdout
+    expect printed.contains("Unquotable: Sea via Hamburg\n")
+    expect printed.contains("    The exchange rate from EUR into USD expired on 2027-02-14\n")
+    expect printed.contains("1. Air via Frankfurt\n")
+  })
+}
+
 test "a mistake in a file is refused, with its place" with scenarios {
   (right, wrong, message) = each(
     (`1.8`, `-1.8`, `"[0].freight.breaks[0].rate": can't be negative`),
     (
       `minimum`,
       `minimun`,
-      `"[0].freight": line 8: minimun isn't allowed here. Did you mean minimum?`,
+      `"[0].freight": line 9: minimun isn't allowed here. Did you mean minimum?`,
     ),
     (`350`, `350.001`, `"[0].freight.minimum": must have at most 2 digits after the point`),
     (`500`, `0`, `"[0].freight.breaks": must be in rising order of from_kg, with no weight twice`),

@@ -1,6 +1,7 @@
 // Quotes each routing, and ranks those that have a price.
 import ./amounts { Price, add }
 import ./cargo { Cargo, measure }
+import ./exchange { Currency }
 import ./legs { Market, NoRate, PricedLeg, price_leg }
 import ./shipments { Routing, Shipment }
 
@@ -15,31 +16,31 @@ pub data Comparison { cargo: Cargo, ranked: List<Quote>, unquotable: List<Unquot
 
 type Outcome = quoted(Quote) | unquotable(Unquotable)
 
-spec fn Quote.is_right(self, cargo: Cargo, market: Market) -> Bool {
+spec fn Quote.is_right(self, cargo: Cargo, currency: Currency, market: Market) -> Bool {
   @legs.size == @routing.legs.size
     and (every at in 0..@legs.size {
-      @legs[at].leg == @routing.legs[at] and @legs[at].is_right(cargo, market)
+      @legs[at].leg == @routing.legs[at] and @legs[at].is_right(cargo, currency, market)
     })
-    and @total.units == @legs.sum(leg => leg.total.units)
+    and @total.units == @legs.sum(leg => leg.charges.sum(charge => charge.amount.units))
 }
 
 // Tries every leg, so that the agent hears of each one that lacks a rate.
-fn quote(routing: Routing, cargo: Cargo, market: Market) -> Outcome {
+fn quote(routing: Routing, cargo: Cargo, currency: Currency, market: Market) -> Outcome {
   claim if succeeds {
     match result {
-      :quoted(quoted) => quoted.routing == routing and quoted.is_right(cargo, market)
+      :quoted(quoted) => quoted.routing == routing and quoted.is_right(cargo, currency, market)
       :unquotable(refused) => refused.routing == routing and refused.obstacles.size > 0
     }
   }
 
   var legs = List<PricedLeg>(), obstacles = List<Obstacle>(), total: Price = 0
   for at, leg in routing.legs {
-    priced = price_leg(leg, cargo, market) catch NoRate(reason) {
+    priced = price_leg(leg, cargo, currency, market) catch NoRate(reason) {
       obstacles.push(Obstacle { at, reason })
       continue
     }
 
-    total = add(total, priced.total)
+    for charge in priced.charges { total = add(total, charge.amount) }
     legs.push(priced)
   }
 
@@ -49,7 +50,7 @@ fn quote(routing: Routing, cargo: Cargo, market: Market) -> Outcome {
 
 pub fn compare(shipment: Shipment, market: Market) -> Comparison {
   claim if succeeds {
-    every quoted in result.ranked { quoted.is_right(result.cargo, market) }
+    every quoted in result.ranked { quoted.is_right(result.cargo, shipment.currency, market) }
   }
 
   claim if succeeds {
@@ -68,7 +69,7 @@ pub fn compare(shipment: Shipment, market: Market) -> Comparison {
   cargo = measure(shipment.pieces)
   var ranked = List<Quote>(), unquotable = List<Unquotable>()
   for routing in shipment.routings {
-    match quote(routing, cargo, market) {
+    match quote(routing, cargo, shipment.currency, market) {
       :quoted(quoted) => ranked.push(quoted)
       :unquotable(refused) => unquotable.push(refused)
     }

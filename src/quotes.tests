@@ -22,7 +22,7 @@ fn january() -> List<Tariff> {
 }
 
 fn compare_crate(routings: Routings, tariffs: [Tariff] = january()) -> Comparison {
-  compare(Shipment { pieces: [crate], routings }, Market { tariffs })
+  compare(Shipment { currency: "USD", pieces: [crate], routings }, Market { tariffs })
 }
 
 fn Comparison.totals(self) -> Text {

@@ -2,6 +2,7 @@
 import printf
 import unicode
 import ./amounts { Kg, Money, Rate }
+import ./exchange { Currency }
 import ./legs { NoRate, PricedLeg }
 import ./quotes { Comparison, Quote, Unquotable }
 import ./shipments { Leg, Shipment }
@@ -43,42 +44,57 @@ fn surcharge_working(surcharge: Surcharge, levy: Levy) -> Text {
   }
 }
 
-fn charge_rows(priced: PricedLeg) -> List<List<Text>> {
-  var rows: List<List<Text>> = [["Freight", freight_working(priced), money(priced.freight.amount)]]
+fn charge_rows(priced: PricedLeg, currency: Currency) -> List<List<Text>> {
+  var workings: List<List<Text>> = [["Freight", freight_working(priced)]]
   for i, surcharge in priced.tariff.surcharges {
-    levy = priced.levies[i]
-    rows.push([surcharge.name, surcharge_working(surcharge, levy), money(levy.amount())])
+    workings.push([surcharge.name, surcharge_working(surcharge, priced.levies[i])])
+  }
+
+  var rows = List<List<Text>>()
+  for i, charge in priced.charges {
+    local = if priced.tariff.currency == currency {
+      ""
+    } else {
+      "{money(charge.local)} {priced.tariff.currency}"
+    }
+
+    rows.push(workings[i] + [local, "{money(charge.amount)} {currency}"])
   }
 
   rows
 }
 
-fn leg_terms(priced: PricedLeg) -> Text {
-  valid = priced.tariff.valid
-  weights = "Volumetric {kg(priced.volumetric)}, chargeable {kg(priced.chargeable)}"
-  line("    {weights}, by the tariff of {valid.from} to {valid.to}")
+fn leg_terms(priced: PricedLeg, currency: Currency) -> Text {
+  tariff = priced.tariff
+  var terms = "    Tariff of {tariff.valid.from} to {tariff.valid.to}, in {tariff.currency}"
+  if tariff.currency != currency {
+    terms += " at {priced.ratio.text().without_trailing_zeros()} {currency}"
+  }
+
+  "{terms}\n    Volumetric {kg(priced.volumetric)}, chargeable {kg(priced.chargeable)}\n"
 }
 
-fn itemized(rank: Int, quote: Quote) -> Text {
+fn itemized(rank: Int, quote: Quote, currency: Currency) -> Text {
   // The charges of all the legs are one table, so that their columns line up.
-  rows = quote.legs.map(priced => charge_rows(priced))
-  table = unicode.format_table(rows.flat_map(of_leg => of_leg), [:left, :left, :right])
+  rows = quote.legs.map(priced => charge_rows(priced, currency))
+  table = unicode.format_table(rows.flat_map(of_leg => of_leg), [:left, :left, :right, :right])
   charges = table.lines()
 
   var text = line("{rank}. {quote.routing.name}"), done = 0
   for at, priced in quote.legs {
-    text += line("  {leg_title(at, priced.leg)}") + leg_terms(priced)
+    text += line("  {leg_title(at, priced.leg)}") + leg_terms(priced, currency)
     for charge in charges[done..done + rows[at].size] { text += "    {charge}\n" }
     done += rows[at].size
   }
 
-  text + "  Total {money(quote.total)}\n"
+  text + "  Total {money(quote.total)} {currency}\n"
 }
 
 fn explain(reason: NoRate) -> Text {
   match reason {
     :tariff(gap) => "The tariff {gap.describe()}"
     :surcharge(name, gap) => "The rate for {name} {gap.describe()}"
+    :exchange(from, into, gap) => "The exchange rate from {from} into {into} {gap.describe()}"
     :weight(chargeable) => "The tariff has no rate for {kg(chargeable)}"
   }
 }
@@ -106,12 +122,13 @@ fn ranking(ranked: [Quote]) -> Text {
 fn heading(shipment: Shipment, comparison: Comparison) -> Text {
   routing = shipment.routings[0]
   volume = comparison.cargo.volume.text().without_trailing_zeros().with_commas()
-  line("{routing.origin()} to {routing.destination()}: {kg(comparison.cargo.weight)}, {volume} m³")
+  cargo = "{kg(comparison.cargo.weight)}, {volume} m³"
+  line("{routing.origin()} to {routing.destination()}: {cargo}, in {shipment.currency}")
 }
 
 pub fn render(shipment: Shipment, comparison: Comparison) -> Text {
   var parts: List<Text> = [heading(shipment, comparison), ranking(comparison.ranked)]
-  for at, quote in comparison.ranked { parts.push(itemized(at + 1, quote)) }
+  for at, quote in comparison.ranked { parts.push(itemized(at + 1, quote, shipment.currency)) }
   for refused in comparison.unquotable { parts.push(refusal(refused)) }
   parts.join("\n")
 }

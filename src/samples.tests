@@ -18,6 +18,7 @@ pub fn flat_tariff(lane: Lane, valid: Period, rate: Rate) -> Tariff {
   Tariff {
     lane,
     valid,
+    currency: "USD",
     volumetric: :kg_per_m3(100),
     freight: Scale { allow_heavier_break: false, breaks: [Break { from_kg: 0, rate }] },
   }

@@ -2,6 +2,7 @@
 import json { Json }
 import time { Date }
 import ./cargo { Pieces }
+import ./exchange { Currency }
 import ./names { Name, are_distinct }
 import ./tariffs { Lane }
 
@@ -31,7 +32,7 @@ pub type Routings = List<Routing>
     are_distinct(it.map(routing => routing.name)), "must have different names",
     have_same_ends(it), "must all start at one place, and all end at one place"
 
-pub data Shipment { pieces: Pieces, routings: Routings }
+pub data Shipment { currency: Currency, pieces: Pieces, routings: Routings }
 
 pub Leg is Json
 pub Routing is Json

@@ -4,6 +4,7 @@ import time { Date }
 import ./amounts { PositiveKg }
 import ./breaks { Scale }
 import ./cargo { Factor }
+import ./exchange { Currency }
 import ./names { Name }
 import ./periods { Gap, Period, find_in_force }
 import ./surcharges { Surcharges }
@@ -16,6 +17,7 @@ pub data Lane { carrier: Name, mode: Mode, from: Name, to: Name }
 pub data Tariff {
   lane: Lane,
   valid: Period,
+  currency: Currency,
   volumetric: Factor,
   round_up_to_kg: PositiveKg = 0.001,
   freight: Scale,
