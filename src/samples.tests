@@ -1,8 +1,10 @@
 // Values that several modules' tests share.
+import csv
 import time { Date }
 import ./amounts { Rate }
 import ./breaks { Break, Scale }
 import ./cargo { Piece }
+import ./incoterms { Incoterm, find_incoterm }
 import ./periods { Period }
 import ./tariffs { Lane, Tariff }
 
@@ -28,3 +30,8 @@ pub const truck = Lane { carrier: "Haulier", mode: :road, from: "FRA", to: "Main
 
 // It weighs 50 kg, and takes up a cubic meter.
 pub const crate = Piece { weight_kg: 50, length_cm: 100, width_cm: 100, height_cm: 100 }
+
+pub const incoterm_file: Str = embed "../examples/incoterms.csv"
+
+pub fn incoterm_rows() -> List<Incoterm> { csv.decode<Incoterm>(incoterm_file, ',') }
+pub fn incoterm(term: Str) -> Incoterm { find_incoterm(incoterm_rows(), term) }
