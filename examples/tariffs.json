@@ -10,7 +10,8 @@
       "breaks": [{"from_kg": 0, "rate": 1.8}, {"from_kg": 500, "rate": 1.2}]
     },
     "surcharges": [
-      {"name": "Export customs", "basis": "per_shipment", "rates": [{"rate": 200}]}
+      {"name": "Export customs", "basis": "per_shipment", "covers": "export_clearance",
+       "rates": [{"rate": 200}]}
     ]
   },
   {
@@ -33,7 +34,8 @@
       {"name": "Peak season", "basis": "per_chargeable_kg", "rates": [
         {"rate": 0.5, "valid": {"from": "2027-01-15", "to": "2027-01-31"}}
       ]},
-      {"name": "Screening", "basis": "per_actual_kg", "minimum": 15, "rates": [{"rate": 0.12}]}
+      {"name": "Screening", "basis": "per_actual_kg", "covers": "origin_terminal",
+       "minimum": 15, "rates": [{"rate": 0.12}]}
     ]
   },
   {
@@ -49,8 +51,10 @@
       {"name": "Bunker", "basis": "percent_of_freight", "required": true, "rates": [
         {"rate": 12.5, "valid": {"from": "2027-01-01", "to": "2027-01-31"}}
       ]},
-      {"name": "Stuffing", "basis": "per_chargeable_tonne", "rates": [{"rate": 30}]},
-      {"name": "Unstuffing", "basis": "per_shipment", "rates": [{"rate": 85}]}
+      {"name": "Stuffing", "basis": "per_chargeable_tonne", "covers": "origin_terminal",
+       "rates": [{"rate": 30}]},
+      {"name": "Unstuffing", "basis": "per_shipment", "covers": "destination_terminal",
+       "rates": [{"rate": 85}]}
     ]
   },
   {
@@ -64,7 +68,8 @@
       "breaks": [{"from_kg": 0, "rate": 48}, {"from_kg": 300, "rate": 39}]
     },
     "surcharges": [
-      {"name": "Import customs", "basis": "per_shipment", "rates": [{"rate": 55}]}
+      {"name": "Import customs", "basis": "per_shipment", "covers": "import_clearance",
+       "rates": [{"rate": 55}]}
     ]
   },
   {
@@ -78,7 +83,8 @@
       "breaks": [{"from_kg": 0, "rate": 71}, {"from_kg": 300, "rate": 58}]
     },
     "surcharges": [
-      {"name": "Import customs", "basis": "per_shipment", "rates": [{"rate": 55}]}
+      {"name": "Import customs", "basis": "per_shipment", "covers": "import_clearance",
+       "rates": [{"rate": 55}]}
     ]
   }
 ]

@@ -5,8 +5,8 @@ import ./tariffs { Tariff }
 
 fn fly_and_drive(name: Str, fly: Int, drive: Int) -> Routing {
   legs: List<Leg> = [
-    Leg { lane: flight, departs: jan(fly) },
-    Leg { lane: truck, departs: jan(drive) },
+    Leg { lane: flight, departs: jan(fly), stage: :main_carriage },
+    Leg { lane: truck, departs: jan(drive), stage: :on_carriage },
   ]
   Routing { name, legs }
 }

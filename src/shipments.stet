@@ -3,22 +3,65 @@ import json { Json }
 import time { Date }
 import ./cargo { Pieces }
 import ./exchange { Currency }
+import ./incoterms { Cost }
 import ./names { Name, are_distinct }
 import ./tariffs { Lane }
 
-pub data Leg { lane: Lane, departs: Date }
+// A leg's part in the journey, which is what an Incoterm goes by.
+pub table Stage | cost: Cost {
+  pre_carriage  | :pre_carriage
+  main_carriage | :main_carriage
+  on_carriage   | :on_carriage
+}
+
+pub data Leg { lane: Lane, departs: Date, stage: Stage }
 
 pub type Legs = List<Leg>
   where it.size > 0, "must have at least one leg",
     every i in 1..it.size { it[i - 1].lane.to == it[i].lane.from },
     "must each start where the one before ends",
     every i in 1..it.size { it[i - 1].departs <= it[i].departs },
-    "can't depart before the leg before"
+    "can't depart before the leg before",
+    every i in 1..it.size { Int(it[i - 1].stage) <= Int(it[i].stage) },
+    "must go from pre_carriage to main_carriage to on_carriage",
+    it.any(leg => leg.stage == :main_carriage), "must have a main_carriage leg"
 
 pub data Routing { name: Name, legs: Legs }
 
 pub fn Routing.origin(self) -> Str { @legs[0].lane.from }
 pub fn Routing.destination(self) -> Str { @legs[@legs.size - 1].lane.to }
+
+// The cost that a charge on the leg at `at` comes under, if its tariff says that it `covers` one.
+// A tariff can't know where its lane falls in a routing. The handling at a port where the cargo
+// changes ships is part of the main carriage, though each tariff calls that port an end.
+pub fn Routing.cost_of(self, at: Size, covers: Cost?) -> Cost {
+  require at < @legs.size
+
+  // The main carriage has one origin and one destination, and the cargo is delivered once.
+  claim if result is :origin_terminal | :loading {
+    @legs[at].stage == :main_carriage and every i in 0..at { @legs[i].stage != :main_carriage }
+  }
+
+  claim if result is :destination_terminal {
+    @legs[at].stage == :main_carriage
+      and every i in at + 1..@legs.size { @legs[i].stage != :main_carriage }
+  }
+
+  claim if result is :unloading { at == @legs.size - 1 }
+  claim result == @legs[at].stage.cost or covers == result
+
+  stage = @legs[at].stage
+  cost = covers else return stage.cost
+  is_in_place = match cost {
+    :origin_terminal | :loading => @legs.find_where(leg => leg.stage == :main_carriage) == at
+    :destination_terminal => @legs.find_last_where(leg => leg.stage == :main_carriage) == at
+    :unloading => at == @legs.size - 1
+    :export_clearance | :import_clearance | :insurance => true
+    :pre_carriage | :main_carriage | :on_carriage => true
+  }
+
+  if is_in_place { cost } else { stage.cost }
+}
 
 // A routing that stopped short of the others would win the ranking unfairly.
 fn have_same_ends(routings: [Routing]) -> Bool {

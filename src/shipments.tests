@@ -1,6 +1,8 @@
-fn leg(from: Str, to: Str, departs: Str = "2027-01-10") -> Text {
+import ./samples { flight, jan }
+
+fn leg(from: Str, to: Str, departs: Str = "2027-01-10", stage: Str = "main_carriage") -> Text {
   lane = json.object().put("carrier", "C").put("mode", "sea").put("from", from).put("to", to)
-  "\{\"lane\": {lane.finish()}, \"departs\": \"{departs}\"}"
+  "\{\"lane\": {lane.finish()}, \"departs\": \"{departs}\", \"stage\": \"{stage}\"}"
 }
 
 fn routing(name: Str, legs: [Text]) -> Text {
@@ -34,4 +36,40 @@ test "routings have to be comparable" {
   expect verdict([direct, direct]) == "routings: must have different names"
   expect verdict([direct, routing("short", [each(leg("A", "B"), leg("B", "C"))])])
     == "routings: must all start at one place, and all end at one place"
+}
+
+test "the stages have to be in order, around a main carriage" {
+  expect verdict([routing("x", [leg("A", "B"), leg("B", "C", stage: "pre_carriage")])])
+    == "routings[0].legs: must go from pre_carriage to main_carriage to on_carriage"
+  expect verdict([routing("x", [leg("A", "B", stage: "on_carriage")])])
+    == "routings[0].legs: must have a main_carriage leg"
+}
+
+// The cost that such a charge would come under on each leg, where the cargo changes ships once.
+fn costs_by_leg(covers: Cost?) -> List<Cost> {
+  stages: List<Stage> = [:pre_carriage, :main_carriage, :main_carriage, :on_carriage]
+  lane = Lane { ..flight, to: flight.from }
+  transshipped = Routing {
+    name: "x",
+    legs: stages.map(stage => Leg { lane, departs: jan(1), stage }),
+  }
+
+  List.filled_by(4, at => transshipped.cost_of(at, covers))
+}
+
+test "a plain charge goes with its leg" {
+  expect costs_by_leg(none) == [:pre_carriage, :main_carriage, :main_carriage, :on_carriage]
+}
+
+test "handling is a terminal's cost only at the ends of the main carriage" {
+  origin = each(Cost.origin_terminal, Cost.loading)
+  expect costs_by_leg(origin) == [:pre_carriage, origin, :main_carriage, :on_carriage]
+  expect costs_by_leg(:destination_terminal)
+    == [:pre_carriage, :main_carriage, :destination_terminal, :on_carriage]
+  expect costs_by_leg(:unloading) == [:pre_carriage, :main_carriage, :main_carriage, :unloading]
+}
+
+test "customs and insurance are what they say on any leg" {
+  cost = each(Cost.export_clearance, Cost.import_clearance, Cost.insurance)
+  expect costs_by_leg(cost) == [cost, cost, cost, cost]
 }

@@ -3,6 +3,7 @@ import json { Json }
 import time { Date }
 import ./amounts { PositiveKg, Price, Rate, nearest, round_cents }
 import ./breaks { cents_by_weight, price_by_weight }
+import ./incoterms { Cost }
 import ./names { Name, are_distinct }
 import ./periods { Gap, Period, find_in_force }
 
@@ -25,6 +26,7 @@ pub data DatedRate { rate: Rate, valid: Period = always_valid }
 pub data Surcharge {
   name: Name,
   basis: Basis,
+  covers: Cost?,  // If it's none, the surcharge goes with its leg's freight.
   minimum: Price = 0,
   required: Bool = false,
   rates: List<DatedRate>,

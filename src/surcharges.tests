@@ -6,6 +6,7 @@ fn fuel() -> Surcharge {
   Surcharge {
     name: "Fuel",
     basis: :per_shipment,
+    covers: none,
     rates: [DatedRate { rate: 7, valid: days(11, 20) }, DatedRate { rate: 5, valid: days(2, 10) }],
   }
 }
