@@ -1,48 +1,48 @@
-Suzhou to Munich: 67.5 kg, 0.546 m³, in USD
+Suzhou to Munich: 67.5 kg, 0.546 m³, FOB, in USD
 
-Rank  Routing             Total
-   1  Sea via Hamburg    443.86
-   2  Air via Frankfurt  772.80
+Rank  Routing             Total  Seller   Buyer
+   1  Sea via Hamburg    443.86   92.56  351.30
+   2  Air via Frankfurt  772.80   91.18  681.62
 
 1. Sea via Hamburg
   Leg 1: Suzhou to Shanghai by road, Jade Trucking, departs 2027-01-12
     Tariff of 2027-01-01 to 2027-12-31, in CNY at 0.1385 USD
     Volumetric 163.8 kg, chargeable 164 kg
-    Freight         164 kg at 1.8/kg, minimum  350.00 CNY   48.48 USD
-    Export customs  per shipment               200.00 CNY   27.70 USD
+    Freight         164 kg at 1.8/kg, minimum  350.00 CNY   48.48  seller (pre carriage)
+    Export customs  per shipment               200.00 CNY   27.70  seller (export clearance)
   Leg 2: Shanghai to Hamburg by sea, Blue Line, departs 2027-01-15
     Tariff of 2027-01-01 to 2027-01-31, in USD
     Volumetric 546 kg, chargeable 546 kg
-    Freight         546 kg at 95/t                          51.87 USD
-    Bunker          12.5% of the freight                     6.48 USD
-    Stuffing        30/t of chargeable weight               16.38 USD
-    Unstuffing      per shipment                            85.00 USD
+    Freight         546 kg at 95/t                          51.87  buyer (main carriage)
+    Bunker          12.5% of the freight                     6.48  buyer (main carriage)
+    Stuffing        30/t of chargeable weight               16.38  seller (origin terminal)
+    Unstuffing      per shipment                            85.00  buyer (destination terminal)
   Leg 3: Hamburg to Munich by road, Adler, departs 2027-02-22
     Tariff of 2027-01-01 to 2027-06-30, in EUR at 1.095 USD
     Volumetric 181.818 kg, chargeable 190 kg
-    Freight         190 kg at 71/100 kg        134.90 EUR  147.72 USD
-    Import customs  per shipment                55.00 EUR   60.23 USD
-  Total 443.86 USD
+    Freight         190 kg at 71/100 kg        134.90 EUR  147.72  buyer (on carriage)
+    Import customs  per shipment                55.00 EUR   60.23  buyer (import clearance)
+  Total 443.86 USD: the seller pays 92.56, and the buyer 351.30
 
 2. Air via Frankfurt
   Leg 1: Suzhou to Shanghai by road, Jade Trucking, departs 2027-01-30
     Tariff of 2027-01-01 to 2027-12-31, in CNY at 0.1385 USD
     Volumetric 163.8 kg, chargeable 164 kg
-    Freight         164 kg at 1.8/kg, minimum          350.00 CNY   48.48 USD
-    Export customs  per shipment                       200.00 CNY   27.70 USD
+    Freight         164 kg at 1.8/kg, minimum          350.00 CNY   48.48  seller (pre carriage)
+    Export customs  per shipment                       200.00 CNY   27.70  seller (export clearance)
   Leg 2: Shanghai to Frankfurt by air, Skyway, departs 2027-02-01
     Tariff of 2027-01-01 to 2027-03-31, in USD
     Volumetric 91 kg, chargeable 91 kg
-    Freight         100 kg at 4.4/kg, heavier break                440.00 USD
-    Fuel            0.92/kg of chargeable weight                    83.72 USD
-    Peak season     none: expired on 2027-01-31                      0.00 USD
-    Screening       0.12/kg of actual weight, minimum               15.00 USD
+    Freight         100 kg at 4.4/kg, heavier break                440.00  buyer (main carriage)
+    Fuel            0.92/kg of chargeable weight                    83.72  buyer (main carriage)
+    Peak season     none: expired on 2027-01-31                      0.00  buyer (main carriage)
+    Screening       0.12/kg of actual weight, minimum               15.00  seller (origin terminal)
   Leg 3: Frankfurt to Munich by road, Adler, departs 2027-02-03
     Tariff of 2027-01-01 to 2027-06-30, in EUR at 1.08 USD
     Volumetric 181.818 kg, chargeable 190 kg
-    Freight         190 kg at 48/100 kg                 91.20 EUR   98.50 USD
-    Import customs  per shipment                        55.00 EUR   59.40 USD
-  Total 772.80 USD
+    Freight         190 kg at 48/100 kg                 91.20 EUR   98.50  buyer (on carriage)
+    Import customs  per shipment                        55.00 EUR   59.40  buyer (import clearance)
+  Total 772.80 USD: the seller pays 91.18, and the buyer 681.62
 
 Unquotable: Later sailing
   Leg 2: Shanghai to Hamburg by sea, Blue Line, departs 2027-02-02

@@ -1,4 +1,5 @@
 {
+  "incoterm": "FOB",
   "currency": "USD",
   "pieces": [
     {"count": 3, "weight_kg": 18.5, "length_cm": 60, "width_cm": 50, "height_cm": 50},

@@ -5,9 +5,10 @@ import ./cargo { Cargo }
 import ./exchange {
   Currency, ExchangeRate, PositiveRatio, convert, converted_cents, find_rate, is_rate,
 }
+import ./incoterms { Cost }
 import ./names { Name }
 import ./periods { Gap }
-import ./shipments { Leg }
+import ./shipments { Leg, Routing }
 import ./surcharges { Base, Levy, NoSurchargeRate }
 import ./tariffs { Tariff, find_tariff }
 
@@ -15,7 +16,7 @@ import ./tariffs { Tariff, find_tariff }
 pub data Market { tariffs: List<Tariff>, exchange: List<ExchangeRate> = [] }
 
 // One line of a quote. `local` is in the tariff's currency, and `amount` is in the quote's.
-pub data Charge { local: Price, amount: Price }
+pub data Charge { cost: Cost, local: Price, amount: Price }
 
 pub data PricedLeg {
   leg: Leg,
@@ -63,11 +64,29 @@ pub spec fn PricedLeg.is_right(self, cargo: Cargo, currency: Currency, market: M
     and @has_right_charges(currency, market)
 }
 
-pub fn price_leg(leg: Leg, cargo: Cargo, currency: Currency, market: Market) -> PricedLeg {
-  claim if succeeds {
-    result.leg == leg and result.is_right(cargo, currency, market)
-  }
+// Whether this is the leg at `at`, with each charge under the cost that it has there.
+pub spec fn PricedLeg.is_in_place(self, routing: Routing, at: Size) -> Bool {
+  at < routing.legs.size
+    and @leg == routing.legs[at]
+    and @charges.size == 1 + @tariff.surcharges.size
+    and @charges[0].cost == @leg.stage.cost
+    and every i, surcharge in @tariff.surcharges {
+      @charges[1 + i].cost == routing.cost_of(at, surcharge.covers)
+    }
+}
 
+pub fn price_leg(
+  routing: Routing,
+  at: Size,
+  cargo: Cargo,
+  currency: Currency,
+  market: Market,
+) -> PricedLeg {
+  require at < routing.legs.size
+  claim if succeeds { result.is_right(cargo, currency, market) }
+  claim if succeeds { result.is_in_place(routing, at) }
+
+  leg = routing.legs[at]
   tariff = find_tariff(market.tariffs, leg.lane, leg.departs) catch gap { fail NoRate.tariff(gap) }
   ratio = find_rate(market.exchange, tariff.currency, currency, leg.departs) catch gap {
     fail NoRate.exchange(tariff.currency, currency, gap)
@@ -77,7 +96,7 @@ pub fn price_leg(leg: Leg, cargo: Cargo, currency: Currency, market: Market) -> 
   chargeable = cargo.chargeable_weight(tariff.volumetric, tariff.round_up_to_kg)
   freight = tariff.freight.freight(chargeable) else fail NoRate.weight(chargeable)
   var charges: List<Charge> = [
-    Charge { local: freight.amount, amount: convert(freight.amount, ratio) },
+    Charge { cost: leg.stage.cost, local: freight.amount, amount: convert(freight.amount, ratio) },
   ]
 
   // A heavier break doesn't raise the weight here, or it could make the whole leg dearer.
@@ -88,7 +107,8 @@ pub fn price_leg(leg: Leg, cargo: Cargo, currency: Currency, market: Market) -> 
       fail NoRate.surcharge(surcharge.name, e.gap)
     }
 
-    charges.push(Charge { local: levy.amount(), amount: convert(levy.amount(), ratio) })
+    cost = routing.cost_of(at, surcharge.covers)
+    charges.push(Charge { cost, local: levy.amount(), amount: convert(levy.amount(), ratio) })
     levies.push(levy)
   }
 

@@ -6,6 +6,7 @@ import json { Json }
 import system
 import ./amounts { TooLarge }
 import ./exchange { ExchangeRate }
+import ./incoterms { Incoterm, find_incoterm }
 import ./legs { Market }
 import ./quotes
 import ./report
@@ -14,14 +15,19 @@ import ./tariffs { Tariff }
 
 type TariffFiles = List<cli.File> where it.size > 0, "name at least one file of tariffs"
 
-// Prices a shipment's routings from carriers' tariffs, and ranks them.
+// Prices a shipment's routings from carriers' tariffs, ranks them, and splits each quote
+// between the seller and the buyer.
 data Options {
   shipment: cli.File,    // the cargo and its routings, as JSON
   tariffs: TariffFiles,  // lists of tariffs, as JSON
+  incoterms: cli.File,   // who pays what under each term, as CSV
+  term: Text?,           // use this term in place of the shipment's
   exchange: cli.File?,   // exchange rates, as CSV
 }
 
-Options is cli.Cli { shipment as "SHIPMENT", tariffs as "TARIFFS" }
+Options is cli.Cli {
+  shipment as "SHIPMENT", tariffs as "TARIFFS", term as "--term TERM"
+}
 
 data BadInput { message: Text }
 
@@ -44,16 +50,21 @@ fn read_csv<T: csv.Csv + Owned>(file: cli.File) -> List<T> {
 // Returns the report, and whether it has any quote.
 fn run(options: Options) -> (Text, Bool) {
   shipment = read_json<Shipment>(options.shipment)
+  rows = read_csv<Incoterm>(options.incoterms)
+  incoterm = find_incoterm(rows, options.term else shipment.incoterm) catch e {
+    fail BadInput { message: "{options.incoterms.text()}: {e}" }
+  }
+
   market = Market {
     tariffs: options.tariffs.flat_map(file => read_json<List<Tariff>>(file)),
     exchange: if options.exchange is some(file) { read_csv<ExchangeRate>(file) } else { [] },
   }
 
-  comparison = quotes.compare(shipment, market) catch TooLarge(e) {
+  comparison = quotes.compare(shipment, incoterm, market) catch TooLarge(e) {
     fail BadInput { message: "{e}" }
   }
 
-  (report.render(shipment, comparison), not comparison.ranked.is_empty())
+  (report.render(shipment, incoterm, comparison), not comparison.ranked.is_empty())
 }
 
 fn main() -> u8 {

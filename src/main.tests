@@ -1,17 +1,19 @@
 // These tests run the real main on a simulated machine, which has the files of examples/.
 import server/scenarios { CommandResult, run_command, write_file }
+import ./samples { incoterm_file }
 
 const shipment_file: Str = embed "../examples/shipment.json"
 const tariff_file: Str = embed "../examples/tariffs.json"
 const exchange_file: Str = embed "../examples/exchange.csv"
 const expected: Str = embed "../examples/quotes.txt"
-const arguments = "shipment.json tariffs.json --exchange exchange.csv"
+const arguments = "shipment.json tariffs.json --incoterms incoterms.csv --exchange exchange.csv"
 
 fn with_examples(scene: fn()) {
   files: [(Str, [u8])] = [
     ("shipment.json", shipment_file),
     ("tariffs.json", tariff_file),
     ("exchange.csv", exchange_file),
+    ("incoterms.csv", incoterm_file),
   ]
   scenarios.run(main, autostart: false, files: files, scene)
 }
@@ -23,6 +25,33 @@ fn refused(message: Str) -> CommandResult {
 test "the example is ranked and itemized" with scenarios {
   with_examples(() => {
     expect run_command(arguments) == CommandResult { stdout: expected }
+  })
+}
+
+// These shares were added up by hand, from the lines of the example's quote by sea.
+test "each term divides the same total differently" with scenarios {
+  (term, seller, buyer) = each(
+    ("EXW", "0.00", "443.86"),
+    ("FCA", "76.18", "367.68"),
+    ("FOB", "92.56", "351.30"),
+    ("CFR", "150.91", "292.95"),
+    ("DAP", "383.63", "60.23"),
+    ("DDP", "443.86", "0.00"),
+  )
+
+  with_examples(() => {
+    printed = run_command("{arguments} --term {term}").stdout
+    expect printed.contains("m³, {term}, in USD\n")
+    expect printed.contains("Total 443.86 USD: the seller pays {seller}, and the buyer {buyer}\n")
+  })
+}
+
+test "a term that the table doesn't settle is refused" with scenarios {
+  with_examples(() => {
+    expect run_command("{arguments} --term DDU") == refused("incoterms.csv: has no row for DDU")
+    write_file("incoterms.csv", incoterm_file.replace("FOB,seller", "FOB,"))
+    problem = "is empty, but must be one of the allowed values (seller, buyer), on line 5"
+    expect run_command(arguments) == refused("incoterms.csv: export_clearance: {problem}")
   })
 }
 

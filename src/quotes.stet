@@ -1,11 +1,12 @@
 // Quotes each routing, and ranks those that have a price.
-import ./amounts { Price, add }
 import ./cargo { Cargo, measure }
 import ./exchange { Currency }
+import ./incoterms { Incoterm }
 import ./legs { Market, NoRate, PricedLeg, price_leg }
+import ./shares { Shares, split }
 import ./shipments { Routing, Shipment }
 
-pub data Quote { routing: Routing, legs: List<PricedLeg>, total: Price }
+pub data Quote { routing: Routing, legs: List<PricedLeg>, shares: Shares }
 
 // `at` is the position of the leg in its routing.
 pub data Obstacle { at: Size, reason: NoRate }
@@ -17,44 +18,63 @@ pub data Comparison { cargo: Cargo, ranked: List<Quote>, unquotable: List<Unquot
 type Outcome = quoted(Quote) | unquotable(Unquotable)
 
 spec fn Quote.is_right(self, cargo: Cargo, currency: Currency, market: Market) -> Bool {
-  @legs.size == @routing.legs.size
-    and (every at in 0..@legs.size {
-      @legs[at].leg == @routing.legs[at] and @legs[at].is_right(cargo, currency, market)
-    })
-    and @total.units == @legs.sum(leg => leg.charges.sum(charge => charge.amount.units))
+  @legs.size == @routing.legs.size and every at, leg in @legs {
+    leg.is_in_place(@routing, at) and leg.is_right(cargo, currency, market)
+  }
 }
 
 // Tries every leg, so that the agent hears of each one that lacks a rate.
-fn quote(routing: Routing, cargo: Cargo, currency: Currency, market: Market) -> Outcome {
+fn quote(
+  routing: Routing,
+  cargo: Cargo,
+  currency: Currency,
+  incoterm: Incoterm,
+  market: Market,
+) -> Outcome {
   claim if succeeds {
     match result {
-      :quoted(quoted) => quoted.routing == routing and quoted.is_right(cargo, currency, market)
+      :quoted(quoted) => {
+        quoted.routing == routing
+          and quoted.is_right(cargo, currency, market)
+          and quoted.shares.is_split_of(quoted.legs, incoterm)
+      }
       :unquotable(refused) => refused.routing == routing and refused.obstacles.size > 0
     }
   }
 
-  var legs = List<PricedLeg>(), obstacles = List<Obstacle>(), total: Price = 0
-  for at, leg in routing.legs {
-    priced = price_leg(leg, cargo, currency, market) catch NoRate(reason) {
+  var legs = List<PricedLeg>(), obstacles = List<Obstacle>()
+  for at in 0..routing.legs.size {
+    invariant legs.size + obstacles.size == at
+    invariant every done in legs { done.is_right(cargo, currency, market) }
+    invariant if obstacles.is_empty() {
+      every i, done in legs { done.is_in_place(routing, i) }
+    }
+
+    priced = price_leg(routing, at, cargo, currency, market) catch NoRate(reason) {
       obstacles.push(Obstacle { at, reason })
       continue
     }
 
-    for charge in priced.charges { total = add(total, charge.amount) }
     legs.push(priced)
   }
 
   if not obstacles.is_empty() { return :unquotable(Unquotable { routing, obstacles }) }
-  :quoted(Quote { routing, legs, total })
+  shares = split(legs, incoterm)
+  :quoted(Quote { routing, legs, shares })
 }
 
-pub fn compare(shipment: Shipment, market: Market) -> Comparison {
+pub fn compare(shipment: Shipment, incoterm: Incoterm, market: Market) -> Comparison {
   claim if succeeds {
-    every quoted in result.ranked { quoted.is_right(result.cargo, shipment.currency, market) }
+    every quoted in result.ranked {
+      quoted.is_right(result.cargo, shipment.currency, market)
+        and quoted.shares.is_split_of(quoted.legs, incoterm)
+    }
   }
 
   claim if succeeds {
-    every i in 1..result.ranked.size { result.ranked[i - 1].total <= result.ranked[i].total }
+    every i in 1..result.ranked.size {
+      result.ranked[i - 1].shares.total <= result.ranked[i].shares.total
+    }
   }
 
   // Each routing is either ranked or reported, once.
@@ -69,12 +89,12 @@ pub fn compare(shipment: Shipment, market: Market) -> Comparison {
   cargo = measure(shipment.pieces)
   var ranked = List<Quote>(), unquotable = List<Unquotable>()
   for routing in shipment.routings {
-    match quote(routing, cargo, shipment.currency, market) {
+    match quote(routing, cargo, shipment.currency, incoterm, market) {
       :quoted(quoted) => ranked.push(quoted)
       :unquotable(refused) => unquotable.push(refused)
     }
   }
 
-  ranked.sort_by(quoted => quoted.total)
+  ranked.sort_by(quoted => quoted.shares.total)
   Comparison { cargo, ranked, unquotable }
 }

@@ -1,5 +1,5 @@
 import ./breaks { Break }
-import ./samples { crate, days, flat_tariff, flight, jan, truck }
+import ./samples { crate, days, flat_tariff, flight, incoterm, jan, truck }
 import ./shipments { Leg, Routings }
 import ./tariffs { Tariff }
 
@@ -22,11 +22,12 @@ fn january() -> List<Tariff> {
 }
 
 fn compare_crate(routings: Routings, tariffs: [Tariff] = january()) -> Comparison {
-  compare(Shipment { currency: "USD", pieces: [crate], routings }, Market { tariffs })
+  shipment = Shipment { incoterm: "CPT", currency: "USD", pieces: [crate], routings }
+  compare(shipment, incoterm("CPT"), Market { tariffs })
 }
 
 fn Comparison.totals(self) -> Text {
-  @ranked.map(quoted => "{quoted.routing.name} {quoted.total}").join(", ")
+  @ranked.map(quoted => "{quoted.routing.name} {quoted.shares.total}").join(", ")
 }
 
 test "each leg goes by its own factor, and by its own day" {

@@ -3,6 +3,7 @@ import printf
 import unicode
 import ./amounts { Kg, Money, Rate }
 import ./exchange { Currency }
+import ./incoterms { Incoterm }
 import ./legs { NoRate, PricedLeg }
 import ./quotes { Comparison, Quote, Unquotable }
 import ./shipments { Leg, Shipment }
@@ -44,7 +45,7 @@ fn surcharge_working(surcharge: Surcharge, levy: Levy) -> Text {
   }
 }
 
-fn charge_rows(priced: PricedLeg, currency: Currency) -> List<List<Text>> {
+fn charge_rows(priced: PricedLeg, currency: Currency, incoterm: Incoterm) -> List<List<Text>> {
   var workings: List<List<Text>> = [["Freight", freight_working(priced)]]
   for i, surcharge in priced.tariff.surcharges {
     workings.push([surcharge.name, surcharge_working(surcharge, priced.levies[i])])
@@ -58,7 +59,8 @@ fn charge_rows(priced: PricedLeg, currency: Currency) -> List<List<Text>> {
       "{money(charge.local)} {priced.tariff.currency}"
     }
 
-    rows.push(workings[i] + [local, "{money(charge.amount)} {currency}"])
+    payer = "{incoterm.payer(charge.cost).name} ({charge.cost.name.replace("_", " ")})"
+    rows.push(workings[i] + [local, money(charge.amount), payer])
   }
 
   rows
@@ -74,9 +76,9 @@ fn leg_terms(priced: PricedLeg, currency: Currency) -> Text {
   "{terms}\n    Volumetric {kg(priced.volumetric)}, chargeable {kg(priced.chargeable)}\n"
 }
 
-fn itemized(rank: Int, quote: Quote, currency: Currency) -> Text {
+fn itemized(rank: Int, quote: Quote, currency: Currency, incoterm: Incoterm) -> Text {
   // The charges of all the legs are one table, so that their columns line up.
-  rows = quote.legs.map(priced => charge_rows(priced, currency))
+  rows = quote.legs.map(priced => charge_rows(priced, currency, incoterm))
   table = unicode.format_table(rows.flat_map(of_leg => of_leg), [:left, :left, :right, :right])
   charges = table.lines()
 
@@ -87,7 +89,9 @@ fn itemized(rank: Int, quote: Quote, currency: Currency) -> Text {
     done += rows[at].size
   }
 
-  text + "  Total {money(quote.total)} {currency}\n"
+  shares = quote.shares
+  parties = "the seller pays {money(shares.seller)}, and the buyer {money(shares.buyer)}"
+  text + "  Total {money(shares.total)} {currency}: {parties}\n"
 }
 
 fn explain(reason: NoRate) -> Text {
@@ -111,24 +115,29 @@ fn refusal(refused: Unquotable) -> Text {
 
 fn ranking(ranked: [Quote]) -> Text {
   if ranked.is_empty() { return "No routing can be quoted.\n" }
-  var rows: List<List<Text>> = [["Rank", "Routing", "Total"]]
+  var rows: List<List<Text>> = [["Rank", "Routing", "Total", "Seller", "Buyer"]]
   for at, quote in ranked {
-    rows.push(["{at + 1}", quote.routing.name, money(quote.total)])
+    amounts = [quote.shares.total, quote.shares.seller, quote.shares.buyer]
+    rows.push(["{at + 1}", quote.routing.name] + amounts.map(amount => money(amount)))
   }
 
-  unicode.format_table(rows, [:right, :left, :right])
+  unicode.format_table(rows, [:right, :left, :right, :right, :right])
 }
 
-fn heading(shipment: Shipment, comparison: Comparison) -> Text {
+fn heading(shipment: Shipment, incoterm: Incoterm, comparison: Comparison) -> Text {
   routing = shipment.routings[0]
   volume = comparison.cargo.volume.text().without_trailing_zeros().with_commas()
   cargo = "{kg(comparison.cargo.weight)}, {volume} m³"
-  line("{routing.origin()} to {routing.destination()}: {cargo}, in {shipment.currency}")
+  terms = "{incoterm.term}, in {shipment.currency}"
+  line("{routing.origin()} to {routing.destination()}: {cargo}, {terms}")
 }
 
-pub fn render(shipment: Shipment, comparison: Comparison) -> Text {
-  var parts: List<Text> = [heading(shipment, comparison), ranking(comparison.ranked)]
-  for at, quote in comparison.ranked { parts.push(itemized(at + 1, quote, shipment.currency)) }
+pub fn render(shipment: Shipment, incoterm: Incoterm, comparison: Comparison) -> Text {
+  var parts: List<Text> = [heading(shipment, incoterm, comparison), ranking(comparison.ranked)]
+  for at, quote in comparison.ranked {
+    parts.push(itemized(at + 1, quote, shipment.currency, incoterm))
+  }
+
   for refused in comparison.unquotable { parts.push(refusal(refused)) }
   parts.join("\n")
 }

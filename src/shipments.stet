@@ -75,7 +75,7 @@ pub type Routings = List<Routing>
     are_distinct(it.map(routing => routing.name)), "must have different names",
     have_same_ends(it), "must all start at one place, and all end at one place"
 
-pub data Shipment { currency: Currency, pieces: Pieces, routings: Routings }
+pub data Shipment { incoterm: Name, currency: Currency, pieces: Pieces, routings: Routings }
 
 pub Leg is Json
 pub Routing is Json

@@ -12,7 +12,8 @@ fn routing(name: Str, legs: [Text]) -> Text {
 // Returns why a shipment with these routings is refused, or "accepted".
 fn verdict(routings: [Text]) -> Text {
   pieces = `[{"weight_kg": 1, "length_cm": 1, "width_cm": 1, "height_cm": 1}]`
-  text = "\{\"currency\": \"USD\", \"pieces\": {pieces}, \"routings\": [{routings.join(", ")}]}"
+  terms = `"incoterm": "FOB", "currency": "USD"`
+  text = "\{{terms}, \"pieces\": {pieces}, \"routings\": [{routings.join(", ")}]}"
   _ = json.decode_strict<Shipment>(text) catch e { return "{e.path}: {e.reason}" }
   "accepted"
 }

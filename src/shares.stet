@@ -1,0 +1,40 @@
+// Divides a quote between the seller and the buyer.
+import ./amounts { Price, add }
+import ./incoterms { Incoterm, Party }
+import ./legs { PricedLeg }
+
+pub type Shares { pub readonly total: Price, pub readonly seller: Price, pub readonly buyer: Price }
+  claim @seller + @buyer == @total
+
+spec fn owed(legs: [PricedLeg], incoterm: Incoterm, party: Party) -> Int {
+  legs.sum(leg => {
+    leg.charges.sum(charge => if incoterm.payer(charge.cost) == party {
+      charge.amount.units
+    } else {
+      0
+    })
+  })
+}
+
+pub spec fn Shares.is_split_of(self, legs: [PricedLeg], incoterm: Incoterm) -> Bool {
+  @total.units == legs.sum(leg => leg.charges.sum(charge => charge.amount.units))
+    and @seller.units == owed(legs, incoterm, :seller)
+    and @buyer.units == owed(legs, incoterm, :buyer)
+}
+
+// Each charge is already in whole cents and goes to one party, so nothing is rounded here.
+pub fn split(legs: [PricedLeg], incoterm: Incoterm) -> Shares {
+  claim if succeeds { result.is_split_of(legs, incoterm) }
+
+  var seller: Price = 0, buyer: Price = 0
+  for leg in legs {
+    for charge in leg.charges {
+      match incoterm.payer(charge.cost) {
+        :seller => seller = add(seller, charge.amount)
+        :buyer => buyer = add(buyer, charge.amount)
+      }
+    }
+  }
+
+  Shares { total: add(seller, buyer), seller, buyer }
+}
