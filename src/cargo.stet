@@ -40,11 +40,13 @@ spec fn Piece.exact_volume(self) -> Int {
   @count * @length_cm.units * @width_cm.units * @height_cm.units
 }
 
+pub spec fn Cargo.is_total_of(self, pieces: [Piece]) -> Bool {
+  @weight.units == pieces.sum(piece => piece.count * piece.weight_kg.units)
+    and @volume.units == pieces.sum(piece => piece.exact_volume())
+}
+
 pub fn measure(pieces: Pieces) -> Cargo {
-  claim if succeeds {
-    result.weight.units == pieces.sum(piece => piece.count * piece.weight_kg.units)
-      and result.volume.units == pieces.sum(piece => piece.exact_volume())
-  }
+  claim if succeeds { result.is_total_of(pieces) }
 
   var grams = 0, volume = 0
   for piece in pieces {

@@ -3,7 +3,7 @@ import ./amounts { Kg, PositiveKg, Price }
 import ./breaks { Freight }
 import ./cargo { Cargo }
 import ./exchange {
-  Currency, ExchangeRate, PositiveRatio, convert, converted_cents, find_rate, is_rate,
+  Currency, ExchangeRate, PositiveRatio, convert, converted_cents, find_rate, has_rate, is_rate,
 }
 import ./incoterms { Cost }
 import ./names { Name }
@@ -36,8 +36,37 @@ pub type NoRate =
   | surcharge(Name, Gap)
   | exchange(from: Currency, into: Currency, gap: Gap)
 
+// Whether the leg really lacks the rate that this names.
+pub spec fn NoRate.is_true(
+  self,
+  leg: Leg,
+  cargo: Cargo,
+  currency: Currency,
+  market: Market,
+) -> Bool {
+  day = leg.departs
+  if self is :tariff(_) {
+    return market.tariffs.count(tariff => tariff.applies(leg.lane, day)) != 1
+  }
+
+  any tariff in market.tariffs {
+    tariff.applies(leg.lane, day) and match self {
+      :tariff(_) => false
+      :weight(weight) => {
+        cargo.is_chargeable(weight.units, tariff.volumetric, tariff.round_up_to_kg)
+          and tariff.freight.is_best(none, weight)
+      }
+      :surcharge(name, _) => any surcharge in tariff.surcharges {
+        surcharge.name == name and not surcharge.is_known(day)
+      }
+      :exchange(_, _, _) => not has_rate(market.exchange, tariff.currency, currency, day)
+    }
+  }
+}
+
 spec fn PricedLeg.has_right_freight(self, cargo: Cargo, market: Market) -> Bool {
-  market.tariffs.has(@tariff)
+  market.tariffs.count(tariff => tariff.applies(@leg.lane, @leg.departs)) == 1
+    and market.tariffs.has(@tariff)
     and @tariff.applies(@leg.lane, @leg.departs)
     and cargo.is_chargeable(@chargeable.units, @tariff.volumetric, @tariff.round_up_to_kg)
     and @tariff.freight.is_best(@freight, @chargeable)
@@ -51,7 +80,8 @@ spec fn PricedLeg.has_right_levies(self, cargo: Cargo) -> Bool {
 }
 
 spec fn PricedLeg.has_right_charges(self, currency: Currency, market: Market) -> Bool {
-  is_rate(@ratio, market.exchange, @tariff.currency, currency, @leg.departs)
+  has_rate(market.exchange, @tariff.currency, currency, @leg.departs)
+    and is_rate(@ratio, market.exchange, @tariff.currency, currency, @leg.departs)
     and @charges.size == 1 + @levies.size
     and @charges[0].local == @freight.amount
     and (every i, levy in @levies { @charges[1 + i].local == levy.amount() })
@@ -85,6 +115,7 @@ pub fn price_leg(
   require at < routing.legs.size
   claim if succeeds { result.is_right(cargo, currency, market) }
   claim if succeeds { result.is_in_place(routing, at) }
+  claim if fails NoRate(reason) { reason.is_true(routing.legs[at], cargo, currency, market) }
 
   leg = routing.legs[at]
   tariff = find_tariff(market.tariffs, leg.lane, leg.departs) catch gap { fail NoRate.tariff(gap) }

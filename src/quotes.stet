@@ -23,6 +23,13 @@ spec fn Quote.is_right(self, cargo: Cargo, currency: Currency, market: Market) -
   }
 }
 
+spec fn Unquotable.is_right(self, cargo: Cargo, currency: Currency, market: Market) -> Bool {
+  @obstacles.size > 0 and every obstacle in @obstacles {
+    obstacle.at < @routing.legs.size
+      and obstacle.reason.is_true(@routing.legs[obstacle.at], cargo, currency, market)
+  }
+}
+
 // Tries every leg, so that the agent hears of each one that lacks a rate.
 fn quote(
   routing: Routing,
@@ -38,7 +45,8 @@ fn quote(
           and quoted.is_right(cargo, currency, market)
           and quoted.shares.is_split_of(quoted.legs, incoterm)
       }
-      :unquotable(refused) => refused.routing == routing and refused.obstacles.size > 0
+      :unquotable(refused) =>
+        refused.routing == routing and refused.is_right(cargo, currency, market)
     }
   }
 
@@ -64,6 +72,11 @@ fn quote(
 }
 
 pub fn compare(shipment: Shipment, incoterm: Incoterm, market: Market) -> Comparison {
+  claim if succeeds { result.cargo.is_total_of(shipment.pieces) }
+  claim if succeeds {
+    every refused in result.unquotable { refused.is_right(result.cargo, shipment.currency, market) }
+  }
+
   claim if succeeds {
     every quoted in result.ranked {
       quoted.is_right(result.cargo, shipment.currency, market)
