@@ -44,6 +44,8 @@ pub data Base { actual: PositiveKg, chargeable: PositiveKg, freight: Price }
 pub type Levy = charged(rate: Rate, amount: Price, is_minimum: Bool) | not_in_force(Gap)
 
 pub fn Levy.amount(self) -> Price {
+  claim if self is :charged(_, amount, _) { result == amount } else { result == 0 }
+
   match self {
     :charged(_, amount, _) => amount
     :not_in_force(_) => 0
