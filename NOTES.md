@@ -13,3 +13,16 @@
 4. A routing with a missing or expired rate is reported as unquotable, and is never ranked.
 5. No routing goes missing, and a dearer quote is never ranked above a cheaper one.
 6. The seller's and the buyer's shares add up to the total, to the cent, and each pays just what the Incoterm table says.
+
+## Other rules that a user would notice
+- The pieces are added up first, and then the total weight is compared with the total volume.
+- If two breaks cost the same after the minimum, the lighter is billed. A lighter break than the cargo's own is never used, and the last break has no upper limit.
+- Quotes with equal totals keep the shipment's order, and get consecutive ranks.
+- A routing's legs have to join up, depart in order, go through the stages in order, and include a main carriage. All routings have to share their two ends, and have different names. Anything else is a mistake in the input, and nothing is quoted.
+- `origin_terminal` and `loading` count as such only on the first main-carriage leg, `destination_terminal` only on the last, and `unloading` only on the routing's last leg. Elsewhere they go with their leg's stage, so an FOB seller doesn't pay for handling at a transshipment port.
+- A term's named place is given by the legs' stages. Any term may be used with any mode, even FOB by air.
+- A percentage surcharge is a share of the freight after its minimum, and not of other surcharges. No rate can be negative, and a tariff can't have two surcharges with one name.
+- An exchange rate is never inverted or chained. Every currency is kept to two decimal places, even the yen.
+- Lengths and minimums may have 2 decimal places, weights and densities 3, rates 4 and exchange rates 10. More are refused, not rounded.
+- An amount that doesn't fit in 64 bits, such as a volume above some 9 million m³, stops the whole run as a mistake in the input.
+- An unknown field in a JSON file is refused. An extra column in a CSV file is ignored.
