@@ -94,6 +94,7 @@ pub fn Scale.freight(self, weight: PositiveKg) -> Freight? {
 
   var best: Freight? = none
   for at, step in @breaks {
+    // `best` is the cheapest of the breaks that have been tried.
     invariant @is_best_of(at, best, weight)
 
     is_outgrown = @breaks.get(at + 1) is some(next) and next.from_kg <= weight

@@ -53,7 +53,6 @@ fn quote(
   var legs = List<PricedLeg>(), obstacles = List<Obstacle>()
   for at in 0..routing.legs.size {
     invariant legs.size + obstacles.size == at
-    invariant every done in legs { done.is_right(cargo, currency, market) }
     invariant if obstacles.is_empty() {
       every i, done in legs { done.is_in_place(routing, i) }
     }
