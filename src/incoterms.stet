@@ -34,6 +34,20 @@ pub data Incoterm {
 pub Incoterm is csv.Csv
 
 pub fn Incoterm.payer(self, cost: Cost) -> Party {
+  claim result
+    == [
+      @export_clearance,
+      @pre_carriage,
+      @origin_terminal,
+      @loading,
+      @main_carriage,
+      @insurance,
+      @destination_terminal,
+      @import_clearance,
+      @on_carriage,
+      @unloading,
+    ][Int(cost)]
+
   match cost {
     :export_clearance => @export_clearance
     :pre_carriage => @pre_carriage

@@ -1,6 +1,8 @@
 import ./breaks { Break }
+import ./incoterms { Cost }
 import ./samples { crate, days, flat_tariff, flight, incoterm, jan, truck }
 import ./shipments { Leg, Routings }
+import ./surcharges { DatedRate, Surcharge }
 import ./tariffs { Tariff }
 
 fn fly_and_drive(name: Str, fly: Int, drive: Int) -> Routing {
@@ -68,4 +70,26 @@ test "a weight that no break covers is a missing rate" {
   comparison = compare_crate([fly_and_drive("a", 1, 2)], tariffs)
   expect comparison.ranked.is_empty()
   expect comparison.unquotable[0].obstacles == [Obstacle { at: 0, reason: :weight(100) }]
+}
+
+// What the seller and the buyer pay for one flight, whose freight is 400, with a fee of 30.
+fn port_to_port(term: Str, covers: Cost) -> Text {
+  fee = Surcharge { name: "Fee", basis: :per_shipment, covers, rates: [DatedRate { rate: 30 }] }
+  tariff = Tariff { ..flat_tariff(flight, days(1, 10), 4), surcharges: [fee] }
+  legs: List<Leg> = [Leg { lane: flight, departs: jan(1), stage: :main_carriage }]
+  routings: Routings = [Routing { name: "a", legs }]
+  shipment = Shipment { incoterm: term, currency: "USD", pieces: [crate], routings }
+  shares = compare(shipment, incoterm(term), Market { tariffs: [tariff] }).ranked[0].shares
+  "{shares.seller} and {shares.buyer}"
+}
+
+test port_to_port {
+  "CFR", :destination_terminal => "400.00 and 30.00"
+  "DAP", :destination_terminal => "430.00 and 0.00"
+  "DAP", :unloading            => "400.00 and 30.00"
+  "DPU", :unloading            => "430.00 and 0.00"
+  "FOB", :pre_carriage         => "30.00 and 400.00"
+  "CFR", :on_carriage          => "400.00 and 30.00"
+  "CFR", :insurance            => "400.00 and 30.00"
+  "CIF", :insurance            => "430.00 and 0.00"
 }

@@ -14,6 +14,8 @@ pub table Stage | cost: Cost {
   on_carriage   | :on_carriage
 }
 
+claim every stage: Stage { stage.cost.name == stage.name }
+
 pub data Leg { lane: Lane, departs: Date, stage: Stage }
 
 pub type Legs = List<Leg>
@@ -31,13 +33,30 @@ pub data Routing { name: Name, legs: Legs }
 pub fn Routing.origin(self) -> Str { @legs[0].lane.from }
 pub fn Routing.destination(self) -> Str { @legs[@legs.size - 1].lane.to }
 
+// Whether a cost can arise on the leg at `at`. The main carriage has one origin and one
+// destination, and the cargo is delivered once.
+spec fn Routing.is_place_for(self, at: Size, cost: Cost) -> Bool {
+  is_main = at < @legs.size and @legs[at].stage == :main_carriage
+  match cost {
+    :origin_terminal | :loading => is_main and every i in 0..at { @legs[i].stage == :pre_carriage }
+    :destination_terminal => {
+      is_main and every i in at + 1..@legs.size { @legs[i].stage == :on_carriage }
+    }
+    :unloading => at == @legs.size - 1
+    else => true
+  }
+}
+
 // The cost that a charge on the leg at `at` comes under, if its tariff says that it `covers` one.
 // A tariff can't know where its lane falls in a routing. The handling at a port where the cargo
 // changes ships is part of the main carriage, though each tariff calls that port an end.
 pub fn Routing.cost_of(self, at: Size, covers: Cost?) -> Cost {
   require at < @legs.size
 
-  // The main carriage has one origin and one destination, and the cargo is delivered once.
+  claim result
+    == if covers is some(named) and @is_place_for(at, named) { named } else { @legs[at].stage.cost }
+
+  // Nobody pays for handling at a port or a door that isn't theirs.
   claim if result is :origin_terminal | :loading {
     @legs[at].stage == :main_carriage and every i in 0..at { @legs[i].stage != :main_carriage }
   }
@@ -61,6 +80,11 @@ pub fn Routing.cost_of(self, at: Size, covers: Cost?) -> Cost {
   }
 
   if is_in_place { cost } else { stage.cost }
+}
+
+// No column of the Incoterm table is ignored, whatever stages a routing has or lacks.
+pub proof fn every_cost_has_a_place(routing: Routing, cost: Cost) {
+  claim any at in 0..routing.legs.size { routing.cost_of(at, cost) == cost }
 }
 
 // A routing that stopped short of the others would win the ranking unfairly.

@@ -46,16 +46,13 @@ test "the stages have to be in order, around a main carriage" {
     == "routings[0].legs: must have a main_carriage leg"
 }
 
-// The cost that such a charge would come under on each leg, where the cargo changes ships once.
-fn costs_by_leg(covers: Cost?) -> List<Cost> {
-  stages: List<Stage> = [:pre_carriage, :main_carriage, :main_carriage, :on_carriage]
-  lane = Lane { ..flight, to: flight.from }
-  transshipped = Routing {
-    name: "x",
-    legs: stages.map(stage => Leg { lane, departs: jan(1), stage }),
-  }
+const transshipped: List<Stage> = [:pre_carriage, :main_carriage, :main_carriage, :on_carriage]
 
-  List.filled_by(4, at => transshipped.cost_of(at, covers))
+// The cost that such a charge would come under on each leg.
+fn costs_by_leg(covers: Cost?, stages: [Stage] = transshipped) -> List<Cost> {
+  lane = Lane { ..flight, to: flight.from }
+  journey = Routing { name: "x", legs: stages.map(stage => Leg { lane, departs: jan(1), stage }) }
+  List.filled_by(stages.size, at => journey.cost_of(at, covers))
 }
 
 test "a plain charge goes with its leg" {
@@ -73,4 +70,25 @@ test "handling is a terminal's cost only at the ends of the main carriage" {
 test "customs and insurance are what they say on any leg" {
   cost = each(Cost.export_clearance, Cost.import_clearance, Cost.insurance)
   expect costs_by_leg(cost) == [cost, cost, cost, cost]
+}
+
+test "a charge for another stage's carriage is what it says on any leg" {
+  cost = each(Cost.pre_carriage, Cost.main_carriage, Cost.on_carriage)
+  expect costs_by_leg(cost) == [cost, cost, cost, cost]
+}
+
+test "from port to port, the one leg has every cost" {
+  cost = each(Cost.all)
+  expect costs_by_leg(cost, [:main_carriage]) == [cost]
+}
+
+test "a routing that ends with its main carriage has a terminal and unloading there" {
+  cost = each(Cost.destination_terminal, Cost.unloading)
+  expect costs_by_leg(cost, [:pre_carriage, :main_carriage, :main_carriage])
+    == [:pre_carriage, :main_carriage, cost]
+}
+
+test "the cargo is unloaded once, after the last of its trucks" {
+  expect costs_by_leg(:unloading, [:main_carriage, :on_carriage, :on_carriage])
+    == [:main_carriage, :on_carriage, :unloading]
 }
