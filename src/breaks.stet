@@ -69,6 +69,10 @@ pub spec fn Scale.is_best(self, best: Freight?, weight: PositiveKg) -> Bool {
   @is_best_of(@breaks.size, best, weight)
 }
 
+pub spec fn Scale.has_rate_for(self, grams: Int) -> Bool {
+  any step in @breaks { @allow_heavier_break or step.from_kg.units <= grams }
+}
+
 fn Scale.freight_at(self, step: Break, weight: PositiveKg) -> Freight {
   billed = max(weight, step.from_kg)
   by_weight = price_by_weight(billed, step.rate, @per)
@@ -83,6 +87,7 @@ fn Scale.freight_at(self, step: Break, weight: PositiveKg) -> Freight {
 // Returns none if no break has a rate for this weight. Of two that cost the same, the lighter wins.
 pub fn Scale.freight(self, weight: PositiveKg) -> Freight? {
   claim if succeeds { @is_best(result, weight) }
+  claim if succeeds { (result is not none) == @has_rate_for(weight.units) }
 
   // The carrier is never paid for less than it carries, and the shipper is never billed for more
   // unless the tariff allows it.
@@ -96,6 +101,11 @@ pub fn Scale.freight(self, weight: PositiveKg) -> Freight? {
   for at, step in @breaks {
     // `best` is the cheapest of the breaks that have been tried.
     invariant @is_best_of(at, best, weight)
+
+    // A break that the weight has reached is only passed over for the next, if it's reached too.
+    invariant if best is none and (any i in 0..at { @breaks[i].from_kg <= weight }) {
+      at < @breaks.size and @breaks[at].from_kg <= weight
+    }
 
     is_outgrown = @breaks.get(at + 1) is some(next) and next.from_kg <= weight
     is_heavier = step.from_kg > weight

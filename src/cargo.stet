@@ -93,9 +93,20 @@ pub spec fn Cargo.is_chargeable(self, grams: Int, factor: Factor, step: Positive
     and (lighter < @weight.units or not covers_volume(lighter, @volume, factor))
 }
 
+// The chargeable weight, however large it is.
+pub spec fn Cargo.chargeable_grams(self, factor: Factor, step: PositiveKg) -> Int {
+  volumetric = match factor {
+    :cm3_per_kg(divisor) => @volume.units.ceil_div(divisor * 1000)
+    :kg_per_m3(density) => (@volume.units * density.units).ceil_div(1_000_000_000_000)
+  }
+
+  max(@weight.units, volumetric).ceil_div(step.units) * step.units
+}
+
 // The greater of the actual and the volumetric weight, rounded up to a multiple of `step`.
 pub fn Cargo.chargeable_weight(self, factor: Factor, step: PositiveKg) -> PositiveKg {
   claim if succeeds { @is_chargeable(result.units, factor, step) }
+  claim if succeeds { result.units == @chargeable_grams(factor, step) }
 
   greater = max(@weight, @volumetric_weight(factor))
   Kg.units(times(greater.units.ceil_div(step.units), step.units))

@@ -29,6 +29,20 @@ pub data PricedLeg {
   charges: List<Charge>,  // the freight's, and then each levy's
 }
 
+// Whether just one tariff is in force for the leg, with all that's needed to price it.
+pub spec fn has_every_rate(leg: Leg, cargo: Cargo, currency: Currency, market: Market) -> Bool {
+  day = leg.departs
+  market.tariffs.count(tariff => tariff.applies(leg.lane, day)) == 1
+    and any tariff in market.tariffs {
+      tariff.applies(leg.lane, day)
+        and has_rate(market.exchange, tariff.currency, currency, day)
+        and tariff.freight.has_rate_for(
+          cargo.chargeable_grams(tariff.volumetric, tariff.round_up_to_kg)
+        )
+        and every surcharge in tariff.surcharges { surcharge.is_known(day) }
+    }
+}
+
 // Why a leg has no price.
 pub type NoRate =
   | tariff(Gap)
@@ -116,6 +130,10 @@ pub fn price_leg(
   claim if succeeds { result.is_right(cargo, currency, market) }
   claim if succeeds { result.is_in_place(routing, at) }
   claim if fails NoRate(reason) { reason.is_true(routing.legs[at], cargo, currency, market) }
+  claim if succeeds { has_every_rate(routing.legs[at], cargo, currency, market) }
+  claim if fails NoRate(_) {
+    not has_every_rate(routing.legs[at], cargo, currency, market)
+  }
 
   leg = routing.legs[at]
   tariff = find_tariff(market.tariffs, leg.lane, leg.departs) catch gap { fail NoRate.tariff(gap) }

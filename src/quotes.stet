@@ -2,9 +2,9 @@
 import ./cargo { Cargo, measure }
 import ./exchange { Currency }
 import ./incoterms { Incoterm }
-import ./legs { Market, NoRate, PricedLeg, price_leg }
+import ./legs { Market, NoRate, PricedLeg, has_every_rate, price_leg }
 import ./shares { Shares, split }
-import ./shipments { Routing, Shipment }
+import ./shipments { Leg, Routing, Shipment }
 
 pub data Quote { routing: Routing, legs: List<PricedLeg>, shares: Shares }
 
@@ -19,15 +19,37 @@ type Outcome = quoted(Quote) | unquotable(Unquotable)
 
 spec fn Quote.is_right(self, cargo: Cargo, currency: Currency, market: Market) -> Bool {
   @legs.size == @routing.legs.size and every at, leg in @legs {
-    leg.is_in_place(@routing, at) and leg.is_right(cargo, currency, market)
+    leg.is_in_place(@routing, at)
+      and leg.is_right(cargo, currency, market)
+      and has_every_rate(@routing.legs[at], cargo, currency, market)
   }
 }
 
-spec fn Unquotable.is_right(self, cargo: Cargo, currency: Currency, market: Market) -> Bool {
-  @obstacles.size > 0 and every obstacle in @obstacles {
-    obstacle.at < @routing.legs.size
-      and obstacle.reason.is_true(@routing.legs[obstacle.at], cargo, currency, market)
+// Whether each of these legs that lacks a rate has one true reason, in order, and no other has any.
+spec fn are_obstacles_of(
+  obstacles: [Obstacle],
+  legs: [Leg],
+  cargo: Cargo,
+  currency: Currency,
+  market: Market,
+) -> Bool {
+  are_true = every obstacle in obstacles {
+    obstacle.at < legs.size
+      and not has_every_rate(legs[obstacle.at], cargo, currency, market)
+      and obstacle.reason.is_true(legs[obstacle.at], cargo, currency, market)
   }
+
+  are_complete = every at, leg in legs {
+    has_every_rate(leg, cargo, currency, market) or any obstacle in obstacles { obstacle.at == at }
+  }
+
+  are_true
+    and are_complete
+    and every i in 1..obstacles.size { obstacles[i - 1].at < obstacles[i].at }
+}
+
+spec fn Unquotable.is_right(self, cargo: Cargo, currency: Currency, market: Market) -> Bool {
+  @obstacles.size > 0 and are_obstacles_of(@obstacles, @routing.legs, cargo, currency, market)
 }
 
 // Tries every leg, so that the agent hears of each one that lacks a rate.
@@ -53,6 +75,7 @@ fn quote(
   var legs = List<PricedLeg>(), obstacles = List<Obstacle>()
   for at in 0..routing.legs.size {
     invariant legs.size + obstacles.size == at
+    invariant are_obstacles_of(obstacles, routing.legs[..at], cargo, currency, market)
     invariant if obstacles.is_empty() {
       every i, done in legs { done.is_in_place(routing, i) }
     }

@@ -1,9 +1,9 @@
 import ./breaks { Break }
 import ./incoterms { Cost }
 import ./samples { crate, days, flat_tariff, flight, incoterm, jan, truck }
-import ./shipments { Leg, Routings }
+import ./shipments { Routings }
 import ./surcharges { DatedRate, Surcharge }
-import ./tariffs { Tariff }
+import ./tariffs { Lane, Tariff }
 
 fn fly_and_drive(name: Str, fly: Int, drive: Int) -> Routing {
   legs: List<Leg> = [
@@ -70,6 +70,26 @@ test "a weight that no break covers is a missing rate" {
   comparison = compare_crate([fly_and_drive("a", 1, 2)], tariffs)
   expect comparison.ranked.is_empty()
   expect comparison.unquotable[0].obstacles == [Obstacle { at: 0, reason: :weight(100) }]
+}
+
+test "each leg that lacks a rate has its own reason, and the others have none" {
+  var tariffs = january()
+  tariffs[0].freight.breaks = []
+  tariffs[3].currency = "EUR"
+  circuit = Lane { ..flight, from: flight.to }
+  tariffs.push(flat_tariff(circuit, days(1, 5), 1))
+  legs: List<Leg> = [
+    Leg { lane: flight, departs: jan(1), stage: :main_carriage },
+    Leg { lane: circuit, departs: jan(5), stage: :main_carriage },
+    Leg { lane: circuit, departs: jan(6), stage: :main_carriage },
+    Leg { lane: truck, departs: jan(11), stage: :on_carriage },
+  ]
+
+  expect compare_crate([Routing { name: "a", legs }], tariffs).unquotable[0].obstacles == [
+    Obstacle { at: 0, reason: :weight(100) },
+    Obstacle { at: 2, reason: :tariff(:expired(jan(5))) },
+    Obstacle { at: 3, reason: :exchange("EUR", "USD", :missing) },
+  ]
 }
 
 // What the seller and the buyer pay for one flight, whose freight is 400, with a fee of 30.

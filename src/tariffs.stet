@@ -35,6 +35,11 @@ pub spec fn Tariff.applies(self, lane: Lane, day: Date) -> Bool {
 pub fn find_tariff(tariffs: [Tariff], lane: Lane, day: Date) -> Tariff {
   claim succeeds == (tariffs.count(tariff => tariff.applies(lane, day)) == 1)
   claim if succeeds { tariffs.has(result) and result.applies(lane, day) }
+  claim if succeeds {
+    every tariff in tariffs {
+      if tariff.applies(lane, day) { tariff == result }
+    }
+  }
 
   versions = tariffs.filter(tariff => tariff.lane == lane)
   match find_in_force(versions.map(tariff => tariff.valid), day) {
