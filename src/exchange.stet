@@ -2,7 +2,7 @@
 import csv
 import time { Date }
 import ./amounts { Price, nearest, round_cents }
-import ./periods { Period, find_in_force }
+import ./periods { Gap, Period, find_in_force }
 
 pub type Currency = Text
   where it.size == 3 and it.bytes.all(letter => letter is 'A'..='Z'),
@@ -41,6 +41,11 @@ pub spec fn is_rate(
   any row in rates { row.applies(currency, into, day) and row.rate == ratio }
 }
 
+pub spec fn rate_periods(rates: [ExchangeRate], currency: Currency, into: Currency) -> [Period] {
+  rows = rates.filter(row => row.currency == currency and row.into == into)
+  rows.map(row => Period { from: row.valid_from, to: row.valid_to })
+}
+
 // A rate is never inverted or chained, since that would make up a price that nobody gave.
 pub fn find_rate(
   rates: [ExchangeRate],
@@ -50,6 +55,7 @@ pub fn find_rate(
 ) -> PositiveRatio {
   claim succeeds == has_rate(rates, currency, into, day)
   claim if succeeds { is_rate(result, rates, currency, into, day) }
+  claim if fails Gap(gap) { gap.is_true(rate_periods(rates, currency, into), day) }
 
   if currency == into { return 1 }
   rows = rates.filter(row => row.currency == currency and row.into == into)

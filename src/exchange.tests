@@ -1,4 +1,3 @@
-import ./periods { Gap }
 import ./samples { jan }
 
 fn euro_rates() -> List<ExchangeRate> {

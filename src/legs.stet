@@ -4,13 +4,14 @@ import ./breaks { Freight }
 import ./cargo { Cargo }
 import ./exchange {
   Currency, ExchangeRate, PositiveRatio, convert, converted_cents, find_rate, has_rate, is_rate,
+  rate_periods,
 }
 import ./incoterms { Cost }
 import ./names { Name }
 import ./periods { Gap }
 import ./shipments { Leg, Routing }
 import ./surcharges { Base, Levy, NoSurchargeRate }
-import ./tariffs { Tariff, find_tariff }
+import ./tariffs { Tariff, find_tariff, tariff_periods }
 
 // All the rates that the agent has.
 pub data Market { tariffs: List<Tariff>, exchange: List<ExchangeRate> = [] }
@@ -50,7 +51,7 @@ pub type NoRate =
   | surcharge(Name, Gap)
   | exchange(from: Currency, into: Currency, gap: Gap)
 
-// Whether the leg really lacks the rate that this names.
+// Whether the leg really lacks the rate that this names, in the way that it says.
 pub spec fn NoRate.is_true(
   self,
   leg: Leg,
@@ -59,8 +60,9 @@ pub spec fn NoRate.is_true(
   market: Market,
 ) -> Bool {
   day = leg.departs
-  if self is :tariff(_) {
+  if self is :tariff(gap) {
     return market.tariffs.count(tariff => tariff.applies(leg.lane, day)) != 1
+      and gap.is_true(tariff_periods(market.tariffs, leg.lane), day)
   }
 
   any tariff in market.tariffs {
@@ -70,10 +72,17 @@ pub spec fn NoRate.is_true(
         cargo.is_chargeable(weight.units, tariff.volumetric, tariff.round_up_to_kg)
           and tariff.freight.is_best(none, weight)
       }
-      :surcharge(name, _) => any surcharge in tariff.surcharges {
-        surcharge.name == name and not surcharge.is_known(day)
+      :surcharge(name, gap) => any surcharge in tariff.surcharges {
+        surcharge.name == name
+          and not surcharge.is_known(day)
+          and gap.is_true(surcharge.periods(), day)
       }
-      :exchange(_, _, _) => not has_rate(market.exchange, tariff.currency, currency, day)
+      :exchange(from, into, gap) => {
+        from == tariff.currency
+          and into == currency
+          and not has_rate(market.exchange, from, into, day)
+          and gap.is_true(rate_periods(market.exchange, from, into), day)
+      }
     }
   }
 }

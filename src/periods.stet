@@ -17,6 +17,24 @@ pub fn Period.has(self, day: Date) -> Bool {
 // Why there's no rate to use on a day.
 pub type Gap = missing | expired(last_day: Date) | not_yet(first_day: Date) | conflict
 
+// Whether this is why none of the periods can be used. In a hole between two, a rate has expired.
+pub spec fn Gap.is_true(self, periods: [Period], day: Date) -> Bool {
+  match self {
+    :missing => periods.size == 0
+    :expired(last_day) => {
+      last_day < day
+        and (any period in periods { period.to == last_day })
+        and every period in periods { period.to <= last_day or day < period.from }
+    }
+    :not_yet(first_day) => {
+      day < first_day
+        and (any period in periods { period.from == first_day })
+        and every period in periods { first_day <= period.from }
+    }
+    :conflict => periods.count(period => period.has(day)) > 1
+  }
+}
+
 // Completes a sentence that starts with the name of a rate.
 pub fn Gap.describe(self) -> Text {
   match self {
@@ -38,6 +56,8 @@ pub fn find_in_force(periods: [Period], day: Date) -> Lookup {
     :gap(:conflict) => periods.count(period => period.has(day)) > 1
     :gap(_) => every period in periods { not period.has(day) }
   }
+
+  claim if result is :gap(gap) { gap.is_true(periods, day) }
 
   if periods.find_where(period => period.has(day)) is some(at) {
     is_shared = periods[at + 1..].any(period => period.has(day))

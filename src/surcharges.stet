@@ -82,19 +82,23 @@ pub spec fn Surcharge.is_known(self, day: Date) -> Bool {
   in_force == 1 or (in_force == 0 and not @required)
 }
 
+pub spec fn Surcharge.periods(self) -> [Period] { @rates.map(dated => dated.valid) }
+
 pub spec fn Surcharge.is_due(self, levy: Levy, day: Date, base: Base) -> Bool {
   match levy {
     :charged(rate, amount, _) => {
       (any dated in @rates { dated.valid.has(day) and dated.rate == rate })
         and amount.units == max(@minimum.units, exact_cents(@basis, rate, base))
     }
-    :not_in_force(_) => every dated in @rates { not dated.valid.has(day) }
+    :not_in_force(gap) => {
+      gap.is_true(@periods(), day) and every dated in @rates { not dated.valid.has(day) }
+    }
   }
 }
 
 pub fn Surcharge.levy(self, day: Date, base: Base) -> Levy {
   claim if succeeds { @is_known(day) and @is_due(result, day, base) }
-  claim if fails NoSurchargeRate(_) { not @is_known(day) }
+  claim if fails NoSurchargeRate(e) { not @is_known(day) and e.gap.is_true(@periods(), day) }
 
   match find_in_force(@rates.map(dated => dated.valid), day) {
     :at(at) => {

@@ -31,6 +31,10 @@ pub spec fn Tariff.applies(self, lane: Lane, day: Date) -> Bool {
   @lane == lane and @valid.from <= day <= @valid.to
 }
 
+pub spec fn tariff_periods(tariffs: [Tariff], lane: Lane) -> [Period] {
+  tariffs.filter(tariff => tariff.lane == lane).map(tariff => tariff.valid)
+}
+
 // Fails unless just one tariff is in force on that lane and day.
 pub fn find_tariff(tariffs: [Tariff], lane: Lane, day: Date) -> Tariff {
   claim succeeds == (tariffs.count(tariff => tariff.applies(lane, day)) == 1)
@@ -40,6 +44,8 @@ pub fn find_tariff(tariffs: [Tariff], lane: Lane, day: Date) -> Tariff {
       if tariff.applies(lane, day) { tariff == result }
     }
   }
+
+  claim if fails Gap(gap) { gap.is_true(tariff_periods(tariffs, lane), day) }
 
   versions = tariffs.filter(tariff => tariff.lane == lane)
   match find_in_force(versions.map(tariff => tariff.valid), day) {
