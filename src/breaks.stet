@@ -27,7 +27,13 @@ pub Unit is Json { hundred_kg as "100kg" }
 pub data Freight { billed: PositiveKg, rate: Rate, amount: Price, is_minimum: Bool }
 
 pub spec fn cents_by_weight(grams: Int, rate: Rate, per: Unit) -> Int {
-  nearest(grams * rate.units, per.kilos * 100_000)
+  grams_priced = match per {
+    :kg => 1000
+    :hundred_kg => 100_000
+    :tonne => 1_000_000
+  }
+
+  nearest(grams * rate.units, grams_priced * 100)
 }
 
 pub fn price_by_weight(weight: PositiveKg, rate: Rate, per: Unit) -> Price {
@@ -50,7 +56,7 @@ pub spec fn Scale.cents_at(self, step: Break, weight: PositiveKg) -> Int {
 }
 
 // Whether, of the first `count` breaks, this is the freight at one that's allowed, and no allowed
-// one costs less. It has to be none just when none of them is allowed.
+// one costs less, or as much at a lighter weight. It has to be none just when none is allowed.
 spec fn Scale.is_best_of(self, count: Int, best: Freight?, weight: PositiveKg) -> Bool {
   freight = best else return every at in 0..count { not @allows(at, weight) }
   is_offered = any at in 0..count {
@@ -60,8 +66,13 @@ spec fn Scale.is_best_of(self, count: Int, best: Freight?, weight: PositiveKg) -
       and freight.amount.units == @cents_at(@breaks[at], weight)
   }
 
-  is_offered and every at in 0..count {
-    if @allows(at, weight) { freight.amount.units <= @cents_at(@breaks[at], weight) }
+  by_weight = cents_by_weight(freight.billed.units, freight.rate, @per)
+  is_offered and freight.is_minimum == (by_weight < @minimum.units) and every at in 0..count {
+    if @allows(at, weight) {
+      cents = @cents_at(@breaks[at], weight)
+      freight.amount.units < cents
+        or (freight.amount.units == cents and freight.billed <= max(weight, @breaks[at].from_kg))
+    }
   }
 }
 
@@ -101,6 +112,9 @@ pub fn Scale.freight(self, weight: PositiveKg) -> Freight? {
   for at, step in @breaks {
     // `best` is the cheapest of the breaks that have been tried.
     invariant @is_best_of(at, best, weight)
+    invariant if best is some(so_far) and at < @breaks.size {
+      so_far.billed <= max(weight, @breaks[at].from_kg)
+    }
 
     // A break that the weight has reached is only passed over for the next, if it's reached too.
     invariant if best is none and (any i in 0..at { @breaks[i].from_kg <= weight }) {

@@ -67,12 +67,13 @@ pub spec fn covers_volume(grams: Int, volume: Volume, factor: Factor) -> Bool {
   }
 }
 
+pub spec fn Cargo.is_volumetric(self, grams: Int, factor: Factor) -> Bool {
+  covers_volume(grams, @volume, factor) and not covers_volume(grams - 1, @volume, factor)
+}
+
 // The volume as a weight, rounded up to a gram.
 pub fn Cargo.volumetric_weight(self, factor: Factor) -> Kg {
-  claim if succeeds {
-    covers_volume(result.units, @volume, factor)
-      and not covers_volume(result.units - 1, @volume, factor)
-  }
+  claim if succeeds { @is_volumetric(result.units, factor) }
 
   grams = match factor {
     :cm3_per_kg(divisor) => @volume.units.ceil_div(times(divisor, 1000))

@@ -91,6 +91,7 @@ spec fn PricedLeg.has_right_freight(self, cargo: Cargo, market: Market) -> Bool 
   market.tariffs.count(tariff => tariff.applies(@leg.lane, @leg.departs)) == 1
     and market.tariffs.has(@tariff)
     and @tariff.applies(@leg.lane, @leg.departs)
+    and cargo.is_volumetric(@volumetric.units, @tariff.volumetric)
     and cargo.is_chargeable(@chargeable.units, @tariff.volumetric, @tariff.round_up_to_kg)
     and @tariff.freight.is_best(@freight, @chargeable)
 }

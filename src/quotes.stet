@@ -93,6 +93,10 @@ fn quote(
   :quoted(Quote { routing, legs, shares })
 }
 
+spec fn is_listed_before(first: Routing, second: Routing, routings: [Routing]) -> Bool {
+  any at, routing in routings { routing == second and routings[..at].has(first) }
+}
+
 pub fn compare(shipment: Shipment, incoterm: Incoterm, market: Market) -> Comparison {
   claim if succeeds { result.cargo.is_total_of(shipment.pieces) }
   claim if succeeds {
@@ -112,6 +116,14 @@ pub fn compare(shipment: Shipment, incoterm: Incoterm, market: Market) -> Compar
     }
   }
 
+  claim if succeeds {
+    every i in 1..result.ranked.size {
+      if result.ranked[i - 1].shares.total == result.ranked[i].shares.total {
+        is_listed_before(result.ranked[i - 1].routing, result.ranked[i].routing, shipment.routings)
+      }
+    }
+  }
+
   // Each routing is either ranked or reported, once.
   claim if succeeds {
     every routing: Routing {
@@ -123,7 +135,14 @@ pub fn compare(shipment: Shipment, incoterm: Incoterm, market: Market) -> Compar
 
   cargo = measure(shipment.pieces)
   var ranked = List<Quote>(), unquotable = List<Unquotable>()
-  for routing in shipment.routings {
+  for at, routing in shipment.routings {
+    invariant every quoted in ranked { shipment.routings[..at].has(quoted.routing) }
+    invariant every j in 0..ranked.size {
+      every i in 0..j {
+        is_listed_before(ranked[i].routing, ranked[j].routing, shipment.routings)
+      }
+    }
+
     match quote(routing, cargo, shipment.currency, incoterm, market) {
       :quoted(quoted) => ranked.push(quoted)
       :unquotable(refused) => unquotable.push(refused)

@@ -86,9 +86,10 @@ pub spec fn Surcharge.periods(self) -> [Period] { @rates.map(dated => dated.vali
 
 pub spec fn Surcharge.is_due(self, levy: Levy, day: Date, base: Base) -> Bool {
   match levy {
-    :charged(rate, amount, _) => {
+    :charged(rate, amount, is_minimum) => {
       (any dated in @rates { dated.valid.has(day) and dated.rate == rate })
         and amount.units == max(@minimum.units, exact_cents(@basis, rate, base))
+        and is_minimum == (exact_cents(@basis, rate, base) < @minimum.units)
     }
     :not_in_force(gap) => {
       gap.is_true(@periods(), day) and every dated in @rates { not dated.valid.has(day) }
