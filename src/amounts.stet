@@ -17,6 +17,9 @@ TooLarge is Shown {
   fn text(self) -> LogLine { "an amount is too large to work out exactly" }
 }
 
+// Whether an exact amount, counted in its smallest units, fits in 64 bits.
+pub spec fn fits(units: Int) -> Bool { units <= Int.max_value() }
+
 // The fraction `numerator / denominator`, rounded to the nearest whole number. A half goes up.
 pub spec fn nearest(numerator: Int, denominator: Int) -> Int {
   claim if numerator >= 0 and denominator > 0 {
@@ -29,7 +32,7 @@ pub spec fn nearest(numerator: Int, denominator: Int) -> Int {
 // Multiplies exactly, and rounds once, to the cent. Every charge is rounded here.
 pub fn round_cents(a: Int, b: Int, divisor: Int) -> Price {
   require a >= 0, b >= 0, divisor > 0
-  claim fails == (nearest(a * b, divisor) > Int.max_value())
+  claim succeeds == fits(nearest(a * b, divisor))
   claim if succeeds { result.units == nearest(a * b, divisor) }
 
   cents = (2 * i128(a) * b + divisor) / (2 * i128(divisor))

@@ -1,6 +1,6 @@
 // The freight for a chargeable weight, from a tariff's breaks and its minimum charge.
 import json { Json }
-import ./amounts { Kg, PositiveKg, Price, Rate, nearest, round_cents }
+import ./amounts { Kg, PositiveKg, Price, Rate, fits, nearest, round_cents }
 
 type Threshold = Kg where it >= 0, "can't be negative"
 
@@ -37,7 +37,7 @@ pub spec fn cents_by_weight(grams: Int, rate: Rate, per: Unit) -> Int {
 }
 
 pub fn price_by_weight(weight: PositiveKg, rate: Rate, per: Unit) -> Price {
-  claim fails == (cents_by_weight(weight.units, rate, per) > Int.max_value())
+  claim succeeds == fits(cents_by_weight(weight.units, rate, per))
   claim if succeeds { result.units == cents_by_weight(weight.units, rate, per) }
 
   // There are 1,000 grams to a kilogram, and 100 units of a rate to a cent.
@@ -84,6 +84,13 @@ pub spec fn Scale.has_rate_for(self, grams: Int) -> Bool {
   any step in @breaks { @allow_heavier_break or step.from_kg.units <= grams }
 }
 
+// Every break that's allowed is priced, so each of their prices has to fit.
+pub spec fn Scale.prices_fit(self, weight: PositiveKg) -> Bool {
+  every at, step in @breaks {
+    if @allows(at, weight) { fits(@cents_at(step, weight)) }
+  }
+}
+
 fn Scale.freight_at(self, step: Break, weight: PositiveKg) -> Freight {
   billed = max(weight, step.from_kg)
   by_weight = price_by_weight(billed, step.rate, @per)
@@ -97,6 +104,7 @@ fn Scale.freight_at(self, step: Break, weight: PositiveKg) -> Freight {
 
 // Returns none if no break has a rate for this weight. Of two that cost the same, the lighter wins.
 pub fn Scale.freight(self, weight: PositiveKg) -> Freight? {
+  claim succeeds == @prices_fit(weight)
   claim if succeeds { @is_best(result, weight) }
   claim if succeeds { (result is not none) == @has_rate_for(weight.units) }
 

@@ -1,6 +1,6 @@
 // What is shipped, and the weight that a tariff charges for it.
 import json { Json }
-import ./amounts { Kg, PositiveKg, TooLarge }
+import ./amounts { Kg, PositiveKg, TooLarge, fits }
 
 pub type Cm = Decimal(2)
 type Length = Cm where it > 0, "must be above 0"
@@ -45,7 +45,13 @@ pub spec fn Cargo.is_total_of(self, pieces: [Piece]) -> Bool {
     and @volume.units == pieces.sum(piece => piece.exact_volume())
 }
 
+pub spec fn totals_fit(pieces: [Piece]) -> Bool {
+  fits(pieces.sum(piece => piece.count * piece.weight_kg.units))
+    and fits(pieces.sum(piece => piece.exact_volume()))
+}
+
 pub fn measure(pieces: Pieces) -> Cargo {
+  claim succeeds == totals_fit(pieces)
   claim if succeeds { result.is_total_of(pieces) }
 
   var grams = 0, volume = 0
@@ -73,10 +79,11 @@ pub spec fn Cargo.is_volumetric(self, grams: Int, factor: Factor) -> Bool {
 
 // The volume as a weight, rounded up to a gram.
 pub fn Cargo.volumetric_weight(self, factor: Factor) -> Kg {
+  claim succeeds == covers_volume(Int.max_value(), @volume, factor)
   claim if succeeds { @is_volumetric(result.units, factor) }
 
   grams = match factor {
-    :cm3_per_kg(divisor) => @volume.units.ceil_div(times(divisor, 1000))
+    :cm3_per_kg(divisor) => @volume.units.ceil_div(1000).ceil_div(divisor)
     :kg_per_m3(density) => {
       @volume.units.mul_div(density.units, 1_000_000_000_000, :ceiling) else fail TooLarge {}
     }
@@ -106,6 +113,7 @@ pub spec fn Cargo.chargeable_grams(self, factor: Factor, step: PositiveKg) -> In
 
 // The greater of the actual and the volumetric weight, rounded up to a multiple of `step`.
 pub fn Cargo.chargeable_weight(self, factor: Factor, step: PositiveKg) -> PositiveKg {
+  claim succeeds == fits(@chargeable_grams(factor, step))
   claim if succeeds { @is_chargeable(result.units, factor, step) }
   claim if succeeds { result.units == @chargeable_grams(factor, step) }
 

@@ -31,3 +31,17 @@ test "an amount that doesn't fit is refused" {
     :kg_per_m3(9_000_000_000_000)
   ) fails TooLarge {}
 }
+
+test "totals are refused only once they don't fit" {
+  most = Int.max_value()
+  speck = Piece { weight_kg: 0.001, length_cm: 0.01, width_cm: 0.01, height_cm: 0.01 }
+  large =
+    each(Piece { ..speck, weight_kg: Kg.units(most) }, Piece { ..speck, length_cm: Cm.units(most) })
+  expect measure([large]) succeeds
+  expect measure([large, speck]) fails TooLarge {}
+}
+
+test "a tariff may ignore volume by giving a huge divisor" {
+  divisor = each(9_223_372_036_854_776, Int.max_value())
+  expect cartons.chargeable_weight(:cm3_per_kg(divisor), 0.001) == 50
+}
