@@ -73,13 +73,21 @@ pub spec fn covers_volume(grams: Int, volume: Volume, factor: Factor) -> Bool {
   }
 }
 
+pub spec fn Cargo.volumetric_grams(self, factor: Factor) -> Int {
+  match factor {
+    :cm3_per_kg(divisor) => @volume.units.ceil_div(divisor * 1000)
+    :kg_per_m3(density) => (@volume.units * density.units).ceil_div(1_000_000_000_000)
+  }
+}
+
 pub spec fn Cargo.is_volumetric(self, grams: Int, factor: Factor) -> Bool {
   covers_volume(grams, @volume, factor) and not covers_volume(grams - 1, @volume, factor)
 }
 
 // The volume as a weight, rounded up to a gram.
 pub fn Cargo.volumetric_weight(self, factor: Factor) -> Kg {
-  claim succeeds == covers_volume(Int.max_value(), @volume, factor)
+  claim succeeds == fits(@volumetric_grams(factor))
+  claim if succeeds { result.units == @volumetric_grams(factor) }
   claim if succeeds { @is_volumetric(result.units, factor) }
 
   grams = match factor {
@@ -103,12 +111,9 @@ pub spec fn Cargo.is_chargeable(self, grams: Int, factor: Factor, step: Positive
 
 // The chargeable weight, however large it is.
 pub spec fn Cargo.chargeable_grams(self, factor: Factor, step: PositiveKg) -> Int {
-  volumetric = match factor {
-    :cm3_per_kg(divisor) => @volume.units.ceil_div(divisor * 1000)
-    :kg_per_m3(density) => (@volume.units * density.units).ceil_div(1_000_000_000_000)
-  }
+  claim result >= @volumetric_grams(factor)
 
-  max(@weight.units, volumetric).ceil_div(step.units) * step.units
+  max(@weight.units, @volumetric_grams(factor)).ceil_div(step.units) * step.units
 }
 
 // The greater of the actual and the volumetric weight, rounded up to a multiple of `step`.

@@ -1,7 +1,7 @@
 // Converts a tariff's currency to the quote's, at a dated rate.
 import csv
 import time { Date }
-import ./amounts { Price, nearest, round_cents }
+import ./amounts { Price, fits, nearest, round_cents }
 import ./periods { Gap, Period, find_in_force }
 
 pub type Currency = Text
@@ -65,12 +65,13 @@ pub fn find_rate(
   }
 }
 
-pub spec fn converted_cents(local: Price, ratio: Ratio) -> Int {
-  nearest(local.units * ratio.units, 10_000_000_000)
+pub spec fn converted_cents(cents: Int, ratio: Ratio) -> Int {
+  nearest(cents * ratio.units, 10_000_000_000)
 }
 
 pub fn convert(local: Price, ratio: PositiveRatio) -> Price {
-  claim if succeeds { result.units == converted_cents(local, ratio) }
+  claim succeeds == fits(converted_cents(local.units, ratio))
+  claim if succeeds { result.units == converted_cents(local.units, ratio) }
   claim if ratio == 1 { succeeds and result == local }
 
   round_cents(local.units, ratio.units, 10_000_000_000)

@@ -1,5 +1,6 @@
 // Prices one leg, by the rates that are in force on the day that it departs.
-import ./amounts { Kg, PositiveKg, Price }
+import time { Date }
+import ./amounts { Kg, PositiveKg, Price, TooLarge, fits }
 import ./breaks { Freight }
 import ./cargo { Cargo }
 import ./exchange {
@@ -109,7 +110,9 @@ spec fn PricedLeg.has_right_charges(self, currency: Currency, market: Market) ->
     and @charges.size == 1 + @levies.size
     and @charges[0].local == @freight.amount
     and (every i, levy in @levies { @charges[1 + i].local == levy.amount() })
-    and every charge in @charges { charge.amount.units == converted_cents(charge.local, @ratio) }
+    and every charge in @charges {
+      charge.amount.units == converted_cents(charge.local.units, @ratio)
+    }
 }
 
 pub spec fn PricedLeg.is_right(self, cargo: Cargo, currency: Currency, market: Market) -> Bool {
@@ -129,6 +132,44 @@ pub spec fn PricedLeg.is_in_place(self, routing: Routing, at: Size) -> Bool {
     }
 }
 
+pub spec fn line_fits(cents: Int, ratio: PositiveRatio) -> Bool {
+  fits(cents) and fits(converted_cents(cents, ratio))
+}
+
+// Whether the chargeable weight, the price of each allowed break, and each line in both currencies
+// all fit in 64 bits.
+pub spec fn amounts_fit(tariff: Tariff, day: Date, cargo: Cargo, ratio: PositiveRatio) -> Bool {
+  grams = cargo.chargeable_grams(tariff.volumetric, tariff.round_up_to_kg)
+  fits(grams) and every chargeable: PositiveKg {
+    if chargeable.units == grams {
+      tariff.freight.prices_fit(chargeable) and every freight: Freight {
+        if tariff.freight.is_best(freight, chargeable) {
+          base = Base { actual: cargo.weight, chargeable, freight: freight.amount }
+          line_fits(freight.amount.units, ratio) and surcharges_fit(tariff, day, base, ratio)
+        }
+      }
+    }
+  }
+}
+
+pub spec fn surcharges_fit(tariff: Tariff, day: Date, base: Base, ratio: PositiveRatio) -> Bool {
+  every surcharge in tariff.surcharges {
+    every dated in surcharge.rates {
+      if dated.valid.has(day) { line_fits(surcharge.cents_at(dated.rate, base), ratio) }
+    }
+  }
+}
+
+// Whether the rates that are in force for the leg give an amount that doesn't fit.
+pub spec fn is_too_large(leg: Leg, cargo: Cargo, currency: Currency, market: Market) -> Bool {
+  any tariff in market.tariffs {
+    tariff.applies(leg.lane, leg.departs) and any ratio: PositiveRatio {
+      is_rate(ratio, market.exchange, tariff.currency, currency, leg.departs)
+        and not amounts_fit(tariff, leg.departs, cargo, ratio)
+    }
+  }
+}
+
 pub fn price_leg(
   routing: Routing,
   at: Size,
@@ -145,11 +186,17 @@ pub fn price_leg(
     not has_every_rate(routing.legs[at], cargo, currency, market)
   }
 
+  claim if fails TooLarge(_) { is_too_large(routing.legs[at], cargo, currency, market) }
+
   leg = routing.legs[at]
   tariff = find_tariff(market.tariffs, leg.lane, leg.departs) catch gap { fail NoRate.tariff(gap) }
   ratio = find_rate(market.exchange, tariff.currency, currency, leg.departs) catch gap {
     fail NoRate.exchange(tariff.currency, currency, gap)
   }
+
+  // From here on, a call can only find an amount too large if `all_fit` is false.
+  spec all_fit = amounts_fit(tariff, leg.departs, cargo, ratio)
+  prove all_fit or is_too_large(leg, cargo, currency, market)
 
   volumetric = cargo.volumetric_weight(tariff.volumetric)
   chargeable = cargo.chargeable_weight(tariff.volumetric, tariff.round_up_to_kg)
@@ -160,6 +207,10 @@ pub fn price_leg(
 
   // A heavier break doesn't raise the weight here, or it could make the whole leg dearer.
   base = Base { actual: cargo.weight, chargeable, freight: freight.amount }
+
+  // Once the freight is known, `all_fit` says something of each surcharge.
+  prove if all_fit { surcharges_fit(tariff, leg.departs, base, ratio) }
+
   var levies = List<Levy>()
   for surcharge in tariff.surcharges {
     levy = surcharge.levy(leg.departs, base) catch NoSurchargeRate(e) {

@@ -1,9 +1,10 @@
 // Quotes each routing, and ranks those that have a price.
-import ./cargo { Cargo, measure }
+import ./amounts { fits }
+import ./cargo { Cargo, measure, totals_fit }
 import ./exchange { Currency }
 import ./incoterms { Incoterm }
-import ./legs { Market, NoRate, PricedLeg, has_every_rate, price_leg }
-import ./shares { Shares, split }
+import ./legs { Market, NoRate, PricedLeg, has_every_rate, is_too_large, price_leg }
+import ./shares { Shares, split, total_cents }
 import ./shipments { Leg, Routing, Shipment }
 
 pub data Quote { routing: Routing, legs: List<PricedLeg>, shares: Shares }
@@ -17,12 +18,30 @@ pub data Comparison { cargo: Cargo, ranked: List<Quote>, unquotable: List<Unquot
 
 type Outcome = quoted(Quote) | unquotable(Unquotable)
 
-spec fn Quote.is_right(self, cargo: Cargo, currency: Currency, market: Market) -> Bool {
-  @legs.size == @routing.legs.size and every at, leg in @legs {
-    leg.is_in_place(@routing, at)
+spec fn are_prices_of(
+  legs: [PricedLeg],
+  routing: Routing,
+  cargo: Cargo,
+  currency: Currency,
+  market: Market,
+) -> Bool {
+  legs.size == routing.legs.size and every at, leg in legs {
+    leg.is_in_place(routing, at)
       and leg.is_right(cargo, currency, market)
-      and has_every_rate(@routing.legs[at], cargo, currency, market)
+      and has_every_rate(routing.legs[at], cargo, currency, market)
   }
+}
+
+spec fn Quote.is_right(self, cargo: Cargo, currency: Currency, market: Market) -> Bool {
+  are_prices_of(@legs, @routing, cargo, currency, market)
+}
+
+// Whether an amount on one of the routing's legs, or else its total, doesn't fit in 64 bits.
+spec fn overflows(routing: Routing, cargo: Cargo, currency: Currency, market: Market) -> Bool {
+  (any leg in routing.legs { is_too_large(leg, cargo, currency, market) })
+    or any legs: List<PricedLeg> {
+      are_prices_of(legs, routing, cargo, currency, market) and not fits(total_cents(legs))
+    }
 }
 
 // Whether each of these legs that lacks a rate has one true reason, in order, and no other has any.
@@ -60,6 +79,7 @@ fn quote(
   incoterm: Incoterm,
   market: Market,
 ) -> Outcome {
+  claim if fails { overflows(routing, cargo, currency, market) }
   claim if succeeds {
     match result {
       :quoted(quoted) => {
@@ -97,7 +117,18 @@ spec fn is_listed_before(first: Routing, second: Routing, routings: [Routing]) -
   any at, routing in routings { routing == second and routings[..at].has(first) }
 }
 
+spec fn has_overflow(shipment: Shipment, market: Market) -> Bool {
+  not totals_fit(shipment.pieces) or any cargo: Cargo {
+    cargo.is_total_of(shipment.pieces)
+      and any routing in shipment.routings { overflows(routing, cargo, shipment.currency, market) }
+  }
+}
+
 pub fn compare(shipment: Shipment, incoterm: Incoterm, market: Market) -> Comparison {
+  claim never panics
+  claim terminates
+  claim if fails { has_overflow(shipment, market) }
+
   claim if succeeds { result.cargo.is_total_of(shipment.pieces) }
   claim if succeeds {
     every refused in result.unquotable { refused.is_right(result.cargo, shipment.currency, market) }

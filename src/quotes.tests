@@ -1,3 +1,4 @@
+import ./amounts { Money, TooLarge }
 import ./breaks { Break }
 import ./incoterms { Cost }
 import ./samples { crate, days, flat_tariff, flight, incoterm, jan, truck }
@@ -112,4 +113,15 @@ test port_to_port {
   "CFR", :on_carriage          => "400.00 and 30.00"
   "CFR", :insurance            => "400.00 and 30.00"
   "CIF", :insurance            => "430.00 and 0.00"
+}
+
+test "a total is exact up to the last cent that fits, and then refused" {
+  most = Money.units(Int.max_value())
+  var tariffs = january()
+  tariffs[0].freight.minimum = most - 50
+  routings: Routings = [fly_and_drive("a", 1, 2)]
+  expect compare_crate(routings, tariffs).ranked[0].shares.total == most
+
+  tariffs[0].freight.minimum = most - 49.99
+  expect compare_crate(routings, tariffs) fails TooLarge {}
 }

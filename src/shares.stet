@@ -1,5 +1,5 @@
 // Divides a quote between the seller and the buyer.
-import ./amounts { Price, add }
+import ./amounts { Price, add, fits }
 import ./incoterms { Incoterm, Party }
 import ./legs { PricedLeg }
 
@@ -16,14 +16,19 @@ spec fn owed(legs: [PricedLeg], incoterm: Incoterm, party: Party) -> Int {
   })
 }
 
+pub spec fn total_cents(legs: [PricedLeg]) -> Int {
+  legs.sum(leg => leg.charges.sum(charge => charge.amount.units))
+}
+
 pub spec fn Shares.is_split_of(self, legs: [PricedLeg], incoterm: Incoterm) -> Bool {
-  @total.units == legs.sum(leg => leg.charges.sum(charge => charge.amount.units))
+  @total.units == total_cents(legs)
     and @seller.units == owed(legs, incoterm, :seller)
     and @buyer.units == owed(legs, incoterm, :buyer)
 }
 
 // Each charge is already in whole cents and goes to one party, so nothing is rounded here.
 pub fn split(legs: [PricedLeg], incoterm: Incoterm) -> Shares {
+  claim succeeds == fits(total_cents(legs))
   claim if succeeds { result.is_split_of(legs, incoterm) }
 
   var seller: Price = 0, buyer: Price = 0

@@ -1,7 +1,7 @@
 // Dated charges on top of a leg's freight.
 import json { Json }
 import time { Date }
-import ./amounts { PositiveKg, Price, Rate, nearest, round_cents }
+import ./amounts { PositiveKg, Price, Rate, TooLarge, fits, nearest, round_cents }
 import ./breaks { cents_by_weight, price_by_weight }
 import ./incoterms { Cost }
 import ./names { Name, are_distinct }
@@ -65,6 +65,7 @@ spec fn exact_cents(basis: Basis, rate: Rate, base: Base) -> Int {
 }
 
 fn price(basis: Basis, rate: Rate, base: Base) -> Price {
+  claim succeeds == fits(exact_cents(basis, rate, base))
   claim if succeeds { result.units == exact_cents(basis, rate, base) }
 
   match basis {
@@ -84,11 +85,15 @@ pub spec fn Surcharge.is_known(self, day: Date) -> Bool {
 
 pub spec fn Surcharge.periods(self) -> [Period] { @rates.map(dated => dated.valid) }
 
+pub spec fn Surcharge.cents_at(self, rate: Rate, base: Base) -> Int {
+  max(@minimum.units, exact_cents(@basis, rate, base))
+}
+
 pub spec fn Surcharge.is_due(self, levy: Levy, day: Date, base: Base) -> Bool {
   match levy {
     :charged(rate, amount, is_minimum) => {
       (any dated in @rates { dated.valid.has(day) and dated.rate == rate })
-        and amount.units == max(@minimum.units, exact_cents(@basis, rate, base))
+        and amount.units == @cents_at(rate, base)
         and is_minimum == (exact_cents(@basis, rate, base) < @minimum.units)
     }
     :not_in_force(gap) => {
@@ -100,6 +105,11 @@ pub spec fn Surcharge.is_due(self, levy: Levy, day: Date, base: Base) -> Bool {
 pub fn Surcharge.levy(self, day: Date, base: Base) -> Levy {
   claim if succeeds { @is_known(day) and @is_due(result, day, base) }
   claim if fails NoSurchargeRate(e) { not @is_known(day) and e.gap.is_true(@periods(), day) }
+  claim if fails TooLarge(_) {
+    any dated in @rates {
+      dated.valid.has(day) and not fits(@cents_at(dated.rate, base))
+    }
+  }
 
   match find_in_force(@rates.map(dated => dated.valid), day) {
     :at(at) => {
