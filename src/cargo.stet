@@ -36,7 +36,7 @@ pub Factor is Json
 
 fn times(a: Int, b: Int) -> Int { a.checked_mul(b) else fail TooLarge {} }
 
-spec fn Piece.exact_volume(self) -> Int {
+pub spec fn Piece.exact_volume(self) -> Int {
   @count * @length_cm.units * @width_cm.units * @height_cm.units
 }
 

@@ -18,7 +18,7 @@ pub data Comparison { cargo: Cargo, ranked: List<Quote>, unquotable: List<Unquot
 
 type Outcome = quoted(Quote) | unquotable(Unquotable)
 
-spec fn are_prices_of(
+pub spec fn are_prices_of(
   legs: [PricedLeg],
   routing: Routing,
   cargo: Cargo,
@@ -37,7 +37,7 @@ spec fn Quote.is_right(self, cargo: Cargo, currency: Currency, market: Market) -
 }
 
 // Whether an amount on one of the routing's legs, or else its total, doesn't fit in 64 bits.
-spec fn overflows(routing: Routing, cargo: Cargo, currency: Currency, market: Market) -> Bool {
+pub spec fn overflows(routing: Routing, cargo: Cargo, currency: Currency, market: Market) -> Bool {
   (any leg in routing.legs { is_too_large(leg, cargo, currency, market) })
     or any legs: List<PricedLeg> {
       are_prices_of(legs, routing, cargo, currency, market) and not fits(total_cents(legs))
