@@ -4,7 +4,7 @@ import unicode
 import ./amounts { Kg, Money, Rate }
 import ./exchange { Currency }
 import ./incoterms { Incoterm }
-import ./legs { NoRate, PricedLeg }
+import ./legs { Charge, NoRate, PricedLeg }
 import ./quotes { Comparison, Quote, Unquotable }
 import ./shipments { Leg, Shipment }
 import ./surcharges { Levy, Surcharge }
@@ -45,14 +45,28 @@ fn surcharge_working(surcharge: Surcharge, levy: Levy) -> Text {
   }
 }
 
+// Whether a row ends with the amount and the party that the shares were added up from.
+spec fn shows(row: [Text], charge: Charge, incoterm: Incoterm) -> Bool {
+  row.size == 5
+    and row[3] == money(charge.amount)
+    and row[4].starts_with(incoterm.payer(charge.cost).name)
+}
+
 fn charge_rows(priced: PricedLeg, currency: Currency, incoterm: Incoterm) -> List<List<Text>> {
+  claim result.size == priced.charges.size
+    and every i, row in result { shows(row, priced.charges[i], incoterm) }
+
   var workings: List<List<Text>> = [["Freight", freight_working(priced)]]
   for i, surcharge in priced.tariff.surcharges {
+    invariant every working in workings { working.size == 2 }
+
     workings.push([surcharge.name, surcharge_working(surcharge, priced.levies[i])])
   }
 
   var rows = List<List<Text>>()
   for i, charge in priced.charges {
+    invariant rows.size == i and every j, row in rows { shows(row, priced.charges[j], incoterm) }
+
     local = if priced.tariff.currency == currency {
       ""
     } else {
