@@ -39,45 +39,138 @@ fn rounded(numerator: Int, denominator: Int) -> Int {
   numerator / denominator + if numerator % denominator * 2 >= denominator { 1 } else { 0 }
 }
 
-fn model_freight(package: Package, terms: Terms) -> Int {
-  cm3 = package.count * package.cm * package.cm * package.cm
-  var kg = package.count * package.kg
-  while kg * 1_000_000 < cm3 * terms.density_tens * 10 { kg += 1 }
-
-  // Where it's allowed, try declaring every heavier weight.
-  heaviest = if terms.allows_heavier { kg + 30 } else { kg }
-  var best = Int.max_value()
-  for declared in kg..=heaviest {
-    rate = terms.rates[if declared < 10 { 0 } else if declared < 30 { 1 } else { 2 }]
-    best = min(best, declared * rate)
-  }
-
-  max(best, terms.minimum)
-}
-
-// Returns the total and the seller's share, or none if a tariff has expired.
-fn model_quote(package: Package, carriers: [Carrier], days: [Day], term: Term) -> (Int, Int)? {
-  var total = 0, seller = 0
-  for leg, day in days {
-    if day > 8 { return none }
-    terms = if day <= 4 { carriers[leg].early } else { carriers[leg].late }
-    freight = model_freight(package, terms)
-    fuel = if 3 <= day <= 6 { rounded(freight * terms.fuel_percent, 100) } else { 0 }
-    exchange = if not terms.is_in_euros { 100 } else if day <= 5 { 107 } else { 113 }
-    carriage = rounded(freight * exchange, 100) + rounded(fuel * exchange, 100)
-    handling = rounded(terms.handling * exchange, 100)
-    total += carriage + handling
-    if leg < term.sellers_legs {
-      seller += carriage + handling
-    } else if leg == 1 and term == :fob {
-      seller += handling
-    }
-  }
-
-  (total, seller)
-}
-
 fn dollars(cents: Int) -> Text { "{(cents / 100).with_commas()}.{(cents % 100).zero_pad(2)}" }
+
+// Writes a count of hundredths, thousandths or the like, with no zeros at the end.
+fn decimal(units: Int, places: Int) -> Text {
+  if places == 0 { return units.with_commas() }
+  if units % 10 == 0 { return decimal(units / 10, places - 1) }
+  "{(units / 10.pow(places)).with_commas()}.{(units % 10.pow(places)).zero_pad(places)}"
+}
+
+fn kg(grams: Int) -> Text { "{decimal(grams, 3)} kg" }
+
+fn Package.grams(self) -> Int { @count * @kg * 1000 }
+fn Package.cm3(self) -> Int { @count * @cm * @cm * @cm }
+
+// A line of a quote, in the tariff's currency.
+data Line { working: Text, cents: Int, cost: Text }
+
+fn freight_line(grams: Int, terms: Terms, stage: Str) -> Line {
+  // Where it's allowed, try declaring every heavier weight.
+  var weights: List<Int> = [grams], offers = List<Line>()
+  if terms.allows_heavier {
+    for extra in 1..=30 { weights.push((grams / 1000 + extra) * 1000) }
+  }
+
+  for declared in weights {
+    rate = terms.rates[if declared < 10_000 { 0 } else if declared < 30_000 { 1 } else { 2 }]
+    cents = rounded(declared * rate, 1000)
+    var working = "Freight {kg(declared)} at {decimal(rate, 2)}/kg"
+    if declared > grams { working += ", heavier break" }
+    if cents < terms.minimum { working += ", minimum" }
+    offers.push(Line { working, cents: max(cents, terms.minimum), cost: stage })
+  }
+
+  offers.min_by(offer => offer.cents) else panic("its own weight is an offer")
+}
+
+fn fuel_line(freight: Int, terms: Terms, day: Day, stage: Str) -> Line {
+  if 3 <= day <= 6 {
+    cents = rounded(freight * terms.fuel_percent, 100)
+    return Line { working: "Fuel {terms.fuel_percent}% of the freight", cents, cost: stage }
+  }
+
+  lapse = if day < 3 { "doesn't start until 2027-01-03" } else { "expired on 2027-01-06" }
+  Line { working: "Fuel none: {lapse}", cents: 0, cost: stage }
+}
+
+fn is_sellers(cost: Str, term: Term) -> Bool {
+  if cost == "origin_terminal" { return term != :exw }
+  stages[..term.sellers_legs].any(stage => stage == cost)
+}
+
+// What's printed about a routing, and the sums of its lines. It has no price if `reasons` has any.
+data Answer {
+  at: Int,
+  lines: List<Text> = [],
+  reasons: List<Text> = [],
+  seller: Int = 0,
+  buyer: Int = 0,
+}
+
+fn Answer.add_leg(
+  edit self,
+  package: Package,
+  carrier: Carrier,
+  days: [Day],
+  leg: Int,
+  term: Term,
+) {
+  day = days[leg]
+  title = "Leg {leg + 1}: P{leg} to P{leg + 1} by road, C{leg}, departs 2027-01-0{day}"
+  if day > 8 {
+    @reasons += [title, "The tariff expired on 2027-01-08"]
+    return
+  }
+
+  terms = if day <= 4 { carrier.early } else { carrier.late }
+  volumetric = (package.cm3() * terms.density_tens + 99) / 100
+  var chargeable = 0
+  while chargeable < package.grams() or chargeable < volumetric { chargeable += 1000 }
+
+  period = if day <= 4 { "2027-01-01 to 2027-01-04" } else { "2027-01-05 to 2027-01-08" }
+  exchange = if not terms.is_in_euros { 100 } else if day <= 5 { 107 } else { 113 }
+  currency = if terms.is_in_euros { "EUR at {decimal(exchange, 2)} USD" } else { "USD" }
+  @lines += [
+    title,
+    "Tariff of {period}, in {currency}",
+    "Volumetric {kg(volumetric)}, chargeable {kg(chargeable)}",
+  ]
+
+  freight = freight_line(chargeable, terms, stages[leg])
+  handling = Line {
+    working: "Handling per shipment",
+    cents: terms.handling,
+    cost: if leg == 1 { "origin_terminal" } else { stages[leg] },
+  }
+
+  for line in [freight, fuel_line(freight.cents, terms, day, stages[leg]), handling] {
+    amount = rounded(line.cents * exchange, 100)
+    local = if terms.is_in_euros { " {dollars(line.cents)} EUR" } else { "" }
+    party = if is_sellers(line.cost, term) { "seller" } else { "buyer" }
+    if party == "seller" { @seller += amount } else { @buyer += amount }
+    @lines.push("{line.working}{local} {dollars(amount)} {party} ({line.cost.replace("_", " ")})")
+  }
+}
+
+// Every line of the report, with single spaces between its words.
+fn model_report(package: Package, answers: [Answer], term: Term) -> List<Text> {
+  cargo = "{kg(package.grams())}, {decimal(package.cm3(), 6)} m³"
+  quotes = answers.filter(answer => answer.reasons.is_empty())
+  var ranking = List<Text>(), details = List<Text>()
+  for rank, quote in quotes.sorted_by(answer => (answer.seller + answer.buyer, answer.at)) {
+    (seller, buyer) = (dollars(quote.seller), dollars(quote.buyer))
+    total = dollars(quote.seller + quote.buyer)
+    ranking.push("{rank + 1} R{quote.at} {total} {seller} {buyer}")
+    details += ["", "{rank + 1}. R{quote.at}"]
+    details += quote.lines
+    details.push("Total {total} USD: the seller pays {seller}, and the buyer {buyer}")
+  }
+
+  for answer in answers {
+    if answer.reasons.is_empty() { continue }
+    details += ["", "Unquotable: R{answer.at}"]
+    details += answer.reasons
+  }
+
+  top: List<Text> = [
+    "P0 to P3: {cargo}, {term.name_in_file}, in USD",
+    "",
+    if quotes.is_empty() { "No routing can be quoted." } else { "Rank Routing Total Seller Buyer" },
+  ]
+  top + ranking + details
+}
 
 // The files are written with parentheses and single quotes, which need no escapes here.
 fn as_json(text: Str) -> Text { text.replace("(", "\{").replace(")", "}").replace("'", "\"") }
@@ -138,26 +231,18 @@ const exchange_file = """
   EUR,USD,1.13,2027-01-06,2027-01-09
   """
 
-test "the ranking and the shares match the model's" (
+test "every line of the report matches the model's" (
   package: Package,
   carriers: [Carrier; 3],
   departures: [[Day; 3]; 4],
   term: Term,
 ) with scenarios {
   journeys = departures.map(days => days.sorted())
-  var quotes = List<(Int, Int, Int)>(), unquotable = List<Text>()
+  var answers = List<Answer>()
   for at, days in journeys {
-    match model_quote(package, carriers, days, term) {
-      some((total, seller)) => quotes.push((total, at, seller))
-      none => unquotable.push("Unquotable: R{at}")
-    }
-  }
-
-  var ranking: List<Text> = [
-    if quotes.is_empty() { "No routing can be quoted." } else { "Rank Routing Total Seller Buyer" },
-  ]
-  for rank, (total, at, seller) in quotes.sorted() {
-    ranking.push("{rank + 1} R{at} {dollars(total)} {dollars(seller)} {dollars(total - seller)}")
+    var answer = Answer { at }
+    for leg, carrier in carriers { answer.add_leg(package, carrier, days, leg, term) }
+    answers.push(answer)
   }
 
   shipment = shipment_file(package, journeys, term)
@@ -171,11 +256,8 @@ test "the ranking and the shares match the model's" (
   scenarios.run(main.main, autostart: false, files: files, () => {
     outcome = run_command("s t --incoterms i --exchange x")
     expect outcome.stderr == ""
-    expect outcome.exit_code == if quotes.is_empty() { 1 } else { 0 }
-
-    summary = outcome.stdout.split_text("\n\n").get(1) else panic("the ranking follows the heading")
-    expect summary.lines().map(line => line.words().list().join(" ")) == ranking
-    expect outcome.stdout.lines().filter(line => line.starts_with("Unquotable")).join("\n")
-      == unquotable.join("\n")
+    expect outcome.exit_code == if answers.any(answer => answer.reasons.is_empty()) { 0 } else { 1 }
+    expect outcome.stdout.lines().map(line => line.words().list().join(" "))
+      == model_report(package, answers, term)
   })
 }
