@@ -1,8 +1,8 @@
 // Compares the whole command with a plain model of the spec. The model uses whole numbers, and
 // shares no code with the program.
+import arrays
 import server/scenarios { run_command }
 import ./main
-import ./samples { incoterm_file }
 
 type Small = Int where 1 <= it <= 9
 type Day = Int where 1 <= it <= 9
@@ -19,20 +19,63 @@ data Terms {
   allows_heavier: Bool,
   is_in_euros: Bool,
   fuel_percent: Small,  // charged from day 3 to day 6
-  handling: Cents,      // an origin terminal's cost
+  handling: Cents,
+  covers: Column?,  // the handling's
 }
 
 // The early tariff is valid to day 4, and the late one from day 5 to day 8.
 data Carrier { early: Terms, late: Terms }
 
-// A journey has three legs, with one carrier and one stage for each.
-const stages = ["pre_carriage", "main_carriage", "on_carriage"]
+// The columns of the Incoterm table.
+type Column =
+  | export_clearance
+  | pre_carriage
+  | origin_terminal
+  | loading
+  | main_carriage
+  | insurance
+  | destination_terminal
+  | import_clearance
+  | on_carriage
+  | unloading
 
-table Term | sellers_legs: Int | name_in_file: Str {
-  exw      | 0                 | "EXW"
-  fob      | 1                 | "FOB"
-  cfr      | 2                 | "CFR"
-  dap      | 3                 | "DAP"
+// Whether the seller pays each column.
+data Term { is_sellers: [Bool; 10] }
+
+fn Term.party(self, column: Column) -> Str {
+  if @is_sellers[Int(column)] { "seller" } else { "buyer" }
+}
+
+// Every order of stages that up to three legs can have, as the stages' first letters.
+type Shape = m | pm | mm | mo | ppm | pmm | pmo | mmm | mmo | moo
+
+// A journey goes from P0 to P3. Its first leg is with the first carrier, and so on.
+data Journey { shape: Shape, days: [Day; 3] }
+
+fn Journey.legs(self) -> Size { @shape.name.size }
+fn Journey.day(self, leg: Int) -> Day { @days.sorted()[leg] }
+
+fn Journey.end_of(self, leg: Int) -> Int {
+  if leg == @legs() - 1 { 3 } else { leg + 1 }
+}
+
+fn Journey.stage(self, leg: Int) -> Column {
+  match @shape.name[leg] {
+    'p' => :pre_carriage
+    'm' => :main_carriage
+    else => :on_carriage
+  }
+}
+
+fn Journey.column(self, leg: Int, covers: Column?) -> Column {
+  letters = @shape.name
+  match covers {
+    none => @stage(leg)
+    some(:origin_terminal | :loading) if leg != letters.count("p") => @stage(leg)
+    some(:destination_terminal) if leg != @legs() - letters.count("o") - 1 => @stage(leg)
+    some(:unloading) if @end_of(leg) != 3 => @stage(leg)
+    some(column) => column
+  }
 }
 
 fn rounded(numerator: Int, denominator: Int) -> Int {
@@ -54,9 +97,9 @@ fn Package.grams(self) -> Int { @count * @kg * 1000 }
 fn Package.cm3(self) -> Int { @count * @cm * @cm * @cm }
 
 // A line of a quote, in the tariff's currency.
-data Line { working: Text, cents: Int, cost: Text }
+data Line { working: Text, cents: Int, cost: Column }
 
-fn freight_line(grams: Int, terms: Terms, stage: Str) -> Line {
+fn freight_line(grams: Int, terms: Terms, stage: Column) -> Line {
   // Where it's allowed, try declaring every heavier weight.
   var weights: List<Int> = [grams], offers = List<Line>()
   if terms.allows_heavier {
@@ -75,7 +118,7 @@ fn freight_line(grams: Int, terms: Terms, stage: Str) -> Line {
   offers.min_by(offer => offer.cents) else panic("its own weight is an offer")
 }
 
-fn fuel_line(freight: Int, terms: Terms, day: Day, stage: Str) -> Line {
+fn fuel_line(freight: Int, terms: Terms, day: Day, stage: Column) -> Line {
   if 3 <= day <= 6 {
     cents = rounded(freight * terms.fuel_percent, 100)
     return Line { working: "Fuel {terms.fuel_percent}% of the freight", cents, cost: stage }
@@ -83,11 +126,6 @@ fn fuel_line(freight: Int, terms: Terms, day: Day, stage: Str) -> Line {
 
   lapse = if day < 3 { "doesn't start until 2027-01-03" } else { "expired on 2027-01-06" }
   Line { working: "Fuel none: {lapse}", cents: 0, cost: stage }
-}
-
-fn is_sellers(cost: Str, term: Term) -> Bool {
-  if cost == "origin_terminal" { return term != :exw }
-  stages[..term.sellers_legs].any(stage => stage == cost)
 }
 
 // What's printed about a routing, and the sums of its lines. It has no price if `reasons` has any.
@@ -103,12 +141,12 @@ fn Answer.add_leg(
   edit self,
   package: Package,
   carrier: Carrier,
-  days: [Day],
+  journey: Journey,
   leg: Int,
   term: Term,
 ) {
-  day = days[leg]
-  title = "Leg {leg + 1}: P{leg} to P{leg + 1} by road, C{leg}, departs 2027-01-0{day}"
+  day = journey.day(leg)
+  title = "Leg {leg + 1}: P{leg} to P{journey.end_of(leg)} by road, C{leg}, departs 2027-01-0{day}"
   if day > 8 {
     @reasons += [title, "The tariff expired on 2027-01-08"]
     return
@@ -128,24 +166,25 @@ fn Answer.add_leg(
     "Volumetric {kg(volumetric)}, chargeable {kg(chargeable)}",
   ]
 
-  freight = freight_line(chargeable, terms, stages[leg])
+  freight = freight_line(chargeable, terms, journey.stage(leg))
   handling = Line {
     working: "Handling per shipment",
     cents: terms.handling,
-    cost: if leg == 1 { "origin_terminal" } else { stages[leg] },
+    cost: journey.column(leg, terms.covers),
   }
 
-  for line in [freight, fuel_line(freight.cents, terms, day, stages[leg]), handling] {
+  for line in [freight, fuel_line(freight.cents, terms, day, journey.stage(leg)), handling] {
     amount = rounded(line.cents * exchange, 100)
     local = if terms.is_in_euros { " {dollars(line.cents)} EUR" } else { "" }
-    party = if is_sellers(line.cost, term) { "seller" } else { "buyer" }
+    party = term.party(line.cost)
     if party == "seller" { @seller += amount } else { @buyer += amount }
-    @lines.push("{line.working}{local} {dollars(amount)} {party} ({line.cost.replace("_", " ")})")
+    column = line.cost.name.replace("_", " ")
+    @lines.push("{line.working}{local} {dollars(amount)} {party} ({column})")
   }
 }
 
 // Every line of the report, with single spaces between its words.
-fn model_report(package: Package, answers: [Answer], term: Term) -> List<Text> {
+fn model_report(package: Package, answers: [Answer]) -> List<Text> {
   cargo = "{kg(package.grams())}, {decimal(package.cm3(), 6)} m³"
   quotes = answers.filter(answer => answer.reasons.is_empty())
   var ranking = List<Text>(), details = List<Text>()
@@ -165,7 +204,7 @@ fn model_report(package: Package, answers: [Answer], term: Term) -> List<Text> {
   }
 
   top: List<Text> = [
-    "P0 to P3: {cargo}, {term.name_in_file}, in USD",
+    "P0 to P3: {cargo}, OURS, in USD",
     "",
     if quotes.is_empty() { "No routing can be quoted." } else { "Rank Routing Total Seller Buyer" },
   ]
@@ -175,18 +214,19 @@ fn model_report(package: Package, answers: [Answer], term: Term) -> List<Text> {
 // The files are written with parentheses and single quotes, which need no escapes here.
 fn as_json(text: Str) -> Text { text.replace("(", "\{").replace(")", "}").replace("'", "\"") }
 
-fn lane(leg: Int) -> Text {
-  "'lane': ('carrier': 'C{leg}', 'mode': 'road', 'from': 'P{leg}', 'to': 'P{leg + 1}')"
+fn lane(leg: Int, end: Int) -> Text {
+  "'lane': ('carrier': 'C{leg}', 'mode': 'road', 'from': 'P{leg}', 'to': 'P{end}')"
 }
 
 fn valid(from: Int, to: Int) -> Text {
   "'valid': ('from': '2027-01-0{from}', 'to': '2027-01-0{to}')"
 }
 
-fn tariff(leg: Int, terms: Terms, from: Int, to: Int) -> Text {
+fn tariff(its_lane: Str, terms: Terms, from: Int, to: Int) -> Text {
+  covers = if terms.covers is some(column) { "'covers': '{column.name}'," } else { "" }
   rates = terms.rates.map(rate => dollars(rate))
   """
-    ({lane(leg)}, {valid(from, to)}, 'currency': '{if terms.is_in_euros { "EUR" } else { "USD" }}',
+    ({its_lane}, {valid(from, to)}, 'currency': '{if terms.is_in_euros { "EUR" } else { "USD" }}',
      'volumetric': ('kg_per_m3': {terms.density_tens}0), 'round_up_to_kg': 1,
      'freight': ('minimum': {dollars(terms.minimum)}, 'allow_heavier_break': {terms.allows_heavier},
        'breaks': [('from_kg': 0, 'rate': {rates[0]}), ('from_kg': 10, 'rate': {rates[1]}),
@@ -194,7 +234,7 @@ fn tariff(leg: Int, terms: Terms, from: Int, to: Int) -> Text {
      'surcharges': [
        ('name': 'Fuel', 'basis': 'percent_of_freight',
         'rates': [('rate': {terms.fuel_percent}, {valid(3, 6)})]),
-       ('name': 'Handling', 'basis': 'per_shipment', 'covers': 'origin_terminal',
+       ('name': 'Handling', 'basis': 'per_shipment', {covers}
         'rates': [('rate': {dollars(terms.handling)})])])
     """
 }
@@ -202,17 +242,21 @@ fn tariff(leg: Int, terms: Terms, from: Int, to: Int) -> Text {
 fn tariff_file(carriers: [Carrier]) -> Text {
   var tariffs = List<Text>()
   for leg, carrier in carriers {
-    tariffs += [tariff(leg, carrier.late, 5, 8), tariff(leg, carrier.early, 1, 4)]
+    for end in leg + 1..=3 {
+      tariffs.push(tariff(lane(leg, end), carrier.late, 5, 8))
+      tariffs.push(tariff(lane(leg, end), carrier.early, 1, 4))
+    }
   }
 
   as_json("[{tariffs.join(",")}]")
 }
 
-fn shipment_file(package: Package, journeys: [List<Day>], term: Term) -> Text {
+fn shipment_file(package: Package, journeys: [Journey]) -> Text {
   var routings = List<Text>()
-  for at, days in journeys {
-    legs = List.filled_by(3, leg => {
-      "({lane(leg)}, 'departs': '2027-01-0{days[leg]}', 'stage': '{stages[leg]}')"
+  for at, journey in journeys {
+    legs = List.filled_by(journey.legs(), leg => {
+      when = "'departs': '2027-01-0{journey.day(leg)}', 'stage': '{journey.stage(leg).name}'"
+      "({lane(leg, journey.end_of(leg))}, {when})"
     })
 
     routings.push("('name': 'R{at}', 'legs': [{legs.join(",")}])")
@@ -220,9 +264,19 @@ fn shipment_file(package: Package, journeys: [List<Day>], term: Term) -> Text {
 
   sides = "'length_cm': {package.cm}, 'width_cm': {package.cm}, 'height_cm': {package.cm}"
   as_json("""
-    ('incoterm': '{term.name_in_file}', 'currency': 'USD', 'routings': [{routings.join(",")}],
+    ('incoterm': 'OURS', 'currency': 'USD', 'routings': [{routings.join(",")}],
      'pieces': [('count': {package.count}, 'weight_kg': {package.kg}, {sides})])
     """)
+}
+
+// The term to use comes after its opposite.
+fn incoterm_file(term: Term) -> Text {
+  opposite = Term { is_sellers: arrays.map(term.is_sellers, is_sellers => not is_sellers) }
+  """
+    term,{Column.all.map(column => column.name).join(",")}
+    THEIRS,{Column.all.map(column => opposite.party(column)).join(",")}
+    OURS,{Column.all.map(column => term.party(column)).join(",")}
+    """
 }
 
 const exchange_file = """
@@ -234,30 +288,25 @@ const exchange_file = """
 test "every line of the report matches the model's" (
   package: Package,
   carriers: [Carrier; 3],
-  departures: [[Day; 3]; 4],
+  journeys: [Journey; 4],
   term: Term,
 ) with scenarios {
-  journeys = departures.map(days => days.sorted())
   var answers = List<Answer>()
-  for at, days in journeys {
+  for at, journey in journeys {
     var answer = Answer { at }
-    for leg, carrier in carriers { answer.add_leg(package, carrier, days, leg, term) }
+    for leg in 0..journey.legs() { answer.add_leg(package, carriers[leg], journey, leg, term) }
     answers.push(answer)
   }
 
-  shipment = shipment_file(package, journeys, term)
+  shipment = shipment_file(package, journeys)
+  incoterms = incoterm_file(term)
   tariffs = tariff_file(carriers)
-  files: [(Str, [u8])] = [
-    ("s", shipment),
-    ("t", tariffs),
-    ("i", incoterm_file),
-    ("x", exchange_file),
-  ]
+  files: [(Str, [u8])] = [("s", shipment), ("t", tariffs), ("i", incoterms), ("x", exchange_file)]
   scenarios.run(main.main, autostart: false, files: files, () => {
     outcome = run_command("s t --incoterms i --exchange x")
     expect outcome.stderr == ""
     expect outcome.exit_code == if answers.any(answer => answer.reasons.is_empty()) { 0 } else { 1 }
     expect outcome.stdout.lines().map(line => line.words().list().join(" "))
-      == model_report(package, answers, term)
+      == model_report(package, answers)
   })
 }
