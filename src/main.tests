@@ -133,3 +133,45 @@ test "a name can't send control codes to the terminal" with scenarios {
     expect outcome.stdout.lines().size == expected.lines().size
   })
 }
+
+// The weight is no multiple of anything but a gram, and each line is as small as it can be.
+test "a field that's left out has the default that README.md gives" with scenarios {
+  lane = `"lane": {"carrier": "C", "mode": "sea", "from": "A", "to": "B"}`
+  shipment = [
+    `{"incoterm": "CFR", "currency": "USD",`,
+    ` "pieces": [{"weight_kg": 1.009, "length_cm": 1, "width_cm": 1, "height_cm": 1}],`,
+    ` "routings": [{"name": "Direct", "legs": [{`,
+    lane,
+    `, "departs": "2027-01-05", "stage": "main_carriage"}]}]}`,
+  ]
+  tariffs = [
+    `[{`,
+    lane,
+    `, "valid": {"from": "2027-01-01", "to": "2027-01-31"}, "currency": "USD",`,
+    `  "volumetric": {"kg_per_m3": 1000},`,
+    `  "freight": {"allow_heavier_break": false, "breaks": [{"from_kg": 0, "rate": 0.001}]},`,
+    `  "surcharges": [{"name": "Always", "basis": "per_shipment", "rates": [{"rate": 0}]},`,
+    `    {"name": "Never", "basis": "per_shipment", "rates": []}]}]`,
+  ]
+
+  with_examples(() => {
+    write_file("s", shipment.join(""))
+    write_file("t", tariffs.join(""))
+    expect run_command("s t --incoterms incoterms.csv").stdout == """
+      A to B: 1.009 kg, 0.000001 m³, CFR, in USD
+
+      Rank  Routing  Total  Seller  Buyer
+         1  Direct    0.00    0.00   0.00
+
+      1. Direct
+        Leg 1: A to B by sea, C, departs 2027-01-05
+          Tariff of 2027-01-01 to 2027-01-31, in USD
+          Volumetric 0.001 kg, chargeable 1.009 kg
+          Freight  1.009 kg at 0.001/kg    0.00  seller (main carriage)
+          Always   per shipment            0.00  seller (main carriage)
+          Never    none: is missing        0.00  seller (main carriage)
+        Total 0.00 USD: the seller pays 0.00, and the buyer 0.00
+
+      """
+  })
+}

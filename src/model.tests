@@ -9,18 +9,50 @@ type Day = Int where 1 <= it <= 9
 type Cents = Int where 0 <= it <= 999
 type Length = Int where 10 <= it <= 90
 
-data Package { count: Small, kg: Small, cm: Length }
+type Grams = Int where 1 <= it <= 9000
 
-// A tariff. Its breaks are at 0, 10 and 30 kg, and it rounds up to a whole kg.
+data Package { count: Small, grams: Grams, cm: Length }
+
+table Per | grams: Int | in_file: Str | label: Str {
+  kg      | 1000       | "kg"         | "kg"
+  hundred | 100_000    | "100kg"      | "100 kg"
+  tonne   | 1_000_000  | "tonne"      | "t"
+}
+
+table Step | grams: Int {
+  half_kg  | 500
+  whole_kg | 1000
+}
+
+type Factor = density_tens(Small) | divisor_thousands(Small)
+
+type Basis =
+  | per_shipment
+  | per_actual_kg
+  | per_chargeable_kg
+  | per_chargeable_tonne
+  | percent_of_freight
+
+// A surcharge. Here and in Terms, a field that's none is left out of the file.
+data Extra {
+  basis: Basis,
+  rate: Cents,
+  minimum: Cents?,
+  required: Bool?,
+  covers: Column?,
+  is_seasonal: Bool,  // Then its rate is valid from day 3 to day 6, and otherwise always.
+}
+
+// A tariff. Its breaks are at 0, 10 and 30 kg.
 data Terms {
-  density_tens: Small,
+  factor: Factor,
+  step: Step?,
+  per: Per?,
   rates: [Cents; 3],
-  minimum: Cents,
+  minimum: Cents?,
   allows_heavier: Bool,
   is_in_euros: Bool,
-  fuel_percent: Small,  // charged from day 3 to day 6
-  handling: Cents,
-  covers: Column?,  // the handling's
+  extras: [Extra; 2],
 }
 
 // The early tariff is valid to day 4, and the late one from day 5 to day 8.
@@ -93,13 +125,16 @@ fn decimal(units: Int, places: Int) -> Text {
 
 fn kg(grams: Int) -> Text { "{decimal(grams, 3)} kg" }
 
-fn Package.grams(self) -> Int { @count * @kg * 1000 }
+fn Package.actual(self) -> Int { @count * @grams }
 fn Package.cm3(self) -> Int { @count * @cm * @cm * @cm }
 
 // A line of a quote, in the tariff's currency.
 data Line { working: Text, cents: Int, cost: Column }
 
 fn freight_line(grams: Int, terms: Terms, stage: Column) -> Line {
+  per = terms.per else :kg
+  minimum = terms.minimum else 0
+
   // Where it's allowed, try declaring every heavier weight.
   var weights: List<Int> = [grams], offers = List<Line>()
   if terms.allows_heavier {
@@ -108,24 +143,36 @@ fn freight_line(grams: Int, terms: Terms, stage: Column) -> Line {
 
   for declared in weights {
     rate = terms.rates[if declared < 10_000 { 0 } else if declared < 30_000 { 1 } else { 2 }]
-    cents = rounded(declared * rate, 1000)
-    var working = "Freight {kg(declared)} at {decimal(rate, 2)}/kg"
+    cents = rounded(declared * rate, per.grams)
+    var working = "Freight {kg(declared)} at {decimal(rate, 2)}/{per.label}"
     if declared > grams { working += ", heavier break" }
-    if cents < terms.minimum { working += ", minimum" }
-    offers.push(Line { working, cents: max(cents, terms.minimum), cost: stage })
+    if cents < minimum { working += ", minimum" }
+    offers.push(Line { working, cents: max(cents, minimum), cost: stage })
   }
 
   offers.min_by(offer => offer.cents) else panic("its own weight is an offer")
 }
 
-fn fuel_line(freight: Int, terms: Terms, day: Day, stage: Column) -> Line {
-  if 3 <= day <= 6 {
-    cents = rounded(freight * terms.fuel_percent, 100)
-    return Line { working: "Fuel {terms.fuel_percent}% of the freight", cents, cost: stage }
+// Returns why it has no rate on that day, if it hasn't.
+fn Extra.lapse(self, day: Day) -> Str? {
+  if not @is_seasonal or 3 <= day <= 6 { return none }
+  if day < 3 { "doesn't start until 2027-01-03" } else { "expired on 2027-01-06" }
+}
+
+// Returns the working and the cents, on a day that it has a rate.
+fn Extra.charge(self, actual: Int, chargeable: Int, freight: Int) -> (Text, Int) {
+  rate = decimal(@rate, 2)
+  (working, cents): (Text, Int) = match @basis {
+    :per_shipment => ("per shipment", Int(@rate))
+    :per_actual_kg => ("{rate}/kg of actual weight", rounded(actual * @rate, 1000))
+    :per_chargeable_kg => ("{rate}/kg of chargeable weight", rounded(chargeable * @rate, 1000))
+    :per_chargeable_tonne =>
+      ("{rate}/t of chargeable weight", rounded(chargeable * @rate, 1_000_000))
+    :percent_of_freight => ("{rate}% of the freight", rounded(freight * @rate, 10_000))
   }
 
-  lapse = if day < 3 { "doesn't start until 2027-01-03" } else { "expired on 2027-01-06" }
-  Line { working: "Fuel none: {lapse}", cents: 0, cost: stage }
+  minimum = @minimum else 0
+  if cents < minimum { ("{working}, minimum", minimum) } else { (working, cents) }
 }
 
 // What's printed about a routing, and the sums of its lines. It has no price if `reasons` has any.
@@ -153,9 +200,19 @@ fn Answer.add_leg(
   }
 
   terms = if day <= 4 { carrier.early } else { carrier.late }
-  volumetric = (package.cm3() * terms.density_tens + 99) / 100
-  var chargeable = 0
-  while chargeable < package.grams() or chargeable < volumetric { chargeable += 1000 }
+  if terms.extras.find_where(extra => extra.required == true and extra.lapse(day) is not none)
+      is some(at) {
+    @reasons += [title, "The rate for S{at} {terms.extras[at].lapse(day) else ""}"]
+    return
+  }
+
+  volumetric = match terms.factor {
+    :density_tens(tens) => (package.cm3() * tens + 99) / 100
+    :divisor_thousands(thousands) => (package.cm3() + thousands - 1) / thousands
+  }
+
+  var chargeable = max(package.actual(), volumetric)
+  while chargeable % (terms.step?.grams else 1) != 0 { chargeable += 1 }
 
   period = if day <= 4 { "2027-01-01 to 2027-01-04" } else { "2027-01-05 to 2027-01-08" }
   exchange = if not terms.is_in_euros { 100 } else if day <= 5 { 107 } else { 113 }
@@ -167,13 +224,17 @@ fn Answer.add_leg(
   ]
 
   freight = freight_line(chargeable, terms, journey.stage(leg))
-  handling = Line {
-    working: "Handling per shipment",
-    cents: terms.handling,
-    cost: journey.column(leg, terms.covers),
+  var lines: List<Line> = [freight]
+  for at, extra in terms.extras {
+    (working, cents) = match extra.lapse(day) {
+      some(lapse) => ("none: {lapse}", 0)
+      none => extra.charge(package.actual(), chargeable, freight.cents)
+    }
+
+    lines.push(Line { working: "S{at} {working}", cents, cost: journey.column(leg, extra.covers) })
   }
 
-  for line in [freight, fuel_line(freight.cents, terms, day, journey.stage(leg)), handling] {
+  for line in lines {
     amount = rounded(line.cents * exchange, 100)
     local = if terms.is_in_euros { " {dollars(line.cents)} EUR" } else { "" }
     party = term.party(line.cost)
@@ -185,7 +246,7 @@ fn Answer.add_leg(
 
 // Every line of the report, with single spaces between its words.
 fn model_report(package: Package, answers: [Answer]) -> List<Text> {
-  cargo = "{kg(package.grams())}, {decimal(package.cm3(), 6)} m³"
+  cargo = "{kg(package.actual())}, {decimal(package.cm3(), 6)} m³"
   quotes = answers.filter(answer => answer.reasons.is_empty())
   var ranking = List<Text>(), details = List<Text>()
   for rank, quote in quotes.sorted_by(answer => (answer.seller + answer.buyer, answer.at)) {
@@ -222,20 +283,37 @@ fn valid(from: Int, to: Int) -> Text {
   "'valid': ('from': '2027-01-0{from}', 'to': '2027-01-0{to}')"
 }
 
+fn field(name: Str, value: Text?) -> Text {
+  if value is some(text) { "'{name}': {text}," } else { "" }
+}
+
+fn surcharge(at: Int, extra: Extra) -> Text {
+  """
+    ('name': 'S{at}', 'basis': '{extra.basis.name}',
+     {field("minimum", extra.minimum.map(cents => dollars(cents)))}
+     {field("required", extra.required.map(required => "{required}"))}
+     {field("covers", extra.covers.map(column => "'{column.name}'"))}
+     'rates': [({if extra.is_seasonal { "{valid(3, 6)}," } else { "" }} 'rate': {dollars(extra.rate)})])
+    """
+}
+
 fn tariff(its_lane: Str, terms: Terms, from: Int, to: Int) -> Text {
-  covers = if terms.covers is some(column) { "'covers': '{column.name}'," } else { "" }
   rates = terms.rates.map(rate => dollars(rate))
+  factor = match terms.factor {
+    :density_tens(tens) => "'kg_per_m3': {tens}0"
+    :divisor_thousands(thousands) => "'cm3_per_kg': {thousands}000"
+  }
+
   """
     ({its_lane}, {valid(from, to)}, 'currency': '{if terms.is_in_euros { "EUR" } else { "USD" }}',
-     'volumetric': ('kg_per_m3': {terms.density_tens}0), 'round_up_to_kg': 1,
-     'freight': ('minimum': {dollars(terms.minimum)}, 'allow_heavier_break': {terms.allows_heavier},
+     'volumetric': ({factor}),
+     {field("round_up_to_kg", terms.step.map(step => decimal(step.grams, 3)))}
+     'freight': ('allow_heavier_break': {terms.allows_heavier},
+       {field("per", terms.per.map(per => "'{per.in_file}'"))}
+       {field("minimum", terms.minimum.map(cents => dollars(cents)))}
        'breaks': [('from_kg': 0, 'rate': {rates[0]}), ('from_kg': 10, 'rate': {rates[1]}),
          ('from_kg': 30, 'rate': {rates[2]})]),
-     'surcharges': [
-       ('name': 'Fuel', 'basis': 'percent_of_freight',
-        'rates': [('rate': {terms.fuel_percent}, {valid(3, 6)})]),
-       ('name': 'Handling', 'basis': 'per_shipment', {covers}
-        'rates': [('rate': {dollars(terms.handling)})])])
+     'surcharges': [{surcharge(0, terms.extras[0])}, {surcharge(1, terms.extras[1])}])
     """
 }
 
@@ -265,7 +343,7 @@ fn shipment_file(package: Package, journeys: [Journey]) -> Text {
   sides = "'length_cm': {package.cm}, 'width_cm': {package.cm}, 'height_cm': {package.cm}"
   as_json("""
     ('incoterm': 'OURS', 'currency': 'USD', 'routings': [{routings.join(",")}],
-     'pieces': [('count': {package.count}, 'weight_kg': {package.kg}, {sides})])
+     'pieces': [('count': {package.count}, 'weight_kg': {decimal(package.grams, 3)}, {sides})])
     """)
 }
 
