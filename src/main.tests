@@ -49,6 +49,8 @@ test "each term divides the same total differently" with scenarios {
 test "a term that the table doesn't settle is refused" with scenarios {
   with_examples(() => {
     expect run_command("{arguments} --term DDU") == refused("incoterms.csv: has no row for DDU")
+    write_file("incoterms.csv", incoterm_file.replace("FAS", "FOB"))
+    expect run_command(arguments) == refused("incoterms.csv: has 2 rows for FOB")
     write_file("incoterms.csv", incoterm_file.replace("FOB,seller", "FOB,"))
     problem = "is empty, but must be one of the allowed values (seller, buyer), on line 5"
     expect run_command(arguments) == refused("incoterms.csv: export_clearance: {problem}")
@@ -92,6 +94,24 @@ test "a routing that needs a missing exchange rate is unquotable" with scenarios
   })
 }
 
+test "a tariff that's in two files isn't chosen between" with scenarios {
+  with_examples(() => {
+    write_file("others.json", tariff_file)
+    outcome = run_command("{arguments} others.json")
+    expect outcome.exit_code == 1
+    expect outcome.stdout.count("    The tariff has more than one version in force\n") == 8
+  })
+}
+
+test "cargo that's lighter than the first break is reported with its weight" with scenarios {
+  with_examples(() => {
+    write_file("tariffs.json", tariff_file.replace(`0, "rate": 95`, `1000, "rate": 95`))
+    printed = run_command(arguments).stdout
+    expect printed.contains("2027-01-15\n    The tariff has no rate for 546 kg\n")
+    expect printed.contains("Unquotable: Sea via Hamburg\n") and printed.count("Sea via") == 1
+  })
+}
+
 test "a mistake in a file is refused, with its place" with scenarios {
   (right, wrong, message) = each(
     (`1.8`, `-1.8`, `"[0].freight.breaks[0].rate": can't be negative`),
@@ -106,11 +126,59 @@ test "a mistake in a file is refused, with its place" with scenarios {
     (`2027-12-31`, `2027-02-30`, `"[0].valid.to": must be a date, such as 2026-01-02`),
     (`Unstuffing`, `Stuffing`, `"[2].surcharges": must have different names`),
     (`6000`, `0`, `"[1].volumetric.cm3_per_kg": must be above 0`),
+    (`333`, `0`, `"[3].volumetric.kg_per_m3": must be above 0`),
+    (`0.5,`, `0,`, `"[1].round_up_to_kg": must be above 0`),
+    (`350`, `-350`, `"[0].freight.minimum": can't be negative`),
+    (`350`, `350, "minimum": 1`, `"[0].freight.minimum": appears twice`),
+    (`1.8`, `1.80001`, `"[0].freight.breaks[0].rate": must have at most 4 digits after the point`),
+    (`200}`, `-200}`, `"[0].surcharges[0].rates[0].rate": can't be negative`),
+    (`"allow_heavier_break": false,`, "", `"[0].freight.allow_heavier_break": is needed`),
   )
 
   with_examples(() => {
     write_file("tariffs.json", tariff_file.replace(right, wrong))
     expect run_command(arguments) == refused("tariffs.json: {message}")
+  })
+}
+
+test "a mistake in the shipment is refused, with its place" with scenarios {
+  (right, wrong, message) = each(
+    (`"count": 3`, `"count": 0`, `"pieces[0].count": must be above 0`),
+    (`"count"`, `"cuont"`, `"pieces[0]": line 5: cuont isn't allowed here. Did you mean count?`),
+    (`18.5`, `0`, `"pieces[0].weight_kg": must be above 0`),
+    (`18.5`, `18.5001`, `"pieces[0].weight_kg": must have at most 3 digits after the point`),
+    (`60`, `0`, `"pieces[0].length_cm": must be above 0`),
+    (`60`, `60.001`, `"pieces[0].length_cm": must have at most 2 digits after the point`),
+    (`Later sailing`, ` `, `"routings[2].name": can't be blank`),
+    (`USD`, `US`, `"currency": must be three capital letters, such as USD`),
+  )
+
+  with_examples(() => {
+    write_file("shipment.json", shipment_file.replace(right, wrong))
+    expect run_command(arguments) == refused("shipment.json: {message}")
+  })
+}
+
+test "a mistake in the exchange rates is refused, with its line" with scenarios {
+  (right, wrong, message) = each(
+    ("0.1385", "0", "rate: must be above 0"),
+    ("0.1385", "0.13850000001", "rate: must be a number with at most 10 decimal places"),
+    ("0.1385", "0,1385", "a row has a different number of cells than the header"),
+    ("CNY", "cny", "currency: must be three capital letters, such as USD"),
+    ("2027-03-31", "2026-03-31", "valid_to is before valid_from"),
+  )
+
+  with_examples(() => {
+    write_file("exchange.csv", exchange_file.replace(right, wrong))
+    expect run_command(arguments) == refused("exchange.csv: {message}, on line 2")
+  })
+}
+
+test "a spreadsheet's extra column, spaces and line ends change nothing" with scenarios {
+  (name, text) = each(("exchange.csv", exchange_file), ("incoterms.csv", incoterm_file))
+  with_examples(() => {
+    write_file(name, "\u{feff}" + text.replace(",", " , ").replace("\n", ",note\r\n"))
+    expect run_command(arguments) == CommandResult { stdout: expected }
   })
 }
 
@@ -131,6 +199,21 @@ test "a name can't send control codes to the terminal" with scenarios {
     outcome = run_command(arguments)
     expect outcome.exit_code == 0 and not outcome.stdout.contains("\u{1b}")
     expect outcome.stdout.lines().size == expected.lines().size
+  })
+}
+
+test "nor can the name of a carrier, a place or a surcharge" with scenarios {
+  (name, hostile) = (each("Blue Line", "Suzhou", "Bunker", "Fuel"), `\u001b\n`)
+  with_examples(() => {
+    // The fuel surcharge has lapsed by then, so its name is in a reason.
+    later = shipment_file.replace("2027-02-0", "2027-03-0")
+    write_file("shipment.json", later)
+    plain = run_command(arguments).stdout
+    write_file("shipment.json", later.replace(name, hostile))
+    write_file("tariffs.json", tariff_file.replace(name, hostile))
+    printed = run_command(arguments).stdout
+    expect plain.contains(name) and not printed.contains("\u{1b}")
+    expect printed.lines().size == plain.lines().size
   })
 }
 

@@ -22,3 +22,17 @@ grep -q 'No routing can be quoted' out
 expect_exit 2 missing.json
 grep -q 'no such file or folder' err
 [ ! -s out ]
+
+code=0
+"$PROGRAM" "$examples/shipment.json" "$examples/tariffs.json" > out 2> err || code=$?
+[ "$code" = 2 ] || { echo "no --incoterms: expected exit code 2, but got $code"; exit 1; }
+grep -q 'incoterms is needed' err
+
+# Not every system has a device that's always full.
+if [ -c /dev/full ]; then
+  code=0
+  "$PROGRAM" "$examples/shipment.json" empty.json --incoterms "$examples/incoterms.csv" \
+    > /dev/full 2> err || code=$?
+  [ "$code" = 3 ] || { echo "lost output: expected exit code 3, but got $code"; exit 1; }
+  grep -q 'output was lost' err
+fi
