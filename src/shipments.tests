@@ -46,6 +46,27 @@ test "the stages have to be in order, around a main carriage" {
     == "routings[0].legs: must have a main_carriage leg"
 }
 
+test "a mistake is found after the second leg too" {
+  start: List<Text> = [leg("A", "B", "2027-01-01", "pre_carriage"), leg("B", "C")]
+  (last, problem) = each(
+    (leg("B", "D"), "must each start where the one before ends"),
+    (leg("C", "D", "2027-01-09"), "can't depart before the leg before"),
+    (
+      leg("C", "D", stage: "pre_carriage"),
+      "must go from pre_carriage to main_carriage to on_carriage",
+    ),
+  )
+
+  expect verdict([routing("x", start + [last])]) == "routings[0].legs: {problem}"
+}
+
+test "and after the second routing" {
+  (first, second) = (routing("x", [leg("A", "C")]), routing("y", [leg("A", "C")]))
+  expect verdict([first, second, first]) == "routings: must have different names"
+  expect verdict([first, second, routing("z", [each(leg("A", "B"), leg("B", "C"))])])
+    == "routings: must all start at one place, and all end at one place"
+}
+
 const transshipped: List<Stage> = [:pre_carriage, :main_carriage, :main_carriage, :on_carriage]
 
 // The cost that such a charge would come under on each leg.

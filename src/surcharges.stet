@@ -19,6 +19,8 @@ const always_valid = Period {
   to: Date { year: 9999, month: 12, day: 31 },
 }
 
+claim every day: Date { always_valid.has(day) }
+
 pub data DatedRate { rate: Rate, valid: Period = always_valid }
 
 // On a day that none of its rates covers, a required surcharge leaves the leg without a price, and

@@ -42,3 +42,9 @@ test "two rates for one day aren't both charged, or both dropped" {
   surcharge.rates.push(DatedRate { rate: 1 })
   expect surcharge.levy(jan(10), base) fails NoSurchargeRate { gap: :conflict }
 }
+
+test "a rate with no period applies on any day" {
+  day = Date.parse(each("0000-01-01", "2026-12-31", "9999-12-31")) else panic("that's a date")
+  undated = Surcharge { ..fuel(), rates: [DatedRate { rate: 3 }] }
+  expect undated.levy(day, base) == :charged(3, 3, false)
+}
