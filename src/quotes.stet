@@ -96,6 +96,9 @@ fn quote(
   for at in 0..routing.legs.size {
     invariant legs.size + obstacles.size == at
     invariant are_obstacles_of(obstacles, routing.legs[..at], cargo, currency, market)
+
+    // Each leg that has a price has the right one.
+    invariant every done in legs { done.is_right(cargo, currency, market) }
     invariant if obstacles.is_empty() {
       every i, done in legs { done.is_in_place(routing, i) }
     }
@@ -109,6 +112,9 @@ fn quote(
   }
 
   if not obstacles.is_empty() { return :unquotable(Unquotable { routing, obstacles }) }
+
+  // If the total is too large, these are the prices that show it.
+  prove are_prices_of(legs, routing, cargo, currency, market)
   shares = split(legs, incoterm)
   :quoted(Quote { routing, legs, shares })
 }

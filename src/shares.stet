@@ -32,8 +32,15 @@ pub fn split(legs: [PricedLeg], incoterm: Incoterm) -> Shares {
   claim if succeeds { result.is_split_of(legs, incoterm) }
 
   var seller: Price = 0, buyer: Price = 0
-  for leg in legs {
-    for charge in leg.charges {
+  for at, leg in legs {
+    // The two shares so far hold every charge that has been seen.
+    invariant seller.units + buyer.units == total_cents(legs[..at])
+
+    for i, charge in leg.charges {
+      // That includes this leg's charges so far.
+      invariant seller.units + buyer.units
+        == total_cents(legs[..at]) + leg.charges[..i].sum(seen => seen.amount.units)
+
       match incoterm.payer(charge.cost) {
         :seller => seller = add(seller, charge.amount)
         :buyer => buyer = add(buyer, charge.amount)
