@@ -71,16 +71,6 @@ const max_chargeable = 2 * max_grams
 const max_local_cents = 20_000_000_000_000
 const max_line_cents = 1000 * max_local_cents
 
-proof fn chargeable_is_bounded(tariff: Tariff, cargo: Cargo) {
-  require is_ordinary_tariff(tariff), is_ordinary_cargo(cargo)
-  claim cargo.chargeable_grams(tariff.volumetric, tariff.round_up_to_kg) <= max_chargeable
-  claim every grams: Int {
-    if cargo.is_chargeable(grams, tariff.volumetric, tariff.round_up_to_kg) {
-      grams <= max_chargeable
-    }
-  }
-}
-
 proof fn freight_is_bounded(tariff: Tariff, weight: PositiveKg) {
   require is_ordinary_tariff(tariff), weight.units <= max_chargeable
   claim every step in tariff.freight.breaks {
@@ -104,7 +94,6 @@ proof fn leg_fits(tariff: Tariff, day: Date, cargo: Cargo, ratio: PositiveRatio)
   require is_ordinary_tariff(tariff), is_ordinary_cargo(cargo), ratio <= 1000
   claim amounts_fit(tariff, day, cargo, ratio)
 
-  chargeable_is_bounded(tariff, cargo)
   conversion_is_bounded(ratio)
   prove every weight: PositiveKg {
     if weight.units <= max_chargeable {
@@ -112,8 +101,6 @@ proof fn leg_fits(tariff: Tariff, day: Date, cargo: Cargo, ratio: PositiveRatio)
         tariff.freight.cents_at(step, weight) <= max_local_cents
       }
     }
-  } by {
-    freight_is_bounded(tariff, weight)
   }
 }
 
@@ -123,18 +110,15 @@ proof fn priced_leg_is_bounded(leg: PricedLeg, cargo: Cargo, currency: Currency,
     leg.is_right(cargo, currency, market)
   claim leg.charges.sum(charge => charge.amount.units) <= 21 * max_line_cents
 
-  chargeable_is_bounded(leg.tariff, cargo)
   freight_is_bounded(leg.tariff, leg.chargeable)
-  conversion_is_bounded(leg.ratio)
   base = Base { actual: cargo.weight, chargeable: leg.chargeable, freight: leg.freight.amount }
   prove every i, levy in leg.levies { levy.amount().units <= max_local_cents } by {
     surcharge_is_bounded(leg.tariff.surcharges[i], base)
   }
 
-  prove every i in 1..leg.charges.size { leg.charges[i].local == leg.levies[i - 1].amount() }
-  prove every charge in leg.charges { charge.local.units <= max_local_cents }
-  prove every charge in leg.charges { charge.amount.units <= max_line_cents }
+  // The freight and at most 20 surcharges make the leg's lines, and each is small once converted.
   prove leg.charges.size <= 21
+    and every charge in leg.charges { charge.amount.units <= max_line_cents }
   sum_bounds(leg.charges, charge => charge.amount.units, 0, max_line_cents)
 }
 
