@@ -24,5 +24,5 @@
 - A percentage surcharge is a share of the freight after its minimum, and not of other surcharges. No rate can be negative, and a tariff can't have two surcharges with one name.
 - An exchange rate is never inverted or chained. Every currency is kept to two decimal places, even the yen.
 - Lengths and minimums may have 2 decimal places, weights and densities 3, rates 4 and exchange rates 10. More are refused, not rounded.
-- An amount that doesn't fit in 64 bits, such as a volume above some 9 million m³, stops the whole run as a mistake in the input.
+- An amount that doesn't fit in 64 bits, such as a volume above some 9 million m³, stops the whole run as a mistake in the input. That can be the price of an allowed break that wouldn't have been chosen, or an amount in a routing that's unquotable anyway.
 - An unknown field in a JSON file is refused. An extra column in a CSV file is ignored.

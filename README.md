@@ -58,14 +58,31 @@ Start from those in examples/. Names have to match exactly. A period includes it
 ## What's proved
 These hold for every comparison that the program works out from what it has read:
 - Each leg's chargeable weight is the greater of the actual and the volumetric weight, by its own tariff's factor, rounded up to that tariff's step.
-- Each leg of a ranked quote is priced by the one tariff of its lane that's in force on the day it departs, with that day's surcharges and exchange rate.
-- The freight is that of the cheapest break that the tariff allows, and is never below the minimum.
+- Each leg of a ranked quote is priced by the one tariff of its lane that's in force on the day it departs, with that day's surcharges and exchange rate, and rounded as above.
+- The freight is that of the cheapest break that the tariff allows, and is never below the minimum. Of two that cost the same, the lighter is billed.
 - Every routing is either ranked or reported as unquotable, once. It's unquotable just when a leg lacks a rate, or has two for the same day.
-- No quote is ranked above a cheaper one.
+- An unquotable routing has one reason for each such leg, in order, and none for any other. The reason is true, down to whether the rate is missing, expired or not yet started, and the date.
+- No quote is ranked above a cheaper one, and equal totals keep the shipment's order.
+- A surcharge comes under the cost that it `covers` wherever NOTES.md says that cost can arise. Every other line comes under its leg's stage. Each line goes to the party that the term's row names for that cost.
 - The total is the sum of the lines, each share is the sum of that party's lines, and the two shares add up to the total.
+- Working out a comparison always ends, and never panics. It's refused as too large only if one of these doesn't fit in 64 bits: the cargo's weight or volume, a chargeable weight, the price of an allowed break, a line in either currency, or a total.
+- So it's never refused within these limits, which the program doesn't enforce:
+
+  | Of | At most |
+  |-|-|
+  | The cargo | 1,000 t and 1,000 m³ |
+  | A routing | 20 legs |
+  | A tariff | 20 surcharges, 1,000 kg to the m³, a step of 1,000 kg, and breaks that start by 1,000 t |
+  | A price | 100,000 for a rate, 100 for a percentage, and a billion for a minimum |
+  | An exchange rate | 1,000 |
+
+The proofs start after the files are read, and stop before the report is laid out, with one exception. The rows that itemize a leg are proved to be one for each line, with that line's amount and party. Writing out the amounts, and putting those rows on the page, is only tested.
 
 ## What's only tested
-- Reading the files, printing the report and the exit codes. One test compares the printed ranking and shares with a separate model's, on generated files.
-- Which party a line goes to, and how many kg each `per` stands for.
-- How ties are settled, and whether a lacking rate is called missing, expired or not yet started.
-- That ordinary amounts aren't refused as too large. Overflow is checked at run time, as are the ranges of the inputs.
+- Reading the files, the defaults of the fields that are left out, and passing what was read to the comparison.
+- The rest of the report, and the exit codes. One test compares every printed line with a separate model's, on generated shipments, tariffs and Incoterm tables.
+- That unquotable routings are listed in the shipment's order.
+- That examples/incoterms.csv is right, for a few familiar terms and by the builder's own reading.
+
+## What's checked as it runs
+The ranges of the inputs, and the rules that a routing's legs and a shipment's routings have to fit together, are checked as the files are read. The proofs rely on those checks.
