@@ -1,6 +1,5 @@
 // Compares the whole command with a plain model of the spec. The model uses whole numbers, and
 // shares no code with the program.
-import arrays
 import server/scenarios { run_command }
 import ./main
 
@@ -349,7 +348,8 @@ fn shipment_file(package: Package, journeys: [Journey]) -> Text {
 
 // The term to use comes after its opposite.
 fn incoterm_file(term: Term) -> Text {
-  opposite = Term { is_sellers: arrays.map(term.is_sellers, is_sellers => not is_sellers) }
+  var opposite = copy term
+  for edit is_sellers in opposite.is_sellers { is_sellers = not is_sellers }
   """
     term,{Column.all.map(column => column.name).join(",")}
     THEIRS,{Column.all.map(column => opposite.party(column)).join(",")}
