@@ -84,6 +84,16 @@ test "a lapsed fuel surcharge makes its routing unquotable" with scenarios {
   })
 }
 
+test "a surcharge with no rate at all makes its routing unquotable" with scenarios {
+  with_examples(() => {
+    write_file("tariffs.json", tariff_file.replace(`[{"rate": 85}]`, "[]"))
+    printed = run_command(arguments).stdout
+    expect printed.contains("Unquotable: Sea via Hamburg\n") and printed.count("Sea via") == 1
+    expect printed.contains("2027-01-15\n    The rate for Unstuffing is missing\n")
+    expect printed.contains("1. Air via Frankfurt\n")
+  })
+}
+
 test "a routing that needs a missing exchange rate is unquotable" with scenarios {
   with_examples(() => {
     write_file("exchange.csv", exchange_file.replace("EUR,USD,1.095", "GBP,USD,1.095"))
