@@ -36,6 +36,16 @@ spec fn Quote.is_right(self, cargo: Cargo, currency: Currency, market: Market) -
   are_prices_of(@legs, @routing, cargo, currency, market)
 }
 
+// Whether it leaves out a surcharge only if the leg departs outside the dates that it has rates
+// for.
+spec fn Quote.skips_only_for_dates(self) -> Bool {
+  every leg in @legs {
+    every levy in leg.levies {
+      if levy is :not_in_force(gap) { gap is :expired(_) | :not_yet(_) }
+    }
+  }
+}
+
 // Whether an amount on one of the routing's legs, or else its total, doesn't fit in 64 bits.
 pub spec fn overflows(routing: Routing, cargo: Cargo, currency: Currency, market: Market) -> Bool {
   (any leg in routing.legs { is_too_large(leg, cargo, currency, market) })
@@ -145,6 +155,11 @@ pub fn compare(shipment: Shipment, incoterm: Incoterm, market: Market) -> Compar
       quoted.is_right(result.cargo, shipment.currency, market)
         and quoted.shares.is_split_of(quoted.legs, incoterm)
     }
+  }
+
+  // No routing looks cheap because a charge's rate is missing or in doubt.
+  claim if succeeds {
+    every quoted in result.ranked { quoted.skips_only_for_dates() }
   }
 
   claim if succeeds {
