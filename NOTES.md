@@ -1,7 +1,7 @@
 # Notes
 
 ## Open questions about the spec
-- **Is a surcharge whose dates have passed an "expired rate"?** A peak season surcharge just ends, but a fuel surcharge with no figure for this month is a hole in the price. So the tariff says which it is. A surcharge marked `required` makes the routing unquotable on a day that it has no rate for. Any other isn't charged on such a day, and the quote says so.
+- **Is a surcharge whose dates have passed an "expired rate"?** A peak season surcharge just ends, but a fuel surcharge with no figure for this month is a hole in the price. So the tariff says which it is. A surcharge marked `required` makes the routing unquotable on a day that it has no rate for. Any other isn't charged on such a day, and the quote says so, unless it has no rates at all, which counts as a missing rate.
 - **Which weight does a per-kilo surcharge use when a heavier break is billed?** The chargeable weight, and not the break's. Otherwise a "cheaper" break could make the leg dearer. Some airlines do use the break's weight.
 - **What if the cargo is lighter than a tariff's first break?** If the tariff allows heavier breaks, it's billed at the cheapest of them. If not, its rate is missing.
 - **What if two rates are in force on the same day?** The tool doesn't guess which one the carrier meant. The routing is unquotable.

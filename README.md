@@ -45,8 +45,8 @@ Start from those in examples/. Names have to match exactly. A period includes it
 | `freight.allow_heavier_break` | Whether cargo may be billed at a heavier break's weight and rate, when that's cheaper |
 | `surcharges` | Each has a `name`, a `basis` and `rates`, and perhaps a `minimum`, `required` and `covers` |
 | a surcharge's `basis` | `per_shipment`, `per_actual_kg`, `per_chargeable_kg`, `per_chargeable_tonne` or `percent_of_freight` |
-| a surcharge's `rates` | Each has a `rate`, and a `valid` period unless it always applies |
-| a surcharge's `required` | If true, a day with no rate makes the routing unquotable. By default, nothing is charged on such a day |
+| a surcharge's `rates` | Each has a `rate`, and a `valid` period unless it always applies. If there are none, the routing is unquotable |
+| a surcharge's `required` | If true, a day with no rate makes the routing unquotable. By default, nothing is charged on such a day, so set it for any charge that's always due, such as fuel |
 | a surcharge's `covers` | Its column in the Incoterm table. By default, that of its leg's stage |
 
 **Incoterms** (CSV) has a row for each `term`, with `seller` or `buyer` under each of `export_clearance`, `pre_carriage`, `origin_terminal`, `loading`, `main_carriage`, `insurance`, `destination_terminal`, `import_clearance`, `on_carriage` and `unloading`. The example is a usual reading of the eleven 2020 terms, so check it against your contract.

@@ -244,7 +244,8 @@ test "a field that's left out has the default that README.md gives" with scenari
     `  "volumetric": {"kg_per_m3": 1000},`,
     `  "freight": {"allow_heavier_break": false, "breaks": [{"from_kg": 0, "rate": 0.001}]},`,
     `  "surcharges": [{"name": "Always", "basis": "per_shipment", "rates": [{"rate": 0}]},`,
-    `    {"name": "Never", "basis": "per_shipment", "rates": []}]}]`,
+    `    {"name": "Later", "basis": "per_shipment",`,
+    `     "rates": [{"rate": 1, "valid": {"from": "2027-01-06", "to": "2027-01-31"}}]}]}]`,
   ]
 
   with_examples(() => {
@@ -260,9 +261,9 @@ test "a field that's left out has the default that README.md gives" with scenari
         Leg 1: A to B by sea, C, departs 2027-01-05
           Tariff of 2027-01-01 to 2027-01-31, in USD
           Volumetric 0.001 kg, chargeable 1.009 kg
-          Freight  1.009 kg at 0.001/kg    0.00  seller (main carriage)
-          Always   per shipment            0.00  seller (main carriage)
-          Never    none: is missing        0.00  seller (main carriage)
+          Freight  1.009 kg at 0.001/kg                    0.00  seller (main carriage)
+          Always   per shipment                            0.00  seller (main carriage)
+          Later    none: doesn't start until 2027-01-06    0.00  seller (main carriage)
         Total 0.00 USD: the seller pays 0.00, and the buyer 0.00
 
       """

@@ -36,16 +36,6 @@ spec fn Quote.is_right(self, cargo: Cargo, currency: Currency, market: Market) -
   are_prices_of(@legs, @routing, cargo, currency, market)
 }
 
-// Whether it leaves out a surcharge only if the leg departs outside the dates that it has rates
-// for.
-spec fn Quote.skips_only_for_dates(self) -> Bool {
-  every leg in @legs {
-    every levy in leg.levies {
-      if levy is :not_in_force(gap) { gap is :expired(_) | :not_yet(_) }
-    }
-  }
-}
-
 // Whether an amount on one of the routing's legs, or else its total, doesn't fit in 64 bits.
 pub spec fn overflows(routing: Routing, cargo: Cargo, currency: Currency, market: Market) -> Bool {
   (any leg in routing.legs { is_too_large(leg, cargo, currency, market) })
@@ -94,6 +84,7 @@ fn quote(
     match result {
       :quoted(quoted) => {
         quoted.routing == routing
+          and (every leg in quoted.legs { leg.skips_only_for_dates() })
           and quoted.is_right(cargo, currency, market)
           and quoted.shares.is_split_of(quoted.legs, incoterm)
       }
@@ -159,7 +150,9 @@ pub fn compare(shipment: Shipment, incoterm: Incoterm, market: Market) -> Compar
 
   // No routing looks cheap because a charge's rate is missing or in doubt.
   claim if succeeds {
-    every quoted in result.ranked { quoted.skips_only_for_dates() }
+    every quoted in result.ranked {
+      every leg in quoted.legs { leg.skips_only_for_dates() }
+    }
   }
 
   claim if succeeds {

@@ -24,7 +24,7 @@ claim every day: Date { always_valid.has(day) }
 pub data DatedRate { rate: Rate, valid: Period = always_valid }
 
 // On a day that none of its rates covers, a required surcharge leaves the leg without a price, and
-// any other isn't charged.
+// any other isn't charged. One with no rates at all never has a price.
 pub data Surcharge {
   name: Name,
   basis: Basis,
@@ -82,7 +82,7 @@ fn price(basis: Basis, rate: Rate, base: Base) -> Price {
 // Whether the tariff says what's due on that day, even if that's nothing.
 pub spec fn Surcharge.is_known(self, day: Date) -> Bool {
   in_force = @rates.count(dated => dated.valid.has(day))
-  in_force == 1 or (in_force == 0 and not @required)
+  in_force == 1 or (in_force == 0 and not @required and @rates.size > 0)
 }
 
 pub spec fn Surcharge.periods(self) -> [Period] { @rates.map(dated => dated.valid) }
@@ -106,6 +106,7 @@ pub spec fn Surcharge.is_due(self, levy: Levy, day: Date, base: Base) -> Bool {
 
 pub fn Surcharge.levy(self, day: Date, base: Base) -> Levy {
   claim if succeeds { @is_known(day) and @is_due(result, day, base) }
+  claim if succeeds and result is :not_in_force(gap) { gap is :expired(_) | :not_yet(_) }
   claim if fails NoSurchargeRate(e) { not @is_known(day) and e.gap.is_true(@periods(), day) }
   claim if fails TooLarge(_) {
     any dated in @rates {
@@ -119,7 +120,7 @@ pub fn Surcharge.levy(self, day: Date, base: Base) -> Levy {
       amount = price(@basis, rate, base)
       :charged(rate, max(amount, @minimum), amount < @minimum)
     }
-    :gap(gap) if @required or gap is :conflict => fail NoSurchargeRate { gap }
-    :gap(gap) => :not_in_force(gap)
+    :gap(gap) if not @required and gap is :expired(_) | :not_yet(_) => :not_in_force(gap)
+    :gap(gap) => fail NoSurchargeRate { gap }
   }
 }
