@@ -64,6 +64,18 @@ test "tariffs may be spread over several files" with scenarios {
   })
 }
 
+test "an option that's given twice is refused, so that neither value is dropped" with scenarios {
+  (option, value) =
+    each(("--exchange", "rates.csv"), ("--incoterms", "terms.csv"), ("--term", "DAP"))
+  with_examples(() => {
+    write_file("rates.csv", exchange_file.replace("EUR,USD,1.095", "GBP,USD,1.095"))
+    write_file("terms.csv", incoterm_file.replace("FOB,seller", "FOB,buyer"))
+    outcome = run_command("{arguments} --term FOB {option} {value}")
+    expect outcome.exit_code == 2 and outcome.stdout == ""
+    expect outcome.stderr.contains("{option} was given twice")
+  })
+}
+
 test "it exits with 1 if no routing has a price" with scenarios {
   with_examples(() => {
     write_file("tariffs.json", "[]")
