@@ -14,7 +14,7 @@ That prints [examples/quotes.txt](examples/quotes.txt), which starts:
        1  Sea via Hamburg    443.86   92.56  351.30
        2  Air via Frankfurt  772.80   91.18  681.62
 
-A routing with a missing or expired rate is listed last as unquotable, with a reason for each leg that lacks one. Add `--term DAP` to try another Incoterm. You may name several files of tariffs, and `--exchange` is only needed for tariffs in another currency.
+A routing with a missing or expired rate is listed last as unquotable, with a reason for each leg that lacks one. Add `--term DAP` to try another Incoterm. You may name several files of tariffs, but each option only once. `--exchange` is only needed for tariffs in another currency.
 
 It exits with 0 if any routing has a quote, 1 if none has, 2 for a mistake in the input, and 3 if the output was lost.
 

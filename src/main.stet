@@ -68,7 +68,7 @@ fn run(options: Options) -> (Text, Bool) {
 }
 
 fn main() -> u8 {
-  options = cli.read<Options>("freight") catch e { return cli.report(e) }
+  options = cli.read<Options>("freight", reject_repeats: true) catch e { return cli.report(e) }
   (text, has_quote) = run(options) catch e {
     return io.report(2, "freight: {system.unquoted_line(e.message)}")
   }
