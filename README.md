@@ -82,7 +82,7 @@ The proofs start after the files are read, and stop before the report is laid ou
 - Reading the files, the defaults of the fields that are left out, and passing what was read to the comparison.
 - The rest of the report, and the exit codes. One test compares every printed line with a separate model's, on generated shipments, tariffs and Incoterm tables.
 - That unquotable routings are listed in the shipment's order.
-- That examples/incoterms.csv is right, for a few familiar terms and by the builder's own reading.
+- That examples/incoterms.csv is right, by a programmer's reading of the terms.
 
 ## What's checked as it runs
 The ranges of the inputs, and the rules that a routing's legs and a shipment's routings have to fit together, are checked as the files are read. The proofs rely on those checks.

@@ -21,6 +21,17 @@ test "the example table has the familiar terms" {
     == "{origin} main_carriage insurance destination_terminal on_carriage"
 }
 
+test "and the other seven" {
+  origin = "export_clearance pre_carriage origin_terminal loading"
+  arrived = "{origin} main_carriage insurance destination_terminal"
+  expect sellers_costs(incoterm("FCA")) == "export_clearance pre_carriage"
+  expect sellers_costs(incoterm("FAS")) == "export_clearance pre_carriage origin_terminal"
+  expect sellers_costs(incoterm(each("CFR", "CPT"))) == "{origin} main_carriage"
+  expect sellers_costs(incoterm("CIP")) == "{origin} main_carriage insurance"
+  expect sellers_costs(incoterm("DPU")) == "{arrived} on_carriage unloading"
+  expect sellers_costs(incoterm("DDP")) == "{arrived} import_clearance on_carriage"
+}
+
 test "a term needs just one row" {
   rows = incoterm_rows()
   expect find_incoterm(rows, "DDU") fails NoSingleRow { term: "DDU", rows: 0 }

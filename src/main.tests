@@ -64,6 +64,32 @@ test "tariffs may be spread over several files" with scenarios {
   })
 }
 
+test "every file of tariffs is read, wherever it's named" with scenarios {
+  tariffs = each("tariffs.json none none", "none tariffs.json none", "none none tariffs.json")
+  with_examples(() => {
+    write_file("none", "[]")
+    outcome = run_command(arguments.replace("tariffs.json", tariffs))
+    expect outcome == CommandResult { stdout: expected }
+  })
+}
+
+test "a quote may be in any currency" with scenarios {
+  with_examples(() => {
+    write_file("shipment.json", shipment_file.replace("USD", "CHF"))
+    write_file("tariffs.json", tariff_file.replace("USD", "CHF"))
+    write_file("exchange.csv", exchange_file.replace("USD", "CHF"))
+    expect run_command(arguments) == CommandResult { stdout: expected.replace("USD", "CHF") }
+  })
+}
+
+test "a currency that's at par with the quote's is still shown" with scenarios {
+  with_examples(() => {
+    write_file("exchange.csv", exchange_file.replace("1.095", "1"))
+    printed = run_command(arguments).stdout
+    expect printed.contains("in EUR at 1 USD\n") and printed.contains("134.90 EUR  134.90  buyer")
+  })
+}
+
 test "an option that's given twice is refused, so that neither value is dropped" with scenarios {
   (option, value) =
     each(("--exchange", "rates.csv"), ("--incoterms", "terms.csv"), ("--term", "DAP"))
