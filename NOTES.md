@@ -1,10 +1,13 @@
 # Notes
 
 ## Open questions about the spec
-- **Is a surcharge whose dates have passed an "expired rate"?** A peak season surcharge just ends, but a fuel surcharge with no figure for this month is a hole in the price. So the tariff says which it is. A surcharge marked `required` makes the routing unquotable on a day that it has no rate for. Any other isn't charged on such a day, and the quote says so, unless it has no rates at all, which counts as a missing rate.
+- **Is a surcharge whose dates have passed an "expired rate"?** A peak season surcharge just ends, but a fuel surcharge with no figure for this month is a hole in the price. So the tariff says which it is. A surcharge marked `required` makes the routing unquotable on a day that it has no rate for. Any other isn't charged on such a day, and the quote says so, unless it has no rates at all, which counts as a missing rate. The risk is a forgotten `required`: a fuel surcharge that has lapsed is then charged as 0.00, and its routing can come first. The alternative is to make `required` the default, or to make every dated surcharge state it.
 - **Which weight does a per-kilo surcharge use when a heavier break is billed?** The chargeable weight, and not the break's. Otherwise a "cheaper" break could make the leg dearer. Some airlines do use the break's weight.
 - **What if the cargo is lighter than a tariff's first break?** If the tariff allows heavier breaks, it's billed at the cheapest of them. If not, its rate is missing.
-- **What if two rates are in force on the same day?** The tool doesn't guess which one the carrier meant. The routing is unquotable.
+- **What if two rates are in force on the same day?** The tool doesn't guess which one the carrier meant. The routing is unquotable, even if the two are identical.
+- **Who pays for handling or insurance that's billed on another leg?** Handling away from its place goes with its leg's stage. So under CFR, `unloading` on a sea leg is the seller's if a truck follows, and the buyer's if none does. Under FCA, a trucker's `origin_terminal` fee is the seller's. Insurance goes by its column on any leg, so a CIF seller pays to insure the buyer's truck. The alternative is to follow `covers` everywhere for handling, and the leg's stage for inland insurance.
+- **Is a heavier break's weight rounded up to the tariff's step?** No. With a step of 100 kg and a break from 201 kg, 200 kg can be billed as 201 kg, though cargo that weighs 201 kg is billed as 300 kg. A carrier that rounds both would charge more than the quote.
+- **Should an amount that's too large spoil only its own routing?** It stops the whole run, as a mistake in the input, and the message doesn't say where it is. It takes an amount that doesn't fit in 64 bits, such as a volume above some 9 million m³, or a placeholder break of 999,999,999 kg at 999,999,999. That holds even if the break wouldn't have been chosen, or the routing is unquotable anyway.
 
 ## Rules that must always hold
 1. Every leg is charged on the greater of my cargo's actual weight and its volumetric weight, by that leg's own factor.
@@ -24,5 +27,4 @@
 - A percentage surcharge is a share of the freight after its minimum, and not of other surcharges. No rate can be negative, and a tariff can't have two surcharges with one name.
 - An exchange rate is never inverted or chained. Every currency is kept to two decimal places, even the yen.
 - Lengths and minimums may have 2 decimal places, weights and densities 3, rates 4 and exchange rates 10. More are refused, not rounded.
-- An amount that doesn't fit in 64 bits, such as a volume above some 9 million m³, stops the whole run as a mistake in the input. That can be the price of an allowed break that wouldn't have been chosen, or an amount in a routing that's unquotable anyway.
-- An unknown field in a JSON file is refused. An extra column in a CSV file is ignored.
+- An unknown field in a JSON file is refused. An extra column in a CSV file is ignored, but no two columns may have the same name.
