@@ -121,10 +121,13 @@ pub spec fn PricedLeg.is_right(self, cargo: Cargo, currency: Currency, market: M
     and @has_right_charges(currency, market)
 }
 
-// Whether a surcharge is left out only if the leg departs outside the dates that it has rates for.
-pub spec fn PricedLeg.skips_only_for_dates(self) -> Bool {
-  every levy in @levies {
-    if levy is :not_in_force(gap) { gap is :expired(_) | :not_yet(_) }
+// Whether a surcharge is left out only if it isn't required, and the leg departs outside the dates
+// that it has rates for.
+pub spec fn PricedLeg.skips_only_out_of_season(self) -> Bool {
+  @levies.size == @tariff.surcharges.size and every i, levy in @levies {
+    if levy is :not_in_force(gap) {
+      not @tariff.surcharges[i].required and gap is :expired(_) | :not_yet(_)
+    }
   }
 }
 
@@ -187,7 +190,7 @@ pub fn price_leg(
   require at < routing.legs.size
   claim if succeeds { result.is_right(cargo, currency, market) }
   claim if succeeds { result.is_in_place(routing, at) }
-  claim if succeeds { result.skips_only_for_dates() }
+  claim if succeeds { result.skips_only_out_of_season() }
   claim if fails NoRate(reason) { reason.is_true(routing.legs[at], cargo, currency, market) }
   claim if succeeds { has_every_rate(routing.legs[at], cargo, currency, market) }
   claim if fails NoRate(_) {

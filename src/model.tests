@@ -158,6 +158,9 @@ fn Extra.lapse(self, day: Day) -> Str? {
   if day < 3 { "doesn't start until 2027-01-03" } else { "expired on 2027-01-06" }
 }
 
+// A quote may leave it out only if the file says in so many words that it isn't required.
+fn Extra.may_lapse(self) -> Bool { @required == false }
+
 // Returns the working and the cents, on a day that it has a rate.
 fn Extra.charge(self, actual: Int, chargeable: Int, freight: Int) -> (Text, Int) {
   rate = decimal(@rate, 2)
@@ -199,7 +202,7 @@ fn Answer.add_leg(
   }
 
   terms = if day <= 4 { carrier.early } else { carrier.late }
-  if terms.extras.find_where(extra => extra.required == true and extra.lapse(day) is not none)
+  if terms.extras.find_where(extra => extra.lapse(day) is not none and not extra.may_lapse())
       is some(at) {
     @reasons += [title, "The rate for S{at} {terms.extras[at].lapse(day) else ""}"]
     return

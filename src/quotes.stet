@@ -84,7 +84,7 @@ fn quote(
     match result {
       :quoted(quoted) => {
         quoted.routing == routing
-          and (every leg in quoted.legs { leg.skips_only_for_dates() })
+          and (every leg in quoted.legs { leg.skips_only_out_of_season() })
           and quoted.is_right(cargo, currency, market)
           and quoted.shares.is_split_of(quoted.legs, incoterm)
       }
@@ -148,10 +148,10 @@ pub fn compare(shipment: Shipment, incoterm: Incoterm, market: Market) -> Compar
     }
   }
 
-  // No routing looks cheap because a charge's rate is missing or in doubt.
+  // No routing looks cheap because a rate is missing or in doubt, or a required one has lapsed.
   claim if succeeds {
     every quoted in result.ranked {
-      every leg in quoted.legs { leg.skips_only_for_dates() }
+      every leg in quoted.legs { leg.skips_only_out_of_season() }
     }
   }
 
