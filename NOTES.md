@@ -1,7 +1,6 @@
 # Notes
 
 ## Open questions about the spec
-- **Is a surcharge whose dates have passed an "expired rate"?** A peak season surcharge just ends, but a fuel surcharge with no figure for this month is a hole in the price. So the tariff says which it is. A surcharge marked `required` makes the routing unquotable on a day that it has no rate for. Any other isn't charged on such a day, and the quote says so, unless it has no rates at all, which counts as a missing rate. The risk is a forgotten `required`: a fuel surcharge that has lapsed is then charged as 0.00, and its routing can come first. The alternative is to make `required` the default, or to make every dated surcharge state it.
 - **Which weight does a per-kilo surcharge use when a heavier break is billed?** The chargeable weight, and not the break's. Otherwise a "cheaper" break could make the leg dearer. Some airlines do use the break's weight.
 - **What if the cargo is lighter than a tariff's first break?** If the tariff allows heavier breaks, it's billed at the cheapest of them. If not, its rate is missing.
 - **What if two rates are in force on the same day?** The tool doesn't guess which one the carrier meant. The routing is unquotable, even if the two are identical.
@@ -16,6 +15,7 @@
 4. A routing with a missing or expired rate is reported as unquotable, and is never ranked.
 5. No routing goes missing, and a dearer quote is never ranked above a cheaper one.
 6. The seller's and the buyer's shares add up to the total, to the cent, and each pays just what the Incoterm table says.
+7. A ranked quote leaves out a surcharge only if its tariff says in so many words that it isn't required.
 
 ## Other rules that a user would notice
 - The pieces are added up first, and then the total weight is compared with the total volume.

@@ -46,7 +46,7 @@ Start from those in examples/. Names have to match exactly. A period includes it
 | `surcharges` | Each has a `name`, a `basis` and `rates`, and perhaps a `minimum`, `required` and `covers` |
 | a surcharge's `basis` | `per_shipment`, `per_actual_kg`, `per_chargeable_kg`, `per_chargeable_tonne` or `percent_of_freight` |
 | a surcharge's `rates` | Each has a `rate`, and a `valid` period unless it always applies. If there are none, the routing is unquotable |
-| a surcharge's `required` | If true, a day with no rate makes the routing unquotable. By default, nothing is charged on such a day, so set it for any charge that's always due, such as fuel |
+| a surcharge's `required` | By default it's true, and a day before, between or after its rates makes the routing unquotable. Mark a seasonal surcharge with `"required": false`, as the example's Peak season is, and nothing is charged on such a day |
 | a surcharge's `covers` | Its column in the Incoterm table. By default, that of its leg's stage. Terminal, loading and unloading charges also go with their leg's stage, except on the legs that NOTES.md gives |
 
 **Incoterms** (CSV) has a row for each `term`, with `seller` or `buyer` under each of `export_clearance`, `pre_carriage`, `origin_terminal`, `loading`, `main_carriage`, `insurance`, `destination_terminal`, `import_clearance`, `on_carriage` and `unloading`. The example is a usual reading of the eleven 2020 terms, so check it against your contract.
@@ -61,7 +61,7 @@ These hold for every comparison that the program works out from what it has read
 - Each leg of a ranked quote is priced by the one tariff of its lane that's in force on the day it departs, with that day's surcharges and exchange rate, and rounded as above.
 - The freight is that of the cheapest break that the tariff allows, and is never below the minimum. Of two that cost the same, the lighter is billed.
 - Every routing is either ranked or reported as unquotable, once. It's unquotable just when a leg lacks a rate, or has two for the same day.
-- A ranked quote leaves out a surcharge only if it isn't `required`, and its rates have expired or haven't started. That doesn't count as lacking a rate.
+- A ranked quote leaves out a surcharge only if its `required` is false, and its rates have expired or haven't started. That doesn't count as lacking a rate. That it's false only where the file says so is only tested.
 - An unquotable routing has one reason for each such leg, in order, and none for any other. The reason is true, down to whether the rate is missing, expired or not yet started, and the date.
 - No quote is ranked above a cheaper one, and equal totals keep the shipment's order.
 - A surcharge comes under the cost that it `covers` wherever NOTES.md says that cost can arise. Every other line comes under its leg's stage. Each line goes to the party that the term's row names for that cost.

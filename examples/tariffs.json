@@ -27,11 +27,11 @@
       ]
     },
     "surcharges": [
-      {"name": "Fuel", "basis": "per_chargeable_kg", "required": true, "rates": [
+      {"name": "Fuel", "basis": "per_chargeable_kg", "rates": [
         {"rate": 0.85, "valid": {"from": "2027-01-01", "to": "2027-01-31"}},
         {"rate": 0.92, "valid": {"from": "2027-02-01", "to": "2027-02-28"}}
       ]},
-      {"name": "Peak season", "basis": "per_chargeable_kg", "rates": [
+      {"name": "Peak season", "basis": "per_chargeable_kg", "required": false, "rates": [
         {"rate": 0.5, "valid": {"from": "2027-01-15", "to": "2027-01-31"}}
       ]},
       {"name": "Screening", "basis": "per_actual_kg", "covers": "origin_terminal",
@@ -48,7 +48,7 @@
       "breaks": [{"from_kg": 0, "rate": 95}]
     },
     "surcharges": [
-      {"name": "Bunker", "basis": "percent_of_freight", "required": true, "rates": [
+      {"name": "Bunker", "basis": "percent_of_freight", "rates": [
         {"rate": 12.5, "valid": {"from": "2027-01-01", "to": "2027-01-31"}}
       ]},
       {"name": "Stuffing", "basis": "per_chargeable_tonne", "covers": "origin_terminal",

@@ -123,8 +123,9 @@ test "a lapsed fuel surcharge makes its routing unquotable" with scenarios {
 }
 
 test "a surcharge with no rate at all makes its routing unquotable" with scenarios {
+  no_rates = each("[]", `[], "required": false`)
   with_examples(() => {
-    write_file("tariffs.json", tariff_file.replace(`[{"rate": 85}]`, "[]"))
+    write_file("tariffs.json", tariff_file.replace(`[{"rate": 85}]`, no_rates))
     printed = run_command(arguments).stdout
     expect printed.contains("Unquotable: Sea via Hamburg\n") and printed.count("Sea via") == 1
     expect printed.contains("2027-01-15\n    The rate for Unstuffing is missing\n")
@@ -180,6 +181,7 @@ test "a mistake in a file is refused, with its place" with scenarios {
     (`350`, `350, "minimum": 1`, `"[0].freight.minimum": appears twice`),
     (`1.8`, `1.80001`, `"[0].freight.breaks[0].rate": must have at most 4 digits after the point`),
     (`200}`, `-200}`, `"[0].surcharges[0].rates[0].rate": can't be negative`),
+    (`"required": false`, `"required": null`, `"[1].surcharges[1].required": is null`),
     (`"allow_heavier_break": false,`, "", `"[0].freight.allow_heavier_break": is needed`),
   )
 
@@ -282,7 +284,7 @@ test "a field that's left out has the default that README.md gives" with scenari
     `  "volumetric": {"kg_per_m3": 1000},`,
     `  "freight": {"allow_heavier_break": false, "breaks": [{"from_kg": 0, "rate": 0.001}]},`,
     `  "surcharges": [{"name": "Always", "basis": "per_shipment", "rates": [{"rate": 0}]},`,
-    `    {"name": "Later", "basis": "per_shipment",`,
+    `    {"name": "Later", "basis": "per_shipment", "required": false,`,
     `     "rates": [{"rate": 1, "valid": {"from": "2027-01-06", "to": "2027-01-31"}}]}]}]`,
   ]
 
@@ -305,5 +307,10 @@ test "a field that's left out has the default that README.md gives" with scenari
         Total 0.00 USD: the seller pays 0.00, and the buyer 0.00
 
       """
+
+    write_file("t", tariffs.join("").replace(`"required": false,`, ""))
+    outcome = run_command("s t --incoterms incoterms.csv")
+    expect outcome.exit_code == 1
+    expect outcome.stdout.ends_with("    The rate for Later doesn't start until 2027-01-06\n")
   })
 }

@@ -30,7 +30,7 @@ pub data Surcharge {
   basis: Basis,
   covers: Cost?,  // If it's none, the surcharge goes with its leg's freight.
   minimum: Price = 0,
-  required: Bool = false,
+  required: Bool = true,
   rates: List<DatedRate>,
 }
 

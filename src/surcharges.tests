@@ -25,7 +25,7 @@ test "the day picks the rate" {
 }
 
 test "a surcharge has its own minimum, on the days that it's charged" {
-  surcharge = Surcharge { ..fuel(), minimum: 6 }
+  surcharge = Surcharge { ..fuel(), minimum: 6, required: false }
   expect surcharge.levy(jan(10), base) == :charged(5, 6, true)
   expect surcharge.levy(jan(11), base) == :charged(7, 7, false)
   expect surcharge.levy(jan(21), base) == :not_in_force(:expired(jan(20)))
@@ -38,7 +38,7 @@ test "a required surcharge can't lapse" {
 }
 
 test "two rates for one day aren't both charged, or both dropped" {
-  var surcharge = fuel()
+  var surcharge = Surcharge { ..fuel(), required: each(false, true) }
   surcharge.rates.push(DatedRate { rate: 1 })
   expect surcharge.levy(jan(10), base) fails NoSurchargeRate { gap: :conflict }
 }
