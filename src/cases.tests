@@ -20,6 +20,8 @@ fn Lane.field(self) -> Text {
 
 const blue = Lane { carrier: "Blue Line", mode: "sea", from: "Shanghai", to: "Hamburg" }
 const red = Lane { ..blue, carrier: "Red Line" }
+const jade = Lane { carrier: "Jade", mode: "road", from: "Suzhou", to: "Shanghai" }
+const adler = Lane { carrier: "Adler", mode: "road", from: "Hamburg", to: "Munich" }
 
 fn leg(lane: Lane, departs: Str, stage: Str = "main_carriage") -> Text {
   object([lane.field(), field("departs", departs), field("stage", stage)])
@@ -121,4 +123,87 @@ test "only a surcharge that's marked as not required may be out of season" with 
         The rate for Bunker doesn't start until 2027-03-01
 
     """)
+}
+
+fn cover(rate: Int) -> Text {
+  fee("Cover", ["\"rate\": {rate}"], [field("covers", "insurance")])
+}
+
+// Door to door, with insurance billed on each leg.
+fn expect_insured(term: Str, report: Str) {
+  legs = [
+    leg(jade, "2027-01-12", "pre_carriage"),
+    leg(blue, "2027-01-15"),
+    leg(adler, "2027-02-22", "on_carriage"),
+  ]
+
+  tariffs = [
+    tariff(jade, "1", [cover(10)]),
+    tariff(blue, "2", [cover(25)]),
+    tariff(adler, "1.5", [cover(40)]),
+  ]
+
+  expect_report(term, [routing("Sea", legs)], tariffs, report)
+}
+
+test "a CIF seller doesn't insure the buyer's truck" with scenarios {
+  expect_insured(
+    "CIF",
+    """
+      Suzhou to Munich: 100 kg, 0.125 m³, CIF, in USD
+
+      Rank  Routing   Total  Seller   Buyer
+         1  Sea      525.00  335.00  190.00
+
+      1. Sea
+        Leg 1: Suzhou to Shanghai by road, Jade, departs 2027-01-12
+          Tariff of 2027-01-01 to 2027-12-31, in USD
+          Volumetric 20.834 kg, chargeable 100 kg
+          Freight  100 kg at 1/kg      100.00  seller (pre carriage)
+          Cover    per shipment         10.00  seller (pre carriage)
+        Leg 2: Shanghai to Hamburg by sea, Blue Line, departs 2027-01-15
+          Tariff of 2027-01-01 to 2027-12-31, in USD
+          Volumetric 20.834 kg, chargeable 100 kg
+          Freight  100 kg at 2/kg      200.00  seller (main carriage)
+          Cover    per shipment         25.00  seller (insurance)
+        Leg 3: Hamburg to Munich by road, Adler, departs 2027-02-22
+          Tariff of 2027-01-01 to 2027-12-31, in USD
+          Volumetric 20.834 kg, chargeable 100 kg
+          Freight  100 kg at 1.5/kg    150.00  buyer (on carriage)
+          Cover    per shipment         40.00  buyer (on carriage)
+        Total 525.00 USD: the seller pays 335.00, and the buyer 190.00
+
+      """,
+  )
+}
+
+test "an FOB buyer doesn't insure the seller's truck" with scenarios {
+  expect_insured(
+    "FOB",
+    """
+      Suzhou to Munich: 100 kg, 0.125 m³, FOB, in USD
+
+      Rank  Routing   Total  Seller   Buyer
+         1  Sea      525.00  110.00  415.00
+
+      1. Sea
+        Leg 1: Suzhou to Shanghai by road, Jade, departs 2027-01-12
+          Tariff of 2027-01-01 to 2027-12-31, in USD
+          Volumetric 20.834 kg, chargeable 100 kg
+          Freight  100 kg at 1/kg      100.00  seller (pre carriage)
+          Cover    per shipment         10.00  seller (pre carriage)
+        Leg 2: Shanghai to Hamburg by sea, Blue Line, departs 2027-01-15
+          Tariff of 2027-01-01 to 2027-12-31, in USD
+          Volumetric 20.834 kg, chargeable 100 kg
+          Freight  100 kg at 2/kg      200.00  buyer (main carriage)
+          Cover    per shipment         25.00  buyer (insurance)
+        Leg 3: Hamburg to Munich by road, Adler, departs 2027-02-22
+          Tariff of 2027-01-01 to 2027-12-31, in USD
+          Volumetric 20.834 kg, chargeable 100 kg
+          Freight  100 kg at 1.5/kg    150.00  buyer (on carriage)
+          Cover    per shipment         40.00  buyer (on carriage)
+        Total 525.00 USD: the seller pays 110.00, and the buyer 415.00
+
+      """,
+  )
 }
