@@ -105,6 +105,7 @@ fn Journey.column(self, leg: Int, covers: Column?) -> Column {
     some(:origin_terminal | :loading) if leg != letters.count("p") => @stage(leg)
     some(:destination_terminal) if leg != @legs() - letters.count("o") - 1 => @stage(leg)
     some(:unloading) if @end_of(leg) != 3 => @stage(leg)
+    some(:insurance) if letters[leg] != 'm' => @stage(leg)
     some(column) => column
   }
 }

@@ -36,6 +36,17 @@ spec fn Quote.is_right(self, cargo: Cargo, currency: Currency, market: Market) -
   are_prices_of(@legs, @routing, cargo, currency, market)
 }
 
+// Whether, on a leg before or after the main carriage, one party pays for both the freight and any
+// insurance.
+spec fn insures_own_inland_leg(priced: PricedLeg, incoterm: Incoterm) -> Bool {
+  priced.charges.size == 1 + priced.tariff.surcharges.size
+    and every i, surcharge in priced.tariff.surcharges {
+      if priced.leg.stage != :main_carriage and surcharge.covers == :insurance {
+        incoterm.payer(priced.charges[1 + i].cost) == incoterm.payer(priced.charges[0].cost)
+      }
+    }
+}
+
 // Whether an amount on one of the routing's legs, or else its total, doesn't fit in 64 bits.
 pub spec fn overflows(routing: Routing, cargo: Cargo, currency: Currency, market: Market) -> Bool {
   (any leg in routing.legs { is_too_large(leg, cargo, currency, market) })
@@ -152,6 +163,13 @@ pub fn compare(shipment: Shipment, incoterm: Incoterm, market: Market) -> Compar
   claim if succeeds {
     every quoted in result.ranked {
       every leg in quoted.legs { leg.skips_only_out_of_season() }
+    }
+  }
+
+  // Nobody pays to insure the other party's truck, whatever the Incoterm table says.
+  claim if succeeds {
+    every quoted in result.ranked {
+      every leg in quoted.legs { insures_own_inland_leg(leg, incoterm) }
     }
   }
 
