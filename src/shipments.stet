@@ -34,7 +34,7 @@ pub fn Routing.origin(self) -> Str { @legs[0].lane.from }
 pub fn Routing.destination(self) -> Str { @legs[@legs.size - 1].lane.to }
 
 // Whether a cost can arise on the leg at `at`. The main carriage has one origin and one
-// destination, and the cargo is delivered once.
+// destination, and the cargo is delivered once. A term's insurance is that of the main carriage.
 spec fn Routing.is_place_for(self, at: Size, cost: Cost) -> Bool {
   is_main = at < @legs.size and @legs[at].stage == :main_carriage
   match cost {
@@ -43,6 +43,7 @@ spec fn Routing.is_place_for(self, at: Size, cost: Cost) -> Bool {
       is_main and every i in at + 1..@legs.size { @legs[i].stage == :on_carriage }
     }
     :unloading => at == @legs.size - 1
+    :insurance => is_main
     else => true
   }
 }
@@ -75,7 +76,8 @@ pub fn Routing.cost_of(self, at: Size, covers: Cost?) -> Cost {
     :origin_terminal | :loading => @legs.find_where(leg => leg.stage == :main_carriage) == at
     :destination_terminal => @legs.find_last_where(leg => leg.stage == :main_carriage) == at
     :unloading => at == @legs.size - 1
-    :export_clearance | :import_clearance | :insurance => true
+    :insurance => stage == :main_carriage
+    :export_clearance | :import_clearance => true
     :pre_carriage | :main_carriage | :on_carriage => true
   }
 

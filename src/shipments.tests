@@ -88,9 +88,13 @@ test "handling is a terminal's cost only at the ends of the main carriage" {
   expect costs_by_leg(:unloading) == [:pre_carriage, :main_carriage, :main_carriage, :unloading]
 }
 
-test "customs and insurance are what they say on any leg" {
-  cost = each(Cost.export_clearance, Cost.import_clearance, Cost.insurance)
+test "customs are what they say on any leg" {
+  cost = each(Cost.export_clearance, Cost.import_clearance)
   expect costs_by_leg(cost) == [cost, cost, cost, cost]
+}
+
+test "insurance is the term's on each main-carriage leg, and otherwise goes with its leg" {
+  expect costs_by_leg(:insurance) == [:pre_carriage, :insurance, :insurance, :on_carriage]
 }
 
 test "a charge for another stage's carriage is what it says on any leg" {
