@@ -207,3 +207,102 @@ test "an FOB buyer doesn't insure the seller's truck" with scenarios {
       """,
   )
 }
+
+fn unloading(name: Str, rate: Int) -> Text {
+  fee(name, ["\"rate\": {rate}"], [field("covers", "unloading")])
+}
+
+// By ship and then by truck, with unloading billed on both.
+fn expect_discharged(term: Str, report: Str) {
+  legs = [leg(blue, "2027-01-15"), leg(adler, "2027-02-22", "on_carriage")]
+  tariffs = [
+    tariff(blue, "2", [unloading("Discharge", 70)]),
+    tariff(adler, "1.5", [unloading("Tail lift", 20)]),
+  ]
+
+  expect_report(term, [routing("Sea", legs)], tariffs, report)
+}
+
+test "a CFR buyer pays for the ship's discharge, though a truck follows" with scenarios {
+  expect_discharged(
+    "CFR",
+    """
+      Shanghai to Munich: 100 kg, 0.125 m³, CFR, in USD
+
+      Rank  Routing   Total  Seller   Buyer
+         1  Sea      440.00  200.00  240.00
+
+      1. Sea
+        Leg 1: Shanghai to Hamburg by sea, Blue Line, departs 2027-01-15
+          Tariff of 2027-01-01 to 2027-12-31, in USD
+          Volumetric 20.834 kg, chargeable 100 kg
+          Freight    100 kg at 2/kg      200.00  seller (main carriage)
+          Discharge  per shipment         70.00  buyer (destination terminal)
+        Leg 2: Hamburg to Munich by road, Adler, departs 2027-02-22
+          Tariff of 2027-01-01 to 2027-12-31, in USD
+          Volumetric 20.834 kg, chargeable 100 kg
+          Freight    100 kg at 1.5/kg    150.00  buyer (on carriage)
+          Tail lift  per shipment         20.00  buyer (unloading)
+        Total 440.00 USD: the seller pays 200.00, and the buyer 240.00
+
+      """,
+  )
+}
+
+test "a DAP seller pays for the discharge, and the buyer for unloading the truck" with scenarios {
+  expect_discharged(
+    "DAP",
+    """
+      Shanghai to Munich: 100 kg, 0.125 m³, DAP, in USD
+
+      Rank  Routing   Total  Seller  Buyer
+         1  Sea      440.00  420.00  20.00
+
+      1. Sea
+        Leg 1: Shanghai to Hamburg by sea, Blue Line, departs 2027-01-15
+          Tariff of 2027-01-01 to 2027-12-31, in USD
+          Volumetric 20.834 kg, chargeable 100 kg
+          Freight    100 kg at 2/kg      200.00  seller (main carriage)
+          Discharge  per shipment         70.00  seller (destination terminal)
+        Leg 2: Hamburg to Munich by road, Adler, departs 2027-02-22
+          Tariff of 2027-01-01 to 2027-12-31, in USD
+          Volumetric 20.834 kg, chargeable 100 kg
+          Freight    100 kg at 1.5/kg    150.00  seller (on carriage)
+          Tail lift  per shipment         20.00  buyer (unloading)
+        Total 440.00 USD: the seller pays 420.00, and the buyer 20.00
+
+      """,
+  )
+}
+
+test "discharge at a transshipment port is part of the main carriage" with scenarios {
+  (first, second) = (Lane { ..blue, to: "Singapore" }, Lane { ..red, from: "Singapore" })
+  relay = routing("Relay", [leg(first, "2027-01-15"), leg(second, "2027-01-25")])
+  tariffs = [
+    tariff(first, "1", [unloading("Discharge", 35), cover(5)]),
+    tariff(second, "2", [unloading("Discharge", 70), cover(15)]),
+  ]
+
+  expect_report("CFR", [relay], tariffs, """
+    Shanghai to Hamburg: 100 kg, 0.125 m³, CFR, in USD
+
+    Rank  Routing   Total  Seller  Buyer
+       1  Relay    425.00  335.00  90.00
+
+    1. Relay
+      Leg 1: Shanghai to Singapore by sea, Blue Line, departs 2027-01-15
+        Tariff of 2027-01-01 to 2027-12-31, in USD
+        Volumetric 20.834 kg, chargeable 100 kg
+        Freight    100 kg at 1/kg    100.00  seller (main carriage)
+        Discharge  per shipment       35.00  seller (main carriage)
+        Cover      per shipment        5.00  buyer (insurance)
+      Leg 2: Singapore to Hamburg by sea, Red Line, departs 2027-01-25
+        Tariff of 2027-01-01 to 2027-12-31, in USD
+        Volumetric 20.834 kg, chargeable 100 kg
+        Freight    100 kg at 2/kg    200.00  seller (main carriage)
+        Discharge  per shipment       70.00  buyer (unloading)
+        Cover      per shipment       15.00  buyer (insurance)
+      Total 425.00 USD: the seller pays 335.00, and the buyer 90.00
+
+    """)
+}
