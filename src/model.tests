@@ -100,10 +100,12 @@ fn Journey.stage(self, leg: Int) -> Column {
 
 fn Journey.column(self, leg: Int, covers: Column?) -> Column {
   letters = @shape.name
+  last_main = @legs() - letters.count("o") - 1
   match covers {
     none => @stage(leg)
     some(:origin_terminal | :loading) if leg != letters.count("p") => @stage(leg)
-    some(:destination_terminal) if leg != @legs() - letters.count("o") - 1 => @stage(leg)
+    some(:destination_terminal) if leg != last_main => @stage(leg)
+    some(:unloading) if leg == last_main and @end_of(leg) != 3 => :destination_terminal
     some(:unloading) if @end_of(leg) != 3 => @stage(leg)
     some(:insurance) if letters[leg] != 'm' => @stage(leg)
     some(column) => column

@@ -89,6 +89,31 @@ pub proof fn every_cost_has_a_place(routing: Routing, cost: Cost) {
   claim any at in 0..routing.legs.size { routing.cost_of(at, cost) == cost }
 }
 
+// Adding trucks at either end changes no charge of the main carriage, except that the last port is
+// no longer the place of delivery. `added` is how many come first.
+pub proof fn trucks_leave_port_costs_at_the_port(
+  short: Routing,
+  long: Routing,
+  added: Size,
+  at: Size,
+  covers: Cost?,
+) {
+  require added + short.legs.size <= long.legs.size
+  require every i, leg in long.legs {
+    if added <= i < added + short.legs.size {
+      leg == short.legs[i - added]
+    } else {
+      leg.stage != :main_carriage
+    }
+  }
+
+  require at < short.legs.size and short.legs[at].stage == :main_carriage
+  claim match short.cost_of(at, covers) {
+    :unloading => long.cost_of(added + at, covers) is :unloading | :destination_terminal
+    cost => long.cost_of(added + at, covers) == cost
+  }
+}
+
 // A routing that stopped short of the others would win the ranking unfairly.
 fn have_same_ends(routings: [Routing]) -> Bool {
   routings.all(routing => {
