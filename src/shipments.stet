@@ -54,8 +54,11 @@ spec fn Routing.is_place_for(self, at: Size, cost: Cost) -> Bool {
 pub fn Routing.cost_of(self, at: Size, covers: Cost?) -> Cost {
   require at < @legs.size
 
-  claim result
-    == if covers is some(named) and @is_place_for(at, named) { named } else { @legs[at].stage.cost }
+  claim result == match covers {
+    some(named) if @is_place_for(at, named) => named
+    some(:unloading) if @is_place_for(at, :destination_terminal) => :destination_terminal
+    else => @legs[at].stage.cost
+  }
 
   // Nobody pays for handling at a port or a door that isn't theirs.
   claim if result is :origin_terminal | :loading {
@@ -68,16 +71,20 @@ pub fn Routing.cost_of(self, at: Size, covers: Cost?) -> Cost {
   }
 
   claim if result is :unloading { at == @legs.size - 1 }
-  claim result == @legs[at].stage.cost or covers == result
+  claim result == @legs[at].stage.cost
+    or covers == result
+    or (covers == :unloading and result == :destination_terminal)
 
   stage = @legs[at].stage
-  cost = covers else return stage.cost
+  given = covers else return stage.cost
+
+  // Unloading short of the place of delivery is handling at a terminal.
+  cost = if given == :unloading and at < @legs.size - 1 { Cost.destination_terminal } else { given }
   is_in_place = match cost {
     :origin_terminal | :loading => @legs.find_where(leg => leg.stage == :main_carriage) == at
     :destination_terminal => @legs.find_last_where(leg => leg.stage == :main_carriage) == at
-    :unloading => at == @legs.size - 1
     :insurance => stage == :main_carriage
-    :export_clearance | :import_clearance => true
+    :export_clearance | :import_clearance | :unloading => true
     :pre_carriage | :main_carriage | :on_carriage => true
   }
 

@@ -85,7 +85,8 @@ test "handling is a terminal's cost only at the ends of the main carriage" {
   expect costs_by_leg(origin) == [:pre_carriage, origin, :main_carriage, :on_carriage]
   expect costs_by_leg(:destination_terminal)
     == [:pre_carriage, :main_carriage, :destination_terminal, :on_carriage]
-  expect costs_by_leg(:unloading) == [:pre_carriage, :main_carriage, :main_carriage, :unloading]
+  expect costs_by_leg(:unloading)
+    == [:pre_carriage, :main_carriage, :destination_terminal, :unloading]
 }
 
 test "customs are what they say on any leg" {
@@ -115,5 +116,5 @@ test "a routing that ends with its main carriage has a terminal and unloading th
 
 test "the cargo is unloaded once, after the last of its trucks" {
   expect costs_by_leg(:unloading, [:main_carriage, :on_carriage, :on_carriage])
-    == [:main_carriage, :on_carriage, :unloading]
+    == [:destination_terminal, :on_carriage, :unloading]
 }
