@@ -1,12 +1,7 @@
 # Notes
 
 ## Open questions about the spec
-- **Which weight does a per-kilo surcharge use when a heavier break is billed?** The chargeable weight, and not the break's. Otherwise a "cheaper" break could make the leg dearer. Some airlines do use the break's weight.
-- **What if the cargo is lighter than a tariff's first break?** If the tariff allows heavier breaks, it's billed at the cheapest of them. If not, its rate is missing.
-- **What if two rates are in force on the same day?** The tool doesn't guess which one the carrier meant. The routing is unquotable, even if the two are identical.
-- **Who pays for handling that's billed on another leg?** Handling away from its place goes with its leg's stage. So under FCA, a trucker's `origin_terminal` fee is the seller's. The alternative is to follow `covers` everywhere.
-- **Is a heavier break's weight rounded up to the tariff's step?** No. With a step of 100 kg and a break from 201 kg, 200 kg can be billed as 201 kg, though cargo that weighs 201 kg is billed as 300 kg. A carrier that rounds both would charge more than the quote.
-- **Should an amount that's too large spoil only its own routing?** It stops the whole run, as a mistake in the input, and the message doesn't say where it is. It takes an amount that doesn't fit in 64 bits, such as a volume above some 9 million m³, or a placeholder break of 999,999,999 kg at 999,999,999. That holds even if the break wouldn't have been chosen, or the routing is unquotable anyway.
+None.
 
 ## Rules that must always hold
 1. Every leg is charged on the greater of my cargo's actual weight and its volumetric weight, by that leg's own factor.
@@ -21,9 +16,15 @@
 ## Other rules that a user would notice
 - The pieces are added up first, and then the total weight is compared with the total volume.
 - If two breaks cost the same after the minimum, the lighter is billed. A lighter break than the cargo's own is never used, and the last break has no upper limit.
+- A heavier break is billed at its weight as written, and isn't rounded to the tariff's step.
+- Cargo that's lighter than the first break takes the cheapest heavier break if the tariff allows it, and otherwise has no rate.
+- A per-kilo surcharge on the chargeable weight uses that weight, even when a heavier break is billed.
+- Two rates in force on one day make the routing unquotable, even if they're identical.
+- An amount that's too large for 64 bits is a mistake in the input, and stops the whole run. That holds even if it's the price of an allowed break that wouldn't have been chosen, or its routing is unquotable anyway.
 - Quotes with equal totals keep the shipment's order, and get consecutive ranks.
 - A routing's legs have to join up, depart in order, go through the stages in order, and include a main carriage. All routings have to share their two ends, and have different names. Anything else is a mistake in the input, and nothing is quoted.
 - `origin_terminal` and `loading` count as such only on the first main-carriage leg, `destination_terminal` only on the last, and `unloading` only on the routing's last leg. On the last main-carriage leg, `unloading` counts as `destination_terminal` if another leg follows. Elsewhere they go with their leg's stage, so an FOB seller doesn't pay for handling at a transshipment port.
+- A trucker's `origin_terminal` fee goes with the truck's stage, since that depot isn't the port.
 - `insurance` counts as such on any main-carriage leg. On a pre-carriage or on-carriage leg it goes with that leg's stage.
 - A term's named place is given by the legs' stages. Any term may be used with any mode, even FOB by air.
 - A percentage surcharge is a share of the freight after its minimum, and not of other surcharges. No rate can be negative, and a tariff can't have two surcharges with one name.

@@ -42,7 +42,7 @@ Start from those in examples/. Names have to match exactly. A period includes it
 | `freight.breaks` | Each has `from_kg` and a `rate` for the whole weight, in rising order of weight |
 | `freight.per` | What a rate is for: `kg` (the default), `100kg` or `tonne` |
 | `freight.minimum` | The least freight, before surcharges (default 0) |
-| `freight.allow_heavier_break` | Whether cargo may be billed at a heavier break's weight and rate, when that's cheaper |
+| `freight.allow_heavier_break` | Whether cargo may be billed at a heavier break's weight and rate, when that's cheaper. That weight isn't rounded to `round_up_to_kg`, so if your carrier does round it, write the rounded weight as the break's `from_kg` |
 | `surcharges` | Each has a `name`, a `basis` and `rates`, and perhaps a `minimum`, `required` and `covers` |
 | a surcharge's `basis` | `per_shipment`, `per_actual_kg`, `per_chargeable_kg`, `per_chargeable_tonne` or `percent_of_freight` |
 | a surcharge's `rates` | Each has a `rate`, and a `valid` period unless it always applies. If there are none, the routing is unquotable |

@@ -93,6 +93,19 @@ test "each leg that lacks a rate has its own reason, and the others have none" {
   ]
 }
 
+test "a heavier break is billed as written, and doesn't raise a per-kilo surcharge" {
+  var tariffs = january()
+  tariffs[0].round_up_to_kg = 100
+  tariffs[0].freight.allow_heavier_break = true
+  tariffs[0].freight.breaks = [Break { from_kg: 0, rate: 4 }, Break { from_kg: 101, rate: 3 }]
+  rates: List<DatedRate> = [DatedRate { rate: 1 }]
+  tariffs[0].surcharges = [
+    Surcharge { name: "Fuel", basis: :per_chargeable_kg, covers: none, rates },
+  ]
+  flown = compare_crate([fly_and_drive("a", 1, 2)], tariffs).ranked[0].legs[0]
+  expect flown.charges.map(charge => "{charge.amount}") == ["303.00", "100.00"]
+}
+
 // What the seller and the buyer pay for one flight, whose freight is 400, with a fee of 30.
 fn port_to_port(term: Str, covers: Cost) -> Text {
   fee = Surcharge { name: "Fee", basis: :per_shipment, covers, rates: [DatedRate { rate: 30 }] }
@@ -124,4 +137,18 @@ test "a total is exact up to the last cent that fits, and then refused" {
 
   tariffs[0].freight.minimum = most - 49.99
   expect compare_crate(routings, tariffs) fails TooLarge {}
+}
+
+test "an amount that's too large stops the run, though its routing has no price anyway" {
+  var tariffs = january()
+  tariffs[1].freight.allow_heavier_break = true
+  tariffs[1].freight.breaks = [
+    Break { from_kg: 0, rate: 3 },
+    Break { from_kg: 999_999_999, rate: 999_999_999 },
+  ]
+  expect compare_crate([fly_and_drive("a", 1, 2)], tariffs).totals() == "a 450.00"
+  expect compare_crate(
+    [fly_and_drive("a", 1, 2), fly_and_drive("b", 11, 21)],
+    tariffs,
+  ) fails TooLarge {}
 }

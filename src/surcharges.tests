@@ -39,7 +39,7 @@ test "a required surcharge can't lapse" {
 
 test "two rates for one day aren't both charged, or both dropped" {
   var surcharge = Surcharge { ..fuel(), required: each(false, true) }
-  surcharge.rates.push(DatedRate { rate: 1 })
+  surcharge.rates.push(each(DatedRate { rate: 1 }, fuel().rates[1]))
   expect surcharge.levy(jan(10), base) fails NoSurchargeRate { gap: :conflict }
 }
 
