@@ -12,6 +12,7 @@ None.
 6. The seller's and the buyer's shares add up to the total, to the cent, and each pays just what the Incoterm table says.
 7. A ranked quote leaves out a surcharge only if its tariff says in so many words that it isn't required.
 8. Whoever pays the freight of a pre-carriage or on-carriage leg also pays for the insurance billed on it.
+9. The term, and what a surcharge covers, decide only who pays. They never change a total or a rank.
 
 ## Other rules that a user would notice
 - The pieces are added up first, and then the total weight is compared with the total volume.

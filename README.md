@@ -68,6 +68,7 @@ These hold for every comparison that the program works out from what it has read
 - Adding legs before or after the main carriage moves no surcharge on it to another cost, except from unloading to the destination terminal.
 - Whoever pays the freight of a pre-carriage or on-carriage leg also pays for the insurance billed on it, whatever the Incoterm table says.
 - The total is the sum of the lines, each share is the sum of that party's lines, and the two shares add up to the total.
+- Changing the term, or what any surcharges cover, leaves the same routings ranked, in the same order and at the same totals. This compares two runs that aren't refused as too large.
 - Working out a comparison always ends, and never panics. It's refused as too large only if one of these doesn't fit in 64 bits: the cargo's weight or volume, a chargeable weight, the price of an allowed break, a line in either currency, or a total.
 - So it's never refused within these limits, which the program doesn't enforce:
 

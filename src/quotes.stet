@@ -131,7 +131,7 @@ fn quote(
   :quoted(Quote { routing, legs, shares })
 }
 
-spec fn is_listed_before(first: Routing, second: Routing, routings: [Routing]) -> Bool {
+pub spec fn is_listed_before(first: Routing, second: Routing, routings: [Routing]) -> Bool {
   any at, routing in routings { routing == second and routings[..at].has(first) }
 }
 

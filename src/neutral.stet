@@ -1,0 +1,191 @@
+// Proves that the term, and what each surcharge covers, decide only who pays.
+import ./cargo { Cargo }
+import ./exchange { Currency }
+import ./legs { Market, PricedLeg, has_every_rate }
+import ./incoterms { Incoterm }
+import ./quotes { Comparison, Quote, are_prices_of, compare, is_listed_before }
+import ./shares { total_cents }
+import ./shipments { Leg, Routing, Routings, Shipment }
+import ./surcharges { Base, Surcharge }
+import ./tariffs { Tariff }
+
+// Whether two tariffs differ only in what their surcharges cover.
+spec fn are_alike(a: Tariff, b: Tariff) -> Bool {
+  Tariff { ..a, surcharges: b.surcharges } == b
+    and a.surcharges.size == b.surcharges.size
+    and every i, surcharge in a.surcharges {
+      Surcharge { ..surcharge, covers: b.surcharges[i].covers } == b.surcharges[i]
+    }
+}
+
+spec fn have_same_prices(a: Market, b: Market) -> Bool {
+  a.exchange == b.exchange
+    and a.tariffs.size == b.tariffs.size
+    and every i, tariff in a.tariffs { are_alike(tariff, b.tariffs[i]) }
+}
+
+spec fn are_same_entry(x: Quote, y: Quote) -> Bool {
+  x.routing == y.routing and x.shares.total == y.shares.total
+}
+
+spec fn are_same_ranking(xs: [Quote], ys: [Quote]) -> Bool {
+  xs.size == ys.size and every i, x in xs { are_same_entry(x, ys[i]) }
+}
+
+pub proof fn only_the_shares_change(
+  shipment: Shipment,
+  term: Incoterm,
+  other_term: Incoterm,
+  a: Market,
+  b: Market,
+) {
+  require have_same_prices(a, b)
+  require compare(shipment, term, a) succeeds, compare(shipment, other_term, b) succeeds
+  claim are_same_ranking(compare(shipment, term, a).ranked, compare(shipment, other_term, b).ranked)
+
+  // Both runs rank the same routings at the same totals, and those have only one order.
+  xs = compare(shipment, term, a).ranked
+  ys = compare(shipment, other_term, b).ranked
+  quotes_are_kept(shipment, term, other_term, a, b)
+  quotes_are_kept(shipment, other_term, term, b, a)
+  ranking_is_in_order(shipment, term, a)
+  ranking_is_in_order(shipment, other_term, b)
+  rankings_agree_up_to(xs.size, xs, ys, shipment.routings)
+  rankings_agree_up_to(ys.size, ys, xs, shipment.routings)
+}
+
+proof fn lacks_the_same_rates(leg: Leg, cargo: Cargo, currency: Currency, a: Market, b: Market) {
+  require have_same_prices(a, b)
+  claim has_every_rate(leg, cargo, currency, a) == has_every_rate(leg, cargo, currency, b)
+}
+
+proof fn leg_costs_the_same(
+  x: PricedLeg,
+  y: PricedLeg,
+  cargo: Cargo,
+  currency: Currency,
+  a: Market,
+  b: Market,
+) {
+  require have_same_prices(a, b), x.leg == y.leg
+  require x.is_right(cargo, currency, a), y.is_right(cargo, currency, b)
+  claim x.charges.sum(charge => charge.amount.units) == y.charges.sum(charge => charge.amount.units)
+
+  prove are_alike(x.tariff, y.tariff)
+  prove x.chargeable == y.chargeable
+  prove x.freight.amount == y.freight.amount
+  prove x.ratio == y.ratio
+  prove every i, levy in x.levies { levy.amount() == y.levies[i].amount() }
+  prove every i, charge in x.charges { charge.amount == y.charges[i].amount }
+}
+
+proof fn routing_costs_the_same(
+  xs: [PricedLeg],
+  ys: [PricedLeg],
+  routing: Routing,
+  cargo: Cargo,
+  currency: Currency,
+  a: Market,
+  b: Market,
+) {
+  require have_same_prices(a, b)
+  require are_prices_of(xs, routing, cargo, currency, a),
+    are_prices_of(ys, routing, cargo, currency, b)
+  claim total_cents(xs) == total_cents(ys)
+
+  prove every i, x in xs {
+    x.charges.sum(charge => charge.amount.units) == ys[i].charges.sum(charge => charge.amount.units)
+  } by {
+    leg_costs_the_same(x, ys[i], cargo, currency, a, b)
+  }
+}
+
+spec fn are_among(xs: [Quote], ys: [Quote]) -> Bool {
+  every x in xs {
+    any y in ys { are_same_entry(x, y) }
+  }
+}
+
+proof fn quotes_are_kept(
+  shipment: Shipment,
+  term: Incoterm,
+  other_term: Incoterm,
+  a: Market,
+  b: Market,
+) {
+  require have_same_prices(a, b)
+  require compare(shipment, term, a) succeeds, compare(shipment, other_term, b) succeeds
+  claim are_among(compare(shipment, term, a).ranked, compare(shipment, other_term, b).ranked)
+
+  first = compare(shipment, term, a)
+  second = compare(shipment, other_term, b)
+  cargo = first.cargo
+  prove second.cargo == cargo
+  prove every x in first.ranked {
+    any y in second.ranked { are_same_entry(x, y) }
+  } by {
+    prove every leg in x.routing.legs { has_every_rate(leg, cargo, shipment.currency, b) } by {
+      lacks_the_same_rates(leg, cargo, shipment.currency, a, b)
+    }
+
+    prove every refused in second.unquotable { refused.routing != x.routing }
+    prove first.ranked.count(quoted => quoted.routing == x.routing) > 0
+    prove second.unquotable.count(refused => refused.routing == x.routing) == 0
+    prove second.ranked.count(quoted => quoted.routing == x.routing) > 0
+    prove every y in second.ranked {
+      if y.routing == x.routing { are_same_entry(x, y) }
+    } by {
+      routing_costs_the_same(x.legs, y.legs, x.routing, cargo, shipment.currency, a, b)
+    }
+  }
+}
+
+// Whether `x` is cheaper, or costs the same and is earlier in the shipment.
+spec fn beats(x: Quote, y: Quote, routings: [Routing]) -> Bool {
+  x.shares.total < y.shares.total
+    or (x.shares.total == y.shares.total
+      and (routings.find(x.routing) else 0) < (routings.find(y.routing) else 0))
+}
+
+spec fn is_in_order(ranked: [Quote], routings: [Routing]) -> Bool {
+  every j in 0..ranked.size {
+    every i in 0..j { beats(ranked[i], ranked[j], routings) }
+  }
+}
+
+proof fn earlier_is_found_first(first: Routing, second: Routing, routings: Routings) {
+  require is_listed_before(first, second, routings)
+  claim (routings.find(first) else 0) < (routings.find(second) else 0)
+  prove every j in 0..routings.size {
+    every i in 0..j { routings[i] != routings[j] }
+  }
+}
+
+proof fn order_is_transitive(ranked: [Quote], routings: [Routing]) {
+  require every i in 1..ranked.size { beats(ranked[i - 1], ranked[i], routings) }
+  claim is_in_order(ranked, routings)
+
+  if ranked.size > 1 { order_is_transitive(ranked[..ranked.size - 1], routings) }
+}
+
+proof fn ranking_is_in_order(shipment: Shipment, term: Incoterm, market: Market) {
+  require compare(shipment, term, market) succeeds
+  claim is_in_order(compare(shipment, term, market).ranked, shipment.routings)
+
+  ranked = compare(shipment, term, market).ranked
+  prove every i in 1..ranked.size { beats(ranked[i - 1], ranked[i], shipment.routings) } by {
+    if ranked[i - 1].shares.total == ranked[i].shares.total {
+      earlier_is_found_first(ranked[i - 1].routing, ranked[i].routing, shipment.routings)
+    }
+  }
+
+  order_is_transitive(ranked, shipment.routings)
+}
+
+proof fn rankings_agree_up_to(count: Size, xs: [Quote], ys: [Quote], routings: [Routing]) {
+  require is_in_order(xs, routings), is_in_order(ys, routings), are_among(xs, ys), are_among(ys, xs)
+  require count <= xs.size
+  claim count <= ys.size and every i in 0..count { are_same_entry(xs[i], ys[i]) }
+
+  if count > 0 { rankings_agree_up_to(count - 1, xs, ys, routings) }
+}
