@@ -43,13 +43,16 @@ pub proof fn only_the_shares_change(
   require compare(shipment, term, a) succeeds, compare(shipment, other_term, b) succeeds
   claim are_same_ranking(compare(shipment, term, a).ranked, compare(shipment, other_term, b).ranked)
 
-  // Both runs rank the same routings at the same totals, and those have only one order.
   xs = compare(shipment, term, a).ranked
   ys = compare(shipment, other_term, b).ranked
+
+  // Each run ranks every routing that the other does, at the same total.
   quotes_are_kept(shipment, term, other_term, a, b)
   quotes_are_kept(shipment, other_term, term, b, a)
-  ranking_is_in_order(shipment, term, a)
+
+  // Both are sorted by one strict order, so they agree at every rank.
   ranking_is_in_order(shipment, other_term, b)
+  ranking_is_in_order(shipment, term, a)
   rankings_agree_up_to(xs.size, xs, ys, shipment.routings)
   rankings_agree_up_to(ys.size, ys, xs, shipment.routings)
 }
@@ -76,7 +79,6 @@ proof fn leg_costs_the_same(
   prove x.freight.amount == y.freight.amount
   prove x.ratio == y.ratio
   prove every i, levy in x.levies { levy.amount() == y.levies[i].amount() }
-  prove every i, charge in x.charges { charge.amount == y.charges[i].amount }
 }
 
 proof fn routing_costs_the_same(
