@@ -46,7 +46,7 @@ Start from those in examples/. Names have to match exactly. A period includes it
 | `surcharges` | Each has a `name`, a `basis` and `rates`, and perhaps a `minimum`, `required` and `covers` |
 | a surcharge's `basis` | `per_shipment`, `per_actual_kg`, `per_chargeable_kg`, `per_chargeable_tonne` or `percent_of_freight` |
 | a surcharge's `rates` | Each has a `rate`, and a `valid` period unless it always applies. If there are none, the routing is unquotable |
-| a surcharge's `required` | By default it's true, and a day before, between or after its rates makes the routing unquotable. Mark a seasonal surcharge with `"required": false`, as the example's Peak season is, and nothing is charged on such a day |
+| a surcharge's `required` | By default it's true, and a day that none of its rates covers makes the routing unquotable. Mark a seasonal surcharge with `"required": false`, as the example's Peak season is, and nothing is charged on such a day |
 | a surcharge's `covers` | Its column in the Incoterm table. By default, that of its leg's stage. Insurance, terminal, loading and unloading charges also go with their leg's stage, except on the legs that NOTES.md gives. If another leg follows the main carriage, `unloading` at its last port comes under `destination_terminal` |
 
 **Incoterms** (CSV) has a row for each `term`, with `seller` or `buyer` under each of `export_clearance`, `pre_carriage`, `origin_terminal`, `loading`, `main_carriage`, `insurance`, `destination_terminal`, `import_clearance`, `on_carriage` and `unloading`. The example is a usual reading of the eleven 2020 terms, so check it against your contract.
@@ -65,7 +65,7 @@ These hold for every comparison that the program works out from what it has read
 - An unquotable routing has one reason for each such leg, in order, and none for any other. The reason is true, down to whether the rate is missing, expired or not yet started, and the date.
 - No quote is ranked above a cheaper one, and equal totals keep the shipment's order.
 - A surcharge comes under the cost that it `covers` wherever NOTES.md says that cost can arise. Unloading on the last main-carriage leg comes under the destination terminal if another leg follows. Every other line comes under its leg's stage. Each line goes to the party that the term's row names for that cost.
-- Adding legs before or after the main carriage moves no surcharge on it to another cost, except from unloading to the destination terminal.
+- Adding pre-carriage or on-carriage legs moves no surcharge of a main-carriage leg to another cost, except from unloading to the destination terminal.
 - Whoever pays the freight of a pre-carriage or on-carriage leg also pays for the insurance billed on it, whatever the Incoterm table says.
 - The total is the sum of the lines, each share is the sum of that party's lines, and the two shares add up to the total.
 - Changing the term, or what any surcharges cover, leaves the same routings ranked, in the same order and at the same totals. This compares two runs that aren't refused as too large.
