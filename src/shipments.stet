@@ -82,7 +82,9 @@ pub fn Routing.cost_of(self, at: Size, covers: Cost?) -> Cost {
   cost = if given == :unloading and at < @legs.size - 1 { Cost.destination_terminal } else { given }
   is_in_place = match cost {
     :origin_terminal | :loading => @legs.find_where(leg => leg.stage == :main_carriage) == at
-    :destination_terminal => @legs.find_last_where(leg => leg.stage == :main_carriage) == at
+    :destination_terminal => {
+      stage == :main_carriage and not @legs[at + 1..].any(leg => leg.stage == :main_carriage)
+    }
     :insurance => stage == :main_carriage
     :export_clearance | :import_clearance | :unloading => true
     :pre_carriage | :main_carriage | :on_carriage => true
@@ -94,6 +96,10 @@ pub fn Routing.cost_of(self, at: Size, covers: Cost?) -> Cost {
 // No column of the Incoterm table is ignored, whatever stages a routing has or lacks.
 pub proof fn every_cost_has_a_place(routing: Routing, cost: Cost) {
   claim any at in 0..routing.legs.size { routing.cost_of(at, cost) == cost }
+
+  // The destination terminal's place is the last main-carriage leg.
+  prove routing.legs.find_last_where(leg => leg.stage == :main_carriage) is some(last)
+    and routing.cost_of(last, :destination_terminal) == :destination_terminal
 }
 
 // Adding trucks at either end changes no charge of the main carriage, except that the last port is
