@@ -121,25 +121,39 @@ proof fn quotes_are_kept(
 
   first = compare(shipment, term, a)
   second = compare(shipment, other_term, b)
-  cargo = first.cargo
-  prove second.cargo == cargo
+  prove second.cargo == first.cargo
   prove every x in first.ranked {
     any y in second.ranked { are_same_entry(x, y) }
   } by {
-    prove every leg in x.routing.legs { has_every_rate(leg, cargo, shipment.currency, b) } by {
-      lacks_the_same_rates(leg, cargo, shipment.currency, a, b)
+    prove first.ranked.count(quoted => quoted.routing == x.routing) > 0
+    prove shipment.routings.has(x.routing)
+    prove every leg in x.routing.legs {
+      has_every_rate(leg, first.cargo, shipment.currency, b)
+    } by {
+      lacks_the_same_rates(leg, first.cargo, shipment.currency, a, b)
     }
 
-    prove every refused in second.unquotable { refused.routing != x.routing }
-    prove first.ranked.count(quoted => quoted.routing == x.routing) > 0
-    prove second.unquotable.count(refused => refused.routing == x.routing) == 0
-    prove second.ranked.count(quoted => quoted.routing == x.routing) > 0
+    is_ranked(x.routing, shipment, other_term, b)
     prove every y in second.ranked {
       if y.routing == x.routing { are_same_entry(x, y) }
     } by {
-      routing_costs_the_same(x.legs, y.legs, x.routing, cargo, shipment.currency, a, b)
+      routing_costs_the_same(x.legs, y.legs, x.routing, first.cargo, shipment.currency, a, b)
     }
   }
+}
+
+proof fn is_ranked(routing: Routing, shipment: Shipment, term: Incoterm, market: Market) {
+  require shipment.routings.has(routing), compare(shipment, term, market) succeeds
+  require every leg in routing.legs {
+    has_every_rate(leg, compare(shipment, term, market).cargo, shipment.currency, market)
+  }
+
+  claim any quoted in compare(shipment, term, market).ranked { quoted.routing == routing }
+
+  comparison = compare(shipment, term, market)
+  prove every refused in comparison.unquotable { refused.routing != routing }
+  prove comparison.unquotable.count(refused => refused.routing == routing) == 0
+  prove comparison.ranked.count(quoted => quoted.routing == routing) > 0
 }
 
 // Whether `x` is cheaper, or costs the same and is earlier in the shipment.
