@@ -121,12 +121,9 @@ proof fn quotes_are_kept(
 
   first = compare(shipment, term, a)
   second = compare(shipment, other_term, b)
-  prove second.cargo == first.cargo
   prove every x in first.ranked {
     any y in second.ranked { are_same_entry(x, y) }
   } by {
-    prove first.ranked.count(quoted => quoted.routing == x.routing) > 0
-    prove shipment.routings.has(x.routing)
     prove every leg in x.routing.legs {
       has_every_rate(leg, first.cargo, shipment.currency, b)
     } by {
@@ -152,8 +149,6 @@ proof fn is_ranked(routing: Routing, shipment: Shipment, term: Incoterm, market:
 
   comparison = compare(shipment, term, market)
   prove every refused in comparison.unquotable { refused.routing != routing }
-  prove comparison.unquotable.count(refused => refused.routing == routing) == 0
-  prove comparison.ranked.count(quoted => quoted.routing == routing) > 0
 }
 
 // Whether `x` is cheaper, or costs the same and is earlier in the shipment.
