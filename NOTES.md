@@ -1,18 +1,20 @@
 # Notes
 
 ## Open questions about the spec
-None.
+- Is a surcharge that `covers` `on_carriage`, but is billed on a pre-carriage or main-carriage leg, an "on-carriage charge" that must bear no duty? It's taken not to be, since the carriage to the border has those legs' lines "whatever they cover", and `covers` may change no total. Mark such a surcharge `"dutiable": false` to keep it out.
 
 ## Rules that must always hold
 1. Every leg is charged on the greater of my cargo's actual weight and its volumetric weight, by that leg's own factor.
 2. Every leg is priced by its own carrier's tariff, with the surcharges and the exchange rate of the day that it departs.
 3. I pay the cheapest break that the tariff allows me, never one that it doesn't, and never less than its minimum.
-4. A routing with a missing or expired rate is reported as unquotable, and is never ranked.
+4. A routing with a missing or expired rate is reported as unquotable, and is never ranked. That includes the rates and exchange rates of its landed costs.
 5. No routing goes missing, and a dearer quote is never ranked above a cheaper one.
 6. The seller's and the buyer's shares add up to the total, to the cent, and each pays just what the Incoterm table says.
 7. A ranked quote leaves out a surcharge only if its tariff says in so many words that it isn't required.
 8. Whoever pays the freight of a pre-carriage or on-carriage leg also pays for the insurance billed on it.
-9. The term, and what a surcharge covers, decide only who pays. They never change a total or a rank.
+9. The term, and what a surcharge or a fee covers, decide only who pays. They never change a total or a rank.
+10. The items' customs values add up, to the cent, to the goods plus what's spread over them.
+11. No charge on an on-carriage leg ever bears duty, even if it's marked `"dutiable": true`.
 
 ## Other rules that a user would notice
 - The pieces are added up first, and then the total weight is compared with the total volume.
@@ -21,7 +23,7 @@ None.
 - Cargo that's lighter than the first break takes the cheapest heavier break if the tariff allows it, and otherwise has no rate.
 - A per-kilo surcharge on the chargeable weight uses that weight, even when a heavier break is billed.
 - Two rates in force on one day make the routing unquotable, even if they're identical.
-- An amount that's too large for 64 bits is a mistake in the input, and stops the whole run. That holds even if it's the price of an allowed break that wouldn't have been chosen, or its routing is unquotable anyway.
+- An amount that's too large for 64 bits is a mistake in the input, and stops the whole run. That holds even if it's the price of an allowed break that wouldn't have been chosen, or its routing is unquotable anyway. Landed costs are only worked out for a routing that has every rate.
 - Quotes with equal totals keep the shipment's order, and get consecutive ranks.
 - A routing's legs have to join up, depart in order, go through the stages in order, and include a main carriage. All routings have to share their two ends, and have different names. Anything else is a mistake in the input, and nothing is quoted.
 - `origin_terminal` and `loading` count as such only on the first main-carriage leg, `destination_terminal` only on the last, and `unloading` only on the routing's last leg. On the last main-carriage leg, `unloading` counts as `destination_terminal` if another leg follows. Elsewhere they go with their leg's stage, so an FOB seller doesn't pay for handling at a transshipment port.
@@ -30,5 +32,9 @@ None.
 - A term's named place is given by the legs' stages. Any term may be used with any mode, even FOB by air.
 - A percentage surcharge is a share of the freight after its minimum, and not of other surcharges. No rate can be negative, and a tariff can't have two surcharges with one name.
 - An exchange rate is never inverted or chained. Every currency is kept to two decimal places, even the yen.
-- Lengths and minimums may have 2 decimal places, weights and densities 3, rates 4 and exchange rates 10. More are refused, not rounded.
+- Lengths, minimums and items' values may have 2 decimal places, weights and densities 3, rates 4 and exchange rates 10. More are refused, not rounded.
 - An unknown field in a JSON file is refused. An extra column in a CSV file is ignored, but no two columns may have the same name.
+- The insured value is rounded to the cent before the premium's rate is applied.
+- The premium is charged as well as any carrier's surcharge that covers `insurance`.
+- A duty or tax rate may be above 100%. An item and a fee may share a name.
+- `insurance` and `tax_rates` may be left out of the landed file, but `null` is refused, so that no tax is dropped by accident.
