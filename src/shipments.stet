@@ -33,6 +33,17 @@ pub data Routing { name: Name, legs: Legs }
 pub fn Routing.origin(self) -> Str { @legs[0].lane.from }
 pub fn Routing.destination(self) -> Str { @legs[@legs.size - 1].lane.to }
 
+// The day that the goods are imported, which duty and import tax go by.
+pub fn Routing.import_day(self) -> Date {
+  claim any at, leg in @legs {
+    leg.departs == result
+      and (leg.stage == :on_carriage or at == @legs.size - 1)
+      and every i in 0..at { @legs[i].stage != :on_carriage }
+  }
+
+  @legs[@legs.find_where(leg => leg.stage == :on_carriage) else (@legs.size - 1)].departs
+}
+
 // Whether a cost can arise on the leg at `at`. The main carriage has one origin and one
 // destination, and the cargo is delivered once. A term's insurance is that of the main carriage.
 spec fn Routing.is_place_for(self, at: Size, cost: Cost) -> Bool {

@@ -118,3 +118,17 @@ test "the cargo is unloaded once, after the last of its trucks" {
   expect costs_by_leg(:unloading, [:main_carriage, :on_carriage, :on_carriage])
     == [:destination_terminal, :on_carriage, :unloading]
 }
+
+// The import day, in January, of a routing whose legs depart on the 1st, the 2nd and so on.
+fn imported(stages: [Stage]) -> Int {
+  lane = Lane { ..flight, to: flight.from }
+  legs = List.filled_by(stages.size, at => Leg { lane, departs: jan(at + 1), stage: stages[at] })
+  Routing { name: "a", legs }.import_day().day
+}
+
+test "the goods are imported when the first on-carriage leg departs, or else the last leg" {
+  expect imported([:main_carriage]) == 1
+  expect imported([:pre_carriage, :main_carriage, :main_carriage]) == 3
+  expect imported([:pre_carriage, :main_carriage, :on_carriage]) == 3
+  expect imported([:main_carriage, :on_carriage, :on_carriage]) == 2
+}

@@ -31,6 +31,7 @@ pub data Surcharge {
   covers: Cost?,  // If it's none, the surcharge goes with its leg's freight.
   minimum: Price = 0,
   required: Bool = true,
+  dutiable: Bool = true,  // whether it's part of the carriage to the border, on a leg before that
   rates: List<DatedRate>,
 }
 
