@@ -104,6 +104,13 @@ pub spec fn Declaration.taxed_cents(self, carriage: Int) -> Int {
   range_list(0, @items.size).sum(at => @customs_cents(carriage, at) + @duty_cents(carriage, at))
 }
 
+// The premium, the duties and the tax together.
+pub spec fn Declaration.charged_cents(self, carriage: Int) -> Int {
+  @premium_cents(carriage)
+    + range_list(0, @items.size).sum(at => @duty_cents(carriage, at))
+    + if @tax_rate is some(rate) { percent_cents(@taxed_cents(carriage), rate) } else { 0 }
+}
+
 pub spec fn Declaration.amounts_fit(self, carriage: Int) -> Bool {
   fits(local_cents(@items))
     and fits(@goods_cents())

@@ -76,6 +76,13 @@ pub spec fn LandedCosts.is_right(self) -> Bool {
   @assessment.is_right(@rates.declaration, @carriage.units) and @has_right_lines()
 }
 
+pub spec fn lines_cents(lines: [Line]) -> Int { lines.sum(line => line.charge.amount.units) }
+
+// What the landed costs add to a quote's total, however large it is. The goods aren't part of it.
+pub spec fn landed_cents(rates: LandedRates, carriage: Int) -> Int {
+  rates.declaration.charged_cents(carriage) + rates.fees.sum(fee => fee_cents(fee))
+}
+
 pub spec fn landed_amounts_fit(rates: LandedRates, carriage: Int) -> Bool {
   rates.declaration.amounts_fit(carriage) and every fee in rates.fees { fits(fee_cents(fee)) }
 }
@@ -88,6 +95,10 @@ pub fn price_landed(rates: LandedRates, carriage: Price) -> LandedCosts {
 
   claim if succeeds {
     result.assessment.adds_up(rates.declaration.valuation, carriage.units)
+  }
+
+  claim if succeeds {
+    lines_cents(result.lines) == landed_cents(rates, carriage.units)
   }
 
   assessment = rates.declaration.assess(carriage)

@@ -60,7 +60,7 @@ fn run(options: Options) -> (Text, Bool) {
     exchange: if options.exchange is some(file) { read_csv<ExchangeRate>(file) } else { [] },
   }
 
-  comparison = quotes.compare(shipment, incoterm, market) catch TooLarge(e) {
+  comparison = quotes.compare(shipment, incoterm, market, none) catch TooLarge(e) {
     fail BadInput { message: "{e}" }
   }
 

@@ -1,9 +1,10 @@
-// Proves that the term, and what each surcharge covers, decide only who pays.
+// Proves that the term, and what each surcharge or fee covers, decide only who pays.
 import ./cargo { Cargo }
 import ./exchange { Currency }
+import ./landed { Fee, Landed }
 import ./legs { Market, PricedLeg, has_every_rate }
 import ./incoterms { Incoterm }
-import ./quotes { Comparison, Quote, are_prices_of, compare, is_listed_before }
+import ./quotes { Comparison, Quote, are_prices_of, compare, has_landed_rates, is_listed_before }
 import ./shares { total_cents }
 import ./shipments { Leg, Routing, Routings, Shipment }
 import ./surcharges { Base, Surcharge }
@@ -24,6 +25,15 @@ spec fn have_same_prices(a: Market, b: Market) -> Bool {
     and every i, tariff in a.tariffs { are_alike(tariff, b.tariffs[i]) }
 }
 
+// Whether two files of landed costs differ only in what their fees cover, or neither is given.
+spec fn have_same_landed_prices(first: Landed?, second: Landed?) -> Bool {
+  a = first else return second is none
+  b = second else return false
+  Landed { ..a, fees: b.fees } == b
+    and a.fees.size == b.fees.size
+    and every i, fee in a.fees { Fee { ..fee, covers: b.fees[i].covers } == b.fees[i] }
+}
+
 spec fn are_same_entry(x: Quote, y: Quote) -> Bool {
   x.routing == y.routing and x.shares.total == y.shares.total
 }
@@ -38,21 +48,27 @@ pub proof fn only_the_shares_change(
   other_term: Incoterm,
   a: Market,
   b: Market,
+  landed: Landed?,
+  other_landed: Landed?,
 ) {
-  require have_same_prices(a, b)
-  require compare(shipment, term, a) succeeds, compare(shipment, other_term, b) succeeds
-  claim are_same_ranking(compare(shipment, term, a).ranked, compare(shipment, other_term, b).ranked)
+  require have_same_prices(a, b), have_same_landed_prices(landed, other_landed)
+  require compare(shipment, term, a, landed) succeeds,
+    compare(shipment, other_term, b, other_landed) succeeds
+  claim are_same_ranking(
+    compare(shipment, term, a, landed).ranked,
+    compare(shipment, other_term, b, other_landed).ranked,
+  )
 
-  xs = compare(shipment, term, a).ranked
-  ys = compare(shipment, other_term, b).ranked
+  xs = compare(shipment, term, a, landed).ranked
+  ys = compare(shipment, other_term, b, other_landed).ranked
 
   // Each run ranks every routing that the other does, at the same total.
-  quotes_are_kept(shipment, term, other_term, a, b)
-  quotes_are_kept(shipment, other_term, term, b, a)
+  quotes_are_kept(shipment, term, other_term, a, b, landed, other_landed)
+  quotes_are_kept(shipment, other_term, term, b, a, other_landed, landed)
 
   // Both are sorted by one strict order, so they agree at every rank.
-  ranking_is_in_order(shipment, other_term, b)
-  ranking_is_in_order(shipment, term, a)
+  ranking_is_in_order(shipment, other_term, b, other_landed)
+  ranking_is_in_order(shipment, term, a, landed)
   rankings_agree_up_to(xs.size, xs, ys, shipment.routings)
   rankings_agree_up_to(ys.size, ys, xs, shipment.routings)
 }
@@ -114,13 +130,19 @@ proof fn quotes_are_kept(
   other_term: Incoterm,
   a: Market,
   b: Market,
+  landed: Landed?,
+  other_landed: Landed?,
 ) {
-  require have_same_prices(a, b)
-  require compare(shipment, term, a) succeeds, compare(shipment, other_term, b) succeeds
-  claim are_among(compare(shipment, term, a).ranked, compare(shipment, other_term, b).ranked)
+  require have_same_prices(a, b), have_same_landed_prices(landed, other_landed)
+  require compare(shipment, term, a, landed) succeeds,
+    compare(shipment, other_term, b, other_landed) succeeds
+  claim are_among(
+    compare(shipment, term, a, landed).ranked,
+    compare(shipment, other_term, b, other_landed).ranked,
+  )
 
-  first = compare(shipment, term, a)
-  second = compare(shipment, other_term, b)
+  first = compare(shipment, term, a, landed)
+  second = compare(shipment, other_term, b, other_landed)
   prove every x in first.ranked {
     any y in second.ranked { are_same_entry(x, y) }
   } by {
@@ -130,7 +152,7 @@ proof fn quotes_are_kept(
       lacks_the_same_rates(leg, first.cargo, shipment.currency, a, b)
     }
 
-    is_ranked(x.routing, shipment, other_term, b)
+    is_ranked(x.routing, shipment, other_term, b, other_landed)
     prove every y in second.ranked {
       if y.routing == x.routing { are_same_entry(x, y) }
     } by {
@@ -139,15 +161,22 @@ proof fn quotes_are_kept(
   }
 }
 
-proof fn is_ranked(routing: Routing, shipment: Shipment, term: Incoterm, market: Market) {
-  require shipment.routings.has(routing), compare(shipment, term, market) succeeds
+proof fn is_ranked(
+  routing: Routing,
+  shipment: Shipment,
+  term: Incoterm,
+  market: Market,
+  landed: Landed?,
+) {
+  require shipment.routings.has(routing), compare(shipment, term, market, landed) succeeds
   require every leg in routing.legs {
-    has_every_rate(leg, compare(shipment, term, market).cargo, shipment.currency, market)
+    has_every_rate(leg, compare(shipment, term, market, landed).cargo, shipment.currency, market)
   }
 
-  claim any quoted in compare(shipment, term, market).ranked { quoted.routing == routing }
+  require has_landed_rates(routing, shipment.currency, market, landed)
+  claim any quoted in compare(shipment, term, market, landed).ranked { quoted.routing == routing }
 
-  comparison = compare(shipment, term, market)
+  comparison = compare(shipment, term, market, landed)
   prove every refused in comparison.unquotable { refused.routing != routing }
 }
 
@@ -179,11 +208,11 @@ proof fn order_is_transitive(ranked: [Quote], routings: [Routing]) {
   if ranked.size > 1 { order_is_transitive(ranked[..ranked.size - 1], routings) }
 }
 
-proof fn ranking_is_in_order(shipment: Shipment, term: Incoterm, market: Market) {
-  require compare(shipment, term, market) succeeds
-  claim is_in_order(compare(shipment, term, market).ranked, shipment.routings)
+proof fn ranking_is_in_order(shipment: Shipment, term: Incoterm, market: Market, landed: Landed?) {
+  require compare(shipment, term, market, landed) succeeds
+  claim is_in_order(compare(shipment, term, market, landed).ranked, shipment.routings)
 
-  ranked = compare(shipment, term, market).ranked
+  ranked = compare(shipment, term, market, landed).ranked
   prove every i in 1..ranked.size { beats(ranked[i - 1], ranked[i], shipment.routings) } by {
     if ranked[i - 1].shares.total == ranked[i].shares.total {
       earlier_is_found_first(ranked[i - 1].routing, ranked[i].routing, shipment.routings)

@@ -55,7 +55,7 @@ pub proof fn ordinary_amounts_are_never_refused(
   require shipment.pieces.sum(piece => piece.exact_volume()) <= max_volume
   require every routing in shipment.routings { routing.legs.size <= 20 }
   require is_ordinary_market(market)
-  claim compare(shipment, incoterm, market) succeeds
+  claim compare(shipment, incoterm, market, none) succeeds
 
   prove every routing in shipment.routings {
     every cargo: Cargo {

@@ -1,22 +1,36 @@
 // Quotes each routing, and ranks those that have a price.
 import ./amounts { fits }
+import ./border { border_cents, carriage_to_border }
 import ./cargo { Cargo, measure, totals_fit }
 import ./exchange { Currency }
 import ./incoterms { Incoterm }
+import ./landed { Landed, LandedRates, NoLandedRate, Occasion }
+import ./landing { LandedCosts, Line, landed_amounts_fit, landed_cents, price_landed }
 import ./legs { Market, NoRate, PricedLeg, has_every_rate, is_too_large, price_leg }
 import ./shares { Shares, split, total_cents }
 import ./shipments { Leg, Routing, Shipment }
 
-pub data Quote { routing: Routing, legs: List<PricedLeg>, shares: Shares }
+pub data Quote { routing: Routing, legs: List<PricedLeg>, landed: LandedCosts?, shares: Shares }
 
 // `at` is the position of the leg in its routing.
 pub data Obstacle { at: Size, reason: NoRate }
-pub data Unquotable { routing: Routing, obstacles: List<Obstacle> }
+pub data Unquotable { routing: Routing, obstacles: List<Obstacle>, landed: NoLandedRate? }
 
 // `ranked` starts with the cheapest. Ties, and the unquotable routings, keep the shipment's order.
 pub data Comparison { cargo: Cargo, ranked: List<Quote>, unquotable: List<Unquotable> }
 
 type Outcome = quoted(Quote) | unquotable(Unquotable)
+
+pub fn occasion_of(routing: Routing, currency: Currency) -> Occasion {
+  claim result.currency == currency
+  claim result.departs == routing.legs[0].departs and result.imported == routing.import_day()
+
+  Occasion { currency, departs: routing.legs[0].departs, imported: routing.import_day() }
+}
+
+pub spec fn Quote.landed_lines(self) -> [Line] {
+  if @landed is some(costs) { costs.lines } else { [] }
+}
 
 pub spec fn are_prices_of(
   legs: [PricedLeg],
@@ -36,6 +50,39 @@ spec fn Quote.is_right(self, cargo: Cargo, currency: Currency, market: Market) -
   are_prices_of(@legs, @routing, cargo, currency, market)
 }
 
+pub spec fn has_landed_rates(
+  routing: Routing,
+  currency: Currency,
+  market: Market,
+  landed: Landed?,
+) -> Bool {
+  if landed is some(asked) {
+    asked.has_every_rate(occasion_of(routing, currency), market.exchange)
+  }
+}
+
+// Whether it has landed costs just if they were asked for, by its own days and its own legs.
+pub spec fn Quote.has_right_landed(
+  self,
+  currency: Currency,
+  market: Market,
+  landed: Landed?,
+) -> Bool {
+  asked = landed else return @landed is none
+  costs = @landed else return false
+  costs.rates.are_of(asked, occasion_of(@routing, currency), market.exchange)
+    and costs.carriage.units == border_cents(@legs)
+    and costs.is_right()
+    and @shares.total.units == total_cents(@legs) + landed_cents(costs.rates, border_cents(@legs))
+}
+
+// Whether the customs values add up to the goods plus what's spread over them.
+spec fn Quote.customs_add_up(self) -> Bool {
+  if @landed is some(costs) {
+    costs.assessment.adds_up(costs.rates.declaration.valuation, border_cents(@legs))
+  }
+}
+
 // Whether, on a leg before or after the main carriage, one party pays for both the freight and any
 // insurance.
 spec fn insures_own_inland_leg(priced: PricedLeg, incoterm: Incoterm) -> Bool {
@@ -47,7 +94,31 @@ spec fn insures_own_inland_leg(priced: PricedLeg, incoterm: Incoterm) -> Bool {
     }
 }
 
-// Whether an amount on one of the routing's legs, or else its total, doesn't fit in 64 bits.
+pub spec fn landed_quote_fits(legs: [PricedLeg], rates: LandedRates) -> Bool {
+  carriage = border_cents(legs)
+  fits(carriage)
+    and landed_amounts_fit(rates, carriage)
+    and fits(total_cents(legs) + landed_cents(rates, carriage))
+}
+
+// Whether a routing has every rate, but its landed costs or the total with them don't fit in 64
+// bits.
+pub spec fn landed_overflows(
+  routing: Routing,
+  cargo: Cargo,
+  currency: Currency,
+  market: Market,
+  landed: Landed,
+) -> Bool {
+  any legs: List<PricedLeg> {
+    are_prices_of(legs, routing, cargo, currency, market) and any rates: LandedRates {
+      rates.are_of(landed, occasion_of(routing, currency), market.exchange)
+        and not landed_quote_fits(legs, rates)
+    }
+  }
+}
+
+// Whether an amount on one of the routing's legs, or else their total, doesn't fit in 64 bits.
 pub spec fn overflows(routing: Routing, cargo: Cargo, currency: Currency, market: Market) -> Bool {
   (any leg in routing.legs { is_too_large(leg, cargo, currency, market) })
     or any legs: List<PricedLeg> {
@@ -78,29 +149,52 @@ spec fn are_obstacles_of(
     and every i in 1..obstacles.size { obstacles[i - 1].at < obstacles[i].at }
 }
 
-spec fn Unquotable.is_right(self, cargo: Cargo, currency: Currency, market: Market) -> Bool {
-  @obstacles.size > 0 and are_obstacles_of(@obstacles, @routing.legs, cargo, currency, market)
+spec fn Unquotable.is_right(
+  self,
+  cargo: Cargo,
+  currency: Currency,
+  market: Market,
+  landed: Landed?,
+) -> Bool {
+  has_right_reason = match @landed {
+    some(reason) => not has_landed_rates(@routing, currency, market, landed)
+      and landed is some(asked)
+      and reason.is_first(asked, occasion_of(@routing, currency), market.exchange)
+    none => has_landed_rates(@routing, currency, market, landed)
+  }
+
+  (@obstacles.size > 0 or @landed is not none)
+    and are_obstacles_of(@obstacles, @routing.legs, cargo, currency, market)
+    and has_right_reason
 }
 
-// Tries every leg, so that the agent hears of each one that lacks a rate.
+// Tries every leg and the landed costs, so that the agent hears of each one that lacks a rate.
 fn quote(
   routing: Routing,
   cargo: Cargo,
   currency: Currency,
   incoterm: Incoterm,
   market: Market,
+  landed: Landed?,
 ) -> Outcome {
-  claim if fails { overflows(routing, cargo, currency, market) }
+  claim if fails {
+    overflows(routing, cargo, currency, market)
+      or (landed is some(asked) and landed_overflows(routing, cargo, currency, market, asked))
+  }
+
   claim if succeeds {
     match result {
       :quoted(quoted) => {
         quoted.routing == routing
           and (every leg in quoted.legs { leg.skips_only_out_of_season() })
           and quoted.is_right(cargo, currency, market)
-          and quoted.shares.is_split_of(quoted.legs, incoterm)
+          and has_landed_rates(routing, currency, market, landed)
+          and quoted.has_right_landed(currency, market, landed)
+          and quoted.customs_add_up()
+          and quoted.shares.is_split_of(quoted.legs, quoted.landed_lines(), incoterm)
       }
       :unquotable(refused) =>
-        refused.routing == routing and refused.is_right(cargo, currency, market)
+        refused.routing == routing and refused.is_right(cargo, currency, market, landed)
     }
   }
 
@@ -123,40 +217,77 @@ fn quote(
     legs.push(priced)
   }
 
-  if not obstacles.is_empty() { return :unquotable(Unquotable { routing, obstacles }) }
+  var rates: LandedRates? = none
+  if landed is some(asked) {
+    rates = asked.find_rates(occasion_of(routing, currency), market.exchange) catch reason {
+      return :unquotable(Unquotable { routing, obstacles, landed: reason })
+    }
+  }
+
+  if not obstacles.is_empty() {
+    return :unquotable(Unquotable { routing, obstacles, landed: none })
+  }
 
   // If the total is too large, these are the prices that show it.
   prove are_prices_of(legs, routing, cargo, currency, market)
-  shares = split(legs, incoterm)
-  :quoted(Quote { routing, legs, shares })
+  found = rates else {
+    shares = split(legs, [], incoterm)
+    return :quoted(Quote { routing, legs, landed: none, shares })
+  }
+
+  costs = price_landed(found, carriage_to_border(legs))
+  shares = split(legs, costs.lines, incoterm)
+  :quoted(Quote { routing, legs, landed: costs, shares })
 }
 
 pub spec fn is_listed_before(first: Routing, second: Routing, routings: [Routing]) -> Bool {
   any at, routing in routings { routing == second and routings[..at].has(first) }
 }
 
-spec fn has_overflow(shipment: Shipment, market: Market) -> Bool {
+spec fn has_overflow(shipment: Shipment, market: Market, landed: Landed?) -> Bool {
   not totals_fit(shipment.pieces) or any cargo: Cargo {
-    cargo.is_total_of(shipment.pieces)
-      and any routing in shipment.routings { overflows(routing, cargo, shipment.currency, market) }
+    cargo.is_total_of(shipment.pieces) and any routing in shipment.routings {
+      overflows(routing, cargo, shipment.currency, market)
+        or (landed is some(asked)
+          and landed_overflows(routing, cargo, shipment.currency, market, asked))
+    }
   }
 }
 
-pub fn compare(shipment: Shipment, incoterm: Incoterm, market: Market) -> Comparison {
+pub fn compare(
+  shipment: Shipment,
+  incoterm: Incoterm,
+  market: Market,
+  landed: Landed?,
+) -> Comparison {
   claim never panics
   claim terminates
-  claim if fails { has_overflow(shipment, market) }
+  claim if fails { has_overflow(shipment, market, landed) }
 
   claim if succeeds { result.cargo.is_total_of(shipment.pieces) }
   claim if succeeds {
-    every refused in result.unquotable { refused.is_right(result.cargo, shipment.currency, market) }
+    every refused in result.unquotable {
+      refused.is_right(result.cargo, shipment.currency, market, landed)
+    }
   }
 
   claim if succeeds {
     every quoted in result.ranked {
       quoted.is_right(result.cargo, shipment.currency, market)
-        and quoted.shares.is_split_of(quoted.legs, incoterm)
+        and quoted.has_right_landed(shipment.currency, market, landed)
+        and quoted.shares.is_split_of(quoted.legs, quoted.landed_lines(), incoterm)
     }
+  }
+
+  // No routing looks cheap because a premium, a duty, a tax or a fee has no rate.
+  claim if succeeds {
+    every quoted in result.ranked {
+      has_landed_rates(quoted.routing, shipment.currency, market, landed)
+    }
+  }
+
+  claim if succeeds {
+    every quoted in result.ranked { quoted.customs_add_up() }
   }
 
   // No routing looks cheap because a rate is missing or in doubt, or a required one has lapsed.
@@ -206,7 +337,7 @@ pub fn compare(shipment: Shipment, incoterm: Incoterm, market: Market) -> Compar
       }
     }
 
-    match quote(routing, cargo, shipment.currency, incoterm, market) {
+    match quote(routing, cargo, shipment.currency, incoterm, market, landed) {
       :quoted(quoted) => ranked.push(quoted)
       :unquotable(refused) => unquotable.push(refused)
     }

@@ -1,6 +1,7 @@
 import ./amounts { Money, TooLarge }
 import ./breaks { Break }
 import ./incoterms { Cost }
+import ./landed { Goods, Item }
 import ./samples { crate, days, flat_tariff, flight, incoterm, jan, truck }
 import ./shipments { Routings }
 import ./surcharges { DatedRate, Surcharge }
@@ -24,9 +25,13 @@ fn january() -> List<Tariff> {
   ]
 }
 
-fn compare_crate(routings: Routings, tariffs: [Tariff] = january()) -> Comparison {
+fn compare_crate(
+  routings: Routings,
+  tariffs: [Tariff] = january(),
+  landed: Landed? = none,
+) -> Comparison {
   shipment = Shipment { incoterm: "CPT", currency: "USD", pieces: [crate], routings }
-  compare(shipment, incoterm("CPT"), Market { tariffs })
+  compare(shipment, incoterm("CPT"), Market { tariffs }, landed)
 }
 
 fn Comparison.totals(self) -> Text {
@@ -113,7 +118,7 @@ fn port_to_port(term: Str, covers: Cost) -> Text {
   legs: List<Leg> = [Leg { lane: flight, departs: jan(1), stage: :main_carriage }]
   routings: Routings = [Routing { name: "a", legs }]
   shipment = Shipment { incoterm: term, currency: "USD", pieces: [crate], routings }
-  shares = compare(shipment, incoterm(term), Market { tariffs: [tariff] }).ranked[0].shares
+  shares = compare(shipment, incoterm(term), Market { tariffs: [tariff] }, none).ranked[0].shares
   "{shares.seller} and {shares.buyer}"
 }
 
@@ -151,4 +156,43 @@ test "an amount that's too large stops the run, though its routing has no price 
     [fly_and_drive("a", 1, 2), fly_and_drive("b", 11, 21)],
     tariffs,
   ) fails TooLarge {}
+}
+
+// Their duty is 100% up to the 20th.
+fn coats(value: Money = 1000) -> Landed {
+  item = Item { name: "Coats", value, duty_rates: [DatedRate { rate: 100, valid: days(1, 20) }] }
+  Landed { goods: Goods { currency: "USD", items: [item] } }
+}
+
+test "landed costs count in the total, the shares and the ranking" {
+  var tariffs = january()
+  tariffs[3].freight.breaks[0].rate = 4
+  routings: Routings = [fly_and_drive("early", 1, 2), fly_and_drive("late", 11, 12)]
+  expect compare_crate(routings, tariffs).totals() == "early 450.00, late 500.00"
+
+  comparison = compare_crate(routings, tariffs, coats())
+  expect comparison.totals() == "late 1800.00, early 1850.00"
+  expect comparison.ranked[0].shares.seller == 300 and comparison.ranked[0].shares.buyer == 1500
+}
+
+test "a routing that lacks a landed rate isn't ranked, and keeps its legs' reasons" {
+  var landed = coats()
+  landed.tax_rates = [DatedRate { rate: 0, valid: days(1, 10) }]
+  routings: Routings = [
+    fly_and_drive("a", 1, 11),
+    fly_and_drive("b", 1, 10),
+    fly_and_drive("c", 1, 21),
+  ]
+  comparison = compare_crate(routings, landed: landed)
+  expect comparison.totals() == "b 1850.00"
+  [a, c] = comparison.unquotable else panic("two lack a rate")
+  expect a.obstacles.is_empty() and a.landed == :rate(:tax, :expired(jan(10)))
+  expect c.obstacles.size == 1 and c.landed == :rate(:duty("Coats"), :expired(jan(20)))
+}
+
+test "a total with landed costs is exact up to the last cent that fits, and then refused" {
+  most = Money.units(Int.max_value())
+  routings: Routings = [fly_and_drive("a", 1, 2)]
+  expect compare_crate(routings, landed: coats(most - 850)).ranked[0].shares.total == most
+  expect compare_crate(routings, landed: coats(most - 849.99)) fails TooLarge {}
 }
