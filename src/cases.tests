@@ -47,14 +47,17 @@ fn tariff(lane: Lane, per_kg: Str, surcharges: [Text] = []) -> Text {
   ])
 }
 
-fn expect_report(term: Str, routings: [Text], tariffs: [Text], report: Str) {
-  shipment = object([
+fn shipment_file(term: Str, routings: [Text]) -> Text {
+  object([
     field("incoterm", term),
     field("currency", "USD"),
     `"pieces": [{"weight_kg": 100, "length_cm": 50, "width_cm": 50, "height_cm": 50}]`,
     list("routings", routings),
   ])
+}
 
+fn expect_report(term: Str, routings: [Text], tariffs: [Text], report: Str) {
+  shipment = shipment_file(term, routings)
   tariff_file = "[{tariffs.join(", ")}]"
   files: [(Str, [u8])] = [("s", shipment), ("t", tariff_file), ("i", incoterm_file)]
   scenarios.run(main.main, autostart: false, files: files, () => {
@@ -303,6 +306,169 @@ test "discharge at a transshipment port is part of the main carriage" with scena
         Discharge  per shipment       70.00  buyer (unloading)
         Cover      per shipment       15.00  buyer (insurance)
       Total 425.00 USD: the seller pays 335.00, and the buyer 90.00
+
+    """)
+}
+
+const skyway = Lane { carrier: "Skyway", mode: "air", from: "Shanghai", to: "Munich" }
+
+// A list of one rate, with any other `fields`.
+fn one_rate(name: Str, rate: Str, fields: [Text] = []) -> Text {
+  list(name, [object(["\"rate\": {rate}"] + fields)])
+}
+
+fn item(name: Str, value: Str, duty: Str, fields: [Text] = []) -> Text {
+  object([field("name", name), "\"value\": {value}", one_rate("duty_rates", duty, fields)])
+}
+
+fn goods(currency: Str, items: [Text]) -> Text {
+  "\"goods\": {object([field("currency", currency), list("items", items)])}"
+}
+
+fn landed_fee(name: Str, currency: Str, covers: Str, rates: Str) -> Text {
+  object([field("name", name), field("currency", currency), field("covers", covers), rates])
+}
+
+// `landed` has the fields of the landed file, and `exchange` has the rows of the exchange rates.
+data LandedCase {
+  term: Text,
+  routings: List<Text>,
+  tariffs: List<Text>,
+  landed: List<Text>,
+  exchange: List<Text> = [],
+}
+
+fn LandedCase.expect_outcome(self, outcome: CommandResult) {
+  shipment = shipment_file(@term, @routings)
+  (tariffs, landed) = ("[{@tariffs.join(", ")}]", object(@landed))
+  exchange = "currency,into,rate,valid_from,valid_to\n{@exchange.join("\n")}"
+  files: [(Str, [u8])] = [
+    ("s", shipment),
+    ("t", tariffs),
+    ("i", incoterm_file),
+    ("x", exchange),
+    ("landed.json", landed),
+  ]
+  option = if @exchange.is_empty() { "" } else { " --exchange x" }
+  scenarios.run(main.main, autostart: false, files: files, () => {
+    expect run_command("s t --incoterms i{option} --landed landed.json") == outcome
+  })
+}
+
+fn LandedCase.expect_report(self, report: Str) { @expect_outcome(CommandResult { stdout: report }) }
+
+test "a quote has insurance, duty, tax and fees after its legs" with scenarios {
+  legs = [
+    leg(jade, "2027-01-12", "pre_carriage"),
+    leg(blue, "2027-01-15"),
+    leg(adler, "2027-02-22", "on_carriage"),
+  ]
+
+  at_port = field("covers", "destination_terminal")
+  tariffs: List<Text> = [
+    tariff(jade, "0.5", [
+      fee("Export customs", [`"rate": 30`], [field("covers", "export_clearance")]),
+    ]),
+    tariff(blue, "2", [
+      fee("Unstuffing", [`"rate": 85`], [at_port, `"dutiable": false`]),
+      fee("Seal", [`"rate": 20`], [at_port]),
+    ]),
+    tariff(adler, "1.5", [fee("Toll", [`"rate": 10`], [`"dutiable": true`])]),
+  ]
+
+  landed: List<Text> = [
+    goods("USD", [item("Speakers", "12000", "4.5")]),
+    `"insurance": {"minimum": 25, "rates": [{"rate": 0.35}]}`,
+    one_rate("tax_rates", "19"),
+    list("fees", [
+      landed_fee("Brokerage", "EUR", "import_clearance", one_rate("rates", "65")),
+      landed_fee("Certificate of origin", "USD", "export_clearance", one_rate("rates", "17.505")),
+    ]),
+  ]
+
+  exchange: List<Text> = [
+    "EUR,USD,1.08,2027-01-01,2027-02-14", "EUR,USD,1.095,2027-02-15,2027-03-31",
+  ]
+  case = LandedCase { term: "CIF", routings: [routing("Sea", legs)], tariffs, landed, exchange }
+  case.expect_report("""
+    Suzhou to Munich: 100 kg, 0.125 m³, CIF, in USD
+
+    Rank  Routing     Total  Seller     Buyer
+       1  Sea      3,687.27  344.87  3,342.40
+
+    1. Sea
+      Leg 1: Suzhou to Shanghai by road, Jade, departs 2027-01-12
+        Tariff of 2027-01-01 to 2027-12-31, in USD
+        Volumetric 20.834 kg, chargeable 100 kg
+        Freight                100 kg at 0.5/kg                  50.00  seller (pre carriage)
+        Export customs         per shipment                      30.00  seller (export clearance)
+      Leg 2: Shanghai to Hamburg by sea, Blue Line, departs 2027-01-15
+        Tariff of 2027-01-01 to 2027-12-31, in USD
+        Volumetric 20.834 kg, chargeable 100 kg
+        Freight                100 kg at 2/kg                   200.00  seller (main carriage)
+        Unstuffing             per shipment                      85.00  buyer (destination terminal)
+        Seal                   per shipment                      20.00  buyer (destination terminal)
+      Leg 3: Hamburg to Munich by road, Adler, departs 2027-02-22
+        Tariff of 2027-01-01 to 2027-12-31, in USD
+        Volumetric 20.834 kg, chargeable 100 kg
+        Freight                100 kg at 1.5/kg                 150.00  buyer (on carriage)
+        Toll                   per shipment                      10.00  buyer (on carriage)
+      Landed costs, imported on 2027-02-22
+        Goods 12,000.00, carriage to the border 300.00
+        Insurance              0.35% of 13,530.00                47.36  seller (insurance)
+        Duty on Speakers       4.5% of 12,347.36                555.63  buyer (import clearance)
+        Import tax             19% of 12,902.99               2,451.57  buyer (import clearance)
+        Brokerage              per shipment        65.00 EUR     70.20  buyer (import clearance)
+        Certificate of origin  per shipment                      17.51  seller (export clearance)
+      Total 3,687.27 USD: the seller pays 344.87, and the buyer 3,342.40
+
+    """)
+}
+
+test "a lapsed duty makes a routing unquotable, and is given after its legs' reasons"
+    with scenarios {
+  (to_koper, from_koper) = (Lane { ..red, to: "Koper" }, Lane { ..adler, from: "Koper" })
+  january = valid("2027-01-01", "2027-01-31")
+  case = LandedCase {
+    term: "CFR",
+    routings: [
+      routing("Hamburg", [leg(blue, "2027-01-15"), leg(adler, "2027-02-22", "on_carriage")]),
+      routing("Air", [leg(skyway, "2027-01-20")]),
+      routing("Koper", [leg(to_koper, "2027-01-15"), leg(from_koper, "2027-02-10", "on_carriage")]),
+    ],
+    tariffs: [tariff(skyway, "5"), tariff(blue, "2"), tariff(adler, "1"), tariff(from_koper, "1")],
+    landed: [
+      goods("USD", [item("Coats", "1000", "12", [january])]),
+      one_rate("tax_rates", "19", [january]),
+    ],
+  }
+
+  case.expect_report("""
+    Shanghai to Munich: 100 kg, 0.125 m³, CFR, in USD
+
+    Rank  Routing   Total  Seller   Buyer
+       1  Air      999.20  500.00  499.20
+
+    1. Air
+      Leg 1: Shanghai to Munich by air, Skyway, departs 2027-01-20
+        Tariff of 2027-01-01 to 2027-12-31, in USD
+        Volumetric 20.834 kg, chargeable 100 kg
+        Freight        100 kg at 5/kg     500.00  seller (main carriage)
+      Landed costs, imported on 2027-01-20
+        Goods 1,000.00, carriage to the border 500.00
+        Duty on Coats  12% of 1,500.00    180.00  buyer (import clearance)
+        Import tax     19% of 1,680.00    319.20  buyer (import clearance)
+      Total 999.20 USD: the seller pays 500.00, and the buyer 499.20
+
+    Unquotable: Hamburg
+      Landed costs, imported on 2027-02-22
+        The rate for Duty on Coats expired on 2027-01-31
+
+    Unquotable: Koper
+      Leg 1: Shanghai to Koper by sea, Red Line, departs 2027-01-15
+        The tariff is missing
+      Landed costs, imported on 2027-02-10
+        The rate for Duty on Coats expired on 2027-01-31
 
     """)
 }

@@ -7,6 +7,7 @@ import system
 import ./amounts { TooLarge }
 import ./exchange { ExchangeRate }
 import ./incoterms { Incoterm, find_incoterm }
+import ./landed { Landed }
 import ./legs { Market }
 import ./quotes
 import ./report
@@ -23,6 +24,7 @@ data Options {
   incoterms: cli.File,   // who pays what under each term, as CSV
   term: Text?,           // use this term in place of the shipment's
   exchange: cli.File?,   // exchange rates, as CSV
+  landed: cli.File?,     // the goods, and their insurance, duty, tax and fees, as JSON
 }
 
 Options is cli.Cli {
@@ -60,7 +62,8 @@ fn run(options: Options) -> (Text, Bool) {
     exchange: if options.exchange is some(file) { read_csv<ExchangeRate>(file) } else { [] },
   }
 
-  comparison = quotes.compare(shipment, incoterm, market, none) catch TooLarge(e) {
+  landed: Landed? = if options.landed is some(file) { read_json<Landed>(file) } else { none }
+  comparison = quotes.compare(shipment, incoterm, market, landed) catch TooLarge(e) {
     fail BadInput { message: "{e}" }
   }
 

@@ -2,16 +2,20 @@
 import printf
 import unicode
 import ./amounts { Kg, Money, Rate }
-import ./exchange { Currency }
+import ./exchange { Currency, Ratio }
 import ./incoterms { Incoterm }
+import ./landed { NoLandedRate, Row }
+import ./landing { LandedCosts, Line, Working }
 import ./legs { Charge, NoRate, PricedLeg }
+import ./periods { Gap }
 import ./quotes { Comparison, Quote, Unquotable }
-import ./shipments { Leg, Shipment }
+import ./shipments { Leg, Routing, Shipment }
 import ./surcharges { Levy, Surcharge }
 
 fn money(amount: Money) -> Text { amount.text().with_commas() }
 fn kg(weight: Kg) -> Text { "{weight.text().without_trailing_zeros().with_commas()} kg" }
 fn rate(value: Rate) -> Text { value.text().without_trailing_zeros().with_commas() }
+fn ratio(value: Ratio) -> Text { value.text().without_trailing_zeros() }
 
 // Names come from other people's files, so they mustn't reach the terminal as control codes.
 fn line(text: Str) -> Text { "{printf.replace_control_chars(text)}\n" }
@@ -52,6 +56,13 @@ spec fn shows(row: [Text], charge: Charge, incoterm: Incoterm) -> Bool {
     and row[4].starts_with(incoterm.payer(charge.cost).name)
 }
 
+// The last three cells of a row. `from` is the currency that the charge was priced in.
+fn amount_cells(charge: Charge, from: Currency, into: Currency, incoterm: Incoterm) -> List<Text> {
+  local = if from == into { "" } else { "{money(charge.local)} {from}" }
+  payer = "{incoterm.payer(charge.cost).name} ({charge.cost.name.replace("_", " ")})"
+  [local, money(charge.amount), payer]
+}
+
 fn charge_rows(priced: PricedLeg, currency: Currency, incoterm: Incoterm) -> List<List<Text>> {
   claim result.size == priced.charges.size
     and every i, row in result { shows(row, priced.charges[i], incoterm) }
@@ -67,14 +78,7 @@ fn charge_rows(priced: PricedLeg, currency: Currency, incoterm: Incoterm) -> Lis
   for i, charge in priced.charges {
     invariant rows.size == i and every j, row in rows { shows(row, priced.charges[j], incoterm) }
 
-    local = if priced.tariff.currency == currency {
-      ""
-    } else {
-      "{money(charge.local)} {priced.tariff.currency}"
-    }
-
-    payer = "{incoterm.payer(charge.cost).name} ({charge.cost.name.replace("_", " ")})"
-    rows.push(workings[i] + [local, money(charge.amount), payer])
+    rows.push(workings[i] + amount_cells(charge, priced.tariff.currency, currency, incoterm))
   }
 
   rows
@@ -83,16 +87,59 @@ fn charge_rows(priced: PricedLeg, currency: Currency, incoterm: Incoterm) -> Lis
 fn leg_terms(priced: PricedLeg, currency: Currency) -> Text {
   tariff = priced.tariff
   var terms = "    Tariff of {tariff.valid.from} to {tariff.valid.to}, in {tariff.currency}"
-  if tariff.currency != currency {
-    terms += " at {priced.ratio.text().without_trailing_zeros()} {currency}"
-  }
+  if tariff.currency != currency { terms += " at {ratio(priced.ratio)} {currency}" }
 
   "{terms}\n    Volumetric {kg(priced.volumetric)}, chargeable {kg(priced.chargeable)}\n"
 }
 
+fn landed_title(routing: Routing) -> Text { "Landed costs, imported on {routing.import_day()}" }
+
+fn row_name(row: Row) -> Text {
+  match row {
+    :insurance => "Insurance"
+    :duty(item) => "Duty on {item}"
+    :tax => "Import tax"
+    :fee(name) => name
+  }
+}
+
+fn landed_working(working: Working) -> Text {
+  match working {
+    :percent(worked) => {
+      "{rate(worked.rate)}% of {money(worked.base)}{if worked.is_minimum { ", minimum" } else { "" }}"
+    }
+    :per_shipment(_) => "per shipment"
+  }
+}
+
+fn landed_rows(lines: [Line], currency: Currency, incoterm: Incoterm) -> List<List<Text>> {
+  claim result.size == lines.size
+    and every i, row in result { shows(row, lines[i].charge, incoterm) }
+
+  var rows = List<List<Text>>()
+  for landed in lines {
+    from = if landed.working is :per_shipment(its_own) { its_own } else { currency }
+    cells: List<Text> = [row_name(landed.row), landed_working(landed.working)]
+    rows.push(cells + amount_cells(landed.charge, from, currency, incoterm))
+  }
+
+  rows
+}
+
+fn landed_terms(costs: LandedCosts, currency: Currency) -> Text {
+  var goods = money(costs.assessment.goods)
+  if costs.rates.currency != currency {
+    local = "{money(costs.assessment.local_goods)} {costs.rates.currency}"
+    goods += " ({local} at {ratio(costs.rates.declaration.ratio)} {currency})"
+  }
+
+  "    Goods {goods}, carriage to the border {money(costs.carriage)}\n"
+}
+
 fn itemized(rank: Int, quote: Quote, currency: Currency, incoterm: Incoterm) -> Text {
-  // The charges of all the legs are one table, so that their columns line up.
-  rows = quote.legs.map(priced => charge_rows(priced, currency, incoterm))
+  // The charges of all the legs and the landed costs are one table, so that their columns line up.
+  var rows = quote.legs.map(priced => charge_rows(priced, currency, incoterm))
+  if quote.landed is some(costs) { rows.push(landed_rows(costs.lines, currency, incoterm)) }
   table = unicode.format_table(rows.flat_map(of_leg => of_leg), [:left, :left, :right, :right])
   charges = table.lines()
 
@@ -103,17 +150,35 @@ fn itemized(rank: Int, quote: Quote, currency: Currency, incoterm: Incoterm) -> 
     done += rows[at].size
   }
 
+  if quote.landed is some(costs) {
+    text += line("  {landed_title(quote.routing)}") + landed_terms(costs, currency)
+    for charge in charges[done..] { text += "    {charge}\n" }
+  }
+
   shares = quote.shares
   parties = "the seller pays {money(shares.seller)}, and the buyer {money(shares.buyer)}"
   text + "  Total {money(shares.total)} {currency}: {parties}\n"
 }
 
+fn no_rate(name: Str, gap: Gap) -> Text { "The rate for {name} {gap.describe()}" }
+
+fn no_exchange_rate(from: Currency, into: Currency, gap: Gap) -> Text {
+  "The exchange rate from {from} into {into} {gap.describe()}"
+}
+
 fn explain(reason: NoRate) -> Text {
   match reason {
     :tariff(gap) => "The tariff {gap.describe()}"
-    :surcharge(name, gap) => "The rate for {name} {gap.describe()}"
-    :exchange(from, into, gap) => "The exchange rate from {from} into {into} {gap.describe()}"
+    :surcharge(name, gap) => no_rate(name, gap)
+    :exchange(from, into, gap) => no_exchange_rate(from, into, gap)
     :weight(chargeable) => "The tariff has no rate for {kg(chargeable)}"
+  }
+}
+
+fn explain_landed(reason: NoLandedRate) -> Text {
+  match reason {
+    :rate(row, gap) => no_rate(row_name(row), gap)
+    :exchange(from, into, gap) => no_exchange_rate(from, into, gap)
   }
 }
 
@@ -122,6 +187,10 @@ fn refusal(refused: Unquotable) -> Text {
   for obstacle in refused.obstacles {
     text += line("  {leg_title(obstacle.at, refused.routing.legs[obstacle.at])}")
     text += line("    {explain(obstacle.reason)}")
+  }
+
+  if refused.landed is some(reason) {
+    text += line("  {landed_title(refused.routing)}") + line("    {explain_landed(reason)}")
   }
 
   text
