@@ -472,3 +472,262 @@ test "a lapsed duty makes a routing unquotable, and is given after its legs' rea
 
     """)
 }
+
+test "duty and tax can change which routing is cheapest" with scenarios {
+  case = LandedCase {
+    term: "DDP",
+    routings: [
+      routing("Air", [leg(skyway, "2027-02-01")]),
+      routing("Sea", [leg(blue, "2027-01-15"), leg(adler, "2027-02-22", "on_carriage")]),
+    ],
+    tariffs: [tariff(skyway, "5"), tariff(blue, "2"), tariff(adler, "3.2")],
+    landed: [goods("USD", [item("Coats", "1000", "12")]), one_rate("tax_rates", "19")],
+  }
+
+  case.expect_report("""
+    Shanghai to Munich: 100 kg, 0.125 m³, DDP, in USD
+
+    Rank  Routing   Total  Seller  Buyer
+       1  Sea      919.36  919.36   0.00
+       2  Air      999.20  999.20   0.00
+
+    1. Sea
+      Leg 1: Shanghai to Hamburg by sea, Blue Line, departs 2027-01-15
+        Tariff of 2027-01-01 to 2027-12-31, in USD
+        Volumetric 20.834 kg, chargeable 100 kg
+        Freight        100 kg at 2/kg      200.00  seller (main carriage)
+      Leg 2: Hamburg to Munich by road, Adler, departs 2027-02-22
+        Tariff of 2027-01-01 to 2027-12-31, in USD
+        Volumetric 20.834 kg, chargeable 100 kg
+        Freight        100 kg at 3.2/kg    320.00  seller (on carriage)
+      Landed costs, imported on 2027-02-22
+        Goods 1,000.00, carriage to the border 200.00
+        Duty on Coats  12% of 1,200.00     144.00  seller (import clearance)
+        Import tax     19% of 1,344.00     255.36  seller (import clearance)
+      Total 919.36 USD: the seller pays 919.36, and the buyer 0.00
+
+    2. Air
+      Leg 1: Shanghai to Munich by air, Skyway, departs 2027-02-01
+        Tariff of 2027-01-01 to 2027-12-31, in USD
+        Volumetric 20.834 kg, chargeable 100 kg
+        Freight        100 kg at 5/kg     500.00  seller (main carriage)
+      Landed costs, imported on 2027-02-01
+        Goods 1,000.00, carriage to the border 500.00
+        Duty on Coats  12% of 1,500.00    180.00  seller (import clearance)
+        Import tax     19% of 1,680.00    319.20  seller (import clearance)
+      Total 999.20 USD: the seller pays 999.20, and the buyer 0.00
+
+    """)
+}
+
+test "the carriage and a minimum premium are spread over foreign goods" with scenarios {
+  (first, second) = (Lane { ..adler, to: "Kassel" }, Lane { ..adler, from: "Kassel" })
+  legs = [
+    leg(blue, "2027-01-15"),
+    leg(first, "2027-02-22", "on_carriage"),
+    leg(second, "2027-03-02", "on_carriage"),
+  ]
+
+  items = [
+    item("Lamps", "3010", "10"),
+    item("Cables", "1010", "0"),
+    item("Shades", "1010", "6.5"),
+    item("Bulbs", "2010", "2.7"),
+  ]
+
+  case = LandedCase {
+    term: "DAP",
+    routings: [routing("Sea", legs)],
+    tariffs: [tariff(blue, "2.0003"), tariff(first, "1"), tariff(second, "1")],
+    landed: [
+      goods("CNY", items),
+      `"insurance": {"minimum": 25, "rates": [{"rate": 0.35}]}, "valuation": "cif", "fees": []`,
+    ],
+    exchange: [
+      "CNY,USD,0.14,2027-01-01,2027-01-31",
+      "CNY,USD,0.1385,2027-02-01,2027-02-28",
+      "CNY,USD,0.13,2027-03-01,2027-03-31",
+    ],
+  }
+
+  case.expect_report("""
+    Shanghai to Munich: 100 kg, 0.125 m³, DAP, in USD
+
+    Rank  Routing   Total  Seller  Buyer
+       1  Sea      496.78  425.03  71.75
+
+    1. Sea
+      Leg 1: Shanghai to Hamburg by sea, Blue Line, departs 2027-01-15
+        Tariff of 2027-01-01 to 2027-12-31, in USD
+        Volumetric 20.834 kg, chargeable 100 kg
+        Freight         100 kg at 2.0003/kg           200.03  seller (main carriage)
+      Leg 2: Hamburg to Kassel by road, Adler, departs 2027-02-22
+        Tariff of 2027-01-01 to 2027-12-31, in USD
+        Volumetric 20.834 kg, chargeable 100 kg
+        Freight         100 kg at 1/kg                100.00  seller (on carriage)
+      Leg 3: Kassel to Munich by road, Adler, departs 2027-03-02
+        Tariff of 2027-01-01 to 2027-12-31, in USD
+        Volumetric 20.834 kg, chargeable 100 kg
+        Freight         100 kg at 1/kg                100.00  seller (on carriage)
+      Landed costs, imported on 2027-02-22
+        Goods 975.06 (7,040.00 CNY at 0.1385 USD), carriage to the border 200.03
+        Insurance       0.35% of 1,292.60, minimum     25.00  seller (insurance)
+        Duty on Lamps   10% of 513.10                  51.31  buyer (import clearance)
+        Duty on Cables  0% of 172.18                    0.00  buyer (import clearance)
+        Duty on Shades  6.5% of 172.17                 11.19  buyer (import clearance)
+        Duty on Bulbs   2.7% of 342.64                  9.25  buyer (import clearance)
+      Total 496.78 USD: the seller pays 425.03, and the buyer 71.75
+
+    """)
+}
+
+fn dated(rate: Str, from: Str, to: Str) -> Text { object(["\"rate\": {rate}", valid(from, to)]) }
+
+test "each landed rate goes by its own day" with scenarios {
+  by_sea = [
+    leg(jade, "2027-01-30", "pre_carriage"),
+    leg(blue, "2027-02-02"),
+    leg(adler, "2027-03-12", "on_carriage"),
+  ]
+
+  by_air = [leg(jade, "2027-02-27", "pre_carriage"), leg(skyway, "2027-02-28")]
+  duty = [dated("14", "2027-01-01", "2027-02-28"), dated("25", "2027-03-01", "2027-12-31")]
+  premium = [dated("0.3", "2027-01-01", "2027-01-31"), dated("0.4", "2027-02-01", "2027-12-31")]
+  forklift = [dated("40", "2027-01-01", "2027-01-31"), dated("45", "2027-02-01", "2027-02-27")]
+  case = LandedCase {
+    term: "FOB",
+    routings: [routing("Sea", by_sea), routing("Air", by_air)],
+    tariffs: [tariff(jade, "0.5"), tariff(blue, "2"), tariff(adler, "1.5"), tariff(skyway, "5")],
+    landed: [
+      goods("USD", [object([`"name": "Bicycles", "value": 5000`, list("duty_rates", duty)])]),
+      "\"insurance\": {object([list("rates", premium)])}",
+      list("tax_rates", [dated("19", "2027-02-28", "2027-12-31")]),
+      list("fees", [landed_fee("Forklift", "USD", "unloading", list("rates", forklift))]),
+    ],
+  }
+
+  case.expect_report("""
+    Suzhou to Munich: 100 kg, 0.125 m³, FOB, in USD
+
+    Rank  Routing     Total  Seller     Buyer
+       1  Air      2,607.26   50.00  2,557.26
+       2  Sea      3,025.15   50.00  2,975.15
+
+    1. Air
+      Leg 1: Suzhou to Shanghai by road, Jade, departs 2027-02-27
+        Tariff of 2027-01-01 to 2027-12-31, in USD
+        Volumetric 20.834 kg, chargeable 100 kg
+        Freight           100 kg at 0.5/kg       50.00  seller (pre carriage)
+      Leg 2: Shanghai to Munich by air, Skyway, departs 2027-02-28
+        Tariff of 2027-01-01 to 2027-12-31, in USD
+        Volumetric 20.834 kg, chargeable 100 kg
+        Freight           100 kg at 5/kg        500.00  buyer (main carriage)
+      Landed costs, imported on 2027-02-28
+        Goods 5,000.00, carriage to the border 550.00
+        Insurance         0.4% of 6,105.00       24.42  buyer (insurance)
+        Duty on Bicycles  14% of 5,574.42       780.42  buyer (import clearance)
+        Import tax        19% of 6,354.84     1,207.42  buyer (import clearance)
+        Forklift          per shipment           45.00  buyer (unloading)
+      Total 2,607.26 USD: the seller pays 50.00, and the buyer 2,557.26
+
+    2. Sea
+      Leg 1: Suzhou to Shanghai by road, Jade, departs 2027-01-30
+        Tariff of 2027-01-01 to 2027-12-31, in USD
+        Volumetric 20.834 kg, chargeable 100 kg
+        Freight           100 kg at 0.5/kg       50.00  seller (pre carriage)
+      Leg 2: Shanghai to Hamburg by sea, Blue Line, departs 2027-02-02
+        Tariff of 2027-01-01 to 2027-12-31, in USD
+        Volumetric 20.834 kg, chargeable 100 kg
+        Freight           100 kg at 2/kg        200.00  buyer (main carriage)
+      Leg 3: Hamburg to Munich by road, Adler, departs 2027-03-12
+        Tariff of 2027-01-01 to 2027-12-31, in USD
+        Volumetric 20.834 kg, chargeable 100 kg
+        Freight           100 kg at 1.5/kg      150.00  buyer (on carriage)
+      Landed costs, imported on 2027-03-12
+        Goods 5,000.00, carriage to the border 250.00
+        Insurance         0.3% of 5,775.00       17.33  buyer (insurance)
+        Duty on Bicycles  25% of 5,267.33     1,316.83  buyer (import clearance)
+        Import tax        19% of 6,584.16     1,250.99  buyer (import clearance)
+        Forklift          per shipment           40.00  buyer (unloading)
+      Total 3,025.15 USD: the seller pays 50.00, and the buyer 2,975.15
+
+    """)
+}
+
+fn by_air(term: Str, landed: [Text]) -> LandedCase {
+  routings: List<Text> = [routing("Air", [leg(skyway, "2027-02-01")])]
+  LandedCase { term, routings, tariffs: [tariff(skyway, "5")], landed }
+}
+
+test "under goods_only, the carriage and the premium bear no duty" with scenarios {
+  case = by_air("EXW", [
+    goods("USD", [item("Coats", "1000", "12"), item("Hats", "250.5", "7")]),
+    `"insurance": {"rates": [{"rate": 0.5}]}, "tax_rates": [{"rate": 5}], "valuation": "goods_only"`,
+  ])
+
+  case.expect_report("""
+    Shanghai to Munich: 100 kg, 0.125 m³, EXW, in USD
+
+    Rank  Routing   Total  Seller   Buyer
+       1  Air      716.57    0.00  716.57
+
+    1. Air
+      Leg 1: Shanghai to Munich by air, Skyway, departs 2027-02-01
+        Tariff of 2027-01-01 to 2027-12-31, in USD
+        Volumetric 20.834 kg, chargeable 100 kg
+        Freight        100 kg at 5/kg      500.00  buyer (main carriage)
+      Landed costs, imported on 2027-02-01
+        Goods 1,250.50, carriage to the border 500.00
+        Insurance      0.5% of 1,925.55      9.63  buyer (insurance)
+        Duty on Coats  12% of 1,000.00     120.00  buyer (import clearance)
+        Duty on Hats   7% of 250.50         17.54  buyer (import clearance)
+        Import tax     5% of 1,388.04       69.40  buyer (import clearance)
+      Total 716.57 USD: the seller pays 0.00, and the buyer 716.57
+
+    """)
+}
+
+test "each routing gives the first landed rate that it lacks" with scenarios {
+  premium = one_rate("rates", "0.35", [valid("2027-02-01", "2027-02-28")])
+  case = LandedCase {
+    term: "CIF",
+    routings: [
+      routing("Early", [leg(skyway, "2027-01-20")]),
+      routing("Later", [leg(skyway, "2027-02-20")]),
+      routing("Latest", [leg(skyway, "2027-03-20")]),
+    ],
+    tariffs: [tariff(skyway, "5")],
+    landed: [
+      goods("CNY", [item("Coats", "7000", "12")]),
+      "\"insurance\": {object([premium])}",
+      list("fees", [landed_fee("Brokerage", "EUR", "import_clearance", list("rates", []))]),
+    ],
+    exchange: ["CNY,USD,0.1385,2027-01-01,2027-02-28"],
+  }
+
+  report = """
+    Shanghai to Munich: 100 kg, 0.125 m³, CIF, in USD
+
+    No routing can be quoted.
+
+    Unquotable: Early
+      Landed costs, imported on 2027-01-20
+        The rate for Insurance doesn't start until 2027-02-01
+
+    Unquotable: Later
+      Landed costs, imported on 2027-02-20
+        The exchange rate from EUR into USD is missing
+
+    Unquotable: Latest
+      Landed costs, imported on 2027-03-20
+        The exchange rate from CNY into USD expired on 2027-02-28
+
+    """
+  case.expect_outcome(CommandResult { exit_code: 1, stdout: report })
+}
+
+test "two items with one name are a mistake" with scenarios {
+  case = by_air("CIF", [goods("USD", [item("Coats", "1000", "12"), item("Coats", "500", "12")])])
+  stderr = "freight: landed.json: \"goods.items\": must have different names\n"
+  case.expect_outcome(CommandResult { exit_code: 2, stderr })
+}
