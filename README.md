@@ -14,9 +14,47 @@ That prints [examples/quotes.txt](examples/quotes.txt), which starts:
        1  Sea via Hamburg    443.86   92.56  351.30
        2  Air via Frankfurt  772.80   91.18  681.62
 
-A routing with a missing or expired rate is listed last as unquotable, with a reason for each leg that lacks one. Add `--term DAP` to try another Incoterm. You may name several files of tariffs, but each option only once. `--exchange` is only needed for tariffs in another currency.
+A routing with a missing or expired rate is listed last as unquotable, with a reason for each leg that lacks one. Add `--term DAP` to try another Incoterm. You may name several files of tariffs, but each option only once. `--exchange` is only needed for tariffs, goods or fees in another currency.
 
 It exits with 0 if any routing has a quote, 1 if none has, 2 for a mistake in the input, and 3 if the output was lost.
+
+## Landed costs
+Add `--landed FILE` to quote the insurance, the duty, the import tax and fees such as brokerage. They count in the total, the shares and the ranking, and the goods themselves don't.
+
+    out/freight examples/shipment.json examples/tariffs.json \
+      --incoterms examples/incoterms.csv --exchange examples/exchange.csv \
+      --landed examples/landed.json --term CIF
+
+That prints [examples/landed_quotes.txt](examples/landed_quotes.txt), where this follows the legs of the quote by sea:
+
+    Landed costs, imported on 2027-02-22
+      Goods 5,567.70 (40,200.00 CNY at 0.1385 USD), carriage to the border 150.91
+      Insurance       0.35% of 6,290.47, minimum                 25.00  seller (insurance)
+      Duty on Lamps   4.7% of 4,300.56                          202.13  buyer (import clearance)
+      Duty on Shades  6.5% of 1,443.05                           93.80  buyer (import clearance)
+      Import tax      19% of 6,039.54                         1,147.51  buyer (import clearance)
+      Brokerage       per shipment                 65.00 EUR     70.20  buyer (import clearance)
+    Total 1,982.50 USD: the seller pays 175.91, and the buyer 1,806.59
+
+1. Each item's value is converted, and their sum is the goods: 4,168.85 of lamps and 1,398.85 of shades.
+2. The carriage to the border is the sum of the pre-carriage and main-carriage legs' lines, whatever they cover. Here it leaves out Unstuffing, which its tariff marks `"dutiable": false`, and the truck from Hamburg.
+3. The insured value is 110% of the sum of those two. The premium is its rate on that, which would be 22.02, and at least the minimum.
+4. The carriage to the border plus the premium, 175.91, is spread over the items in proportion to their values as written: 131.71 and 44.20. Each part is rounded down, and the leftover cents go, one each, to the items that lost most, the earlier on a tie. Under `goods_only`, nothing is spread. An item's customs value is its converted value plus its part.
+5. Each item's duty is its rate on its customs value.
+6. The tax is its rate on the sum of all customs values and duties.
+7. A fee is charged once, and rounded and converted like a per-shipment surcharge.
+
+The premium comes under `insurance`, so this CIF seller pays it. Duty and tax come under `import_clearance`, and a fee under just what it covers.
+
+The import day is when the first on-carriage leg departs, or the last leg if there's none. Duty, tax and the goods' exchange rate go by that day. Insurance, fees and their exchange rates go by the day that the first leg departs, which is why the brokerage is converted at January's 1.08.
+
+A routing is unquotable if any of these rates is missing, expired, not yet started or given twice on its day. One reason follows those of its legs: the goods' exchange rate, or else the first row that lacks a rate, with a fee's exchange rate before its own.
+
+    Unquotable: Later sailing
+      Leg 2: Shanghai to Hamburg by sea, Blue Line, departs 2027-02-02
+        The tariff expired on 2027-01-31
+      Landed costs, imported on 2027-03-12
+        The rate for Duty on Shades expired on 2027-02-28
 
 ## The files
 Start from those in examples/. Names have to match exactly. A period includes its first and last days.
@@ -43,17 +81,29 @@ Start from those in examples/. Names have to match exactly. A period includes it
 | `freight.per` | What a rate is for: `kg` (the default), `100kg` or `tonne` |
 | `freight.minimum` | The least freight, before surcharges (default 0) |
 | `freight.allow_heavier_break` | Whether cargo may be billed at a heavier break's weight and rate, when that's cheaper. That weight isn't rounded to `round_up_to_kg`, so if your carrier does round it, write the rounded weight as the break's `from_kg` |
-| `surcharges` | Each has a `name`, a `basis` and `rates`, and perhaps a `minimum`, `required` and `covers` |
+| `surcharges` | Each has a `name`, a `basis` and `rates`, and perhaps a `minimum`, `required`, `covers` and `dutiable` |
 | a surcharge's `basis` | `per_shipment`, `per_actual_kg`, `per_chargeable_kg`, `per_chargeable_tonne` or `percent_of_freight` |
 | a surcharge's `rates` | Each has a `rate`, and a `valid` period unless it always applies. If there are none, the routing is unquotable |
 | a surcharge's `required` | By default it's true, and a day that none of its rates covers makes the routing unquotable. Mark a seasonal surcharge with `"required": false`, as the example's Peak season is, and nothing is charged on such a day |
 | a surcharge's `covers` | Its column in the Incoterm table. By default, that of its leg's stage. Insurance, terminal, loading and unloading charges also go with their leg's stage, except on the legs that NOTES.md gives. If another leg follows the main carriage, `unloading` at its last port comes under `destination_terminal` |
+| a surcharge's `dutiable` | By default it's true. Mark such things as handling at the arrival port with `"dutiable": false`, to keep them out of the carriage to the border. Nothing on an on-carriage leg is part of that, however it's marked |
+
+**Landed costs** (JSON). Only `goods` is needed, and what's left out has no row. Each list of rates is written like a surcharge's, and an empty one is a missing rate. All but a fee's are percentages.
+
+| Field | Meaning |
+|-|-|
+| `goods` | A `currency`, and one or more `items` with different names |
+| an item | A `name`, `duty_rates`, and a `value` above 0, which is its price before any carriage |
+| `insurance` | The premium's `rates`, and perhaps a `minimum` in the quote's currency |
+| `tax_rates` | The rates of the import tax |
+| `fees` | Each has a `name` of its own, a `currency`, `rates`, and the column of the Incoterm table that it `covers` |
+| `valuation` | `cif` (the default), or `goods_only`, as in the US |
 
 **Incoterms** (CSV) has a row for each `term`, with `seller` or `buyer` under each of `export_clearance`, `pre_carriage`, `origin_terminal`, `loading`, `main_carriage`, `insurance`, `destination_terminal`, `import_clearance`, `on_carriage` and `unloading`. The example is a usual reading of the eleven 2020 terms, so check it against your contract.
 
 **Exchange rates** (CSV) has `currency`, `into`, `rate`, `valid_from` and `valid_to`. One unit of `currency` is worth `rate` of `into`.
 
-**Rounding.** The arithmetic is exact. Each line is rounded to the cent in its tariff's currency, and again when it's converted, with a half going up. The total and the shares are sums of those lines.
+**Rounding.** The arithmetic is exact. Each line is rounded to the cent in its tariff's currency, and again when it's converted, with a half going up. Landed costs are rounded in the same way at each step above, except the fourth. The total and the shares are sums of those lines.
 
 ## What's proved
 These hold for every comparison that the program works out from what it has read:

@@ -54,7 +54,7 @@
       {"name": "Stuffing", "basis": "per_chargeable_tonne", "covers": "origin_terminal",
        "rates": [{"rate": 30}]},
       {"name": "Unstuffing", "basis": "per_shipment", "covers": "destination_terminal",
-       "rates": [{"rate": 85}]}
+       "dutiable": false, "rates": [{"rate": 85}]}
     ]
   },
   {

@@ -6,7 +6,10 @@ const shipment_file: Str = embed "../examples/shipment.json"
 const tariff_file: Str = embed "../examples/tariffs.json"
 const exchange_file: Str = embed "../examples/exchange.csv"
 const expected: Str = embed "../examples/quotes.txt"
+const landed_file: Str = embed "../examples/landed.json"
+const expected_landed: Str = embed "../examples/landed_quotes.txt"
 const arguments = "shipment.json tariffs.json --incoterms incoterms.csv --exchange exchange.csv"
+const landed_arguments = "{arguments} --landed landed.json --term CIF"
 
 fn with_examples(scene: fn()) {
   files: [(Str, [u8])] = [
@@ -14,6 +17,7 @@ fn with_examples(scene: fn()) {
     ("tariffs.json", tariff_file),
     ("exchange.csv", exchange_file),
     ("incoterms.csv", incoterm_file),
+    ("landed.json", landed_file),
   ]
   scenarios.run(main, autostart: false, files: files, scene)
 }
@@ -182,6 +186,7 @@ test "a mistake in a file is refused, with its place" with scenarios {
     (`1.8`, `1.80001`, `"[0].freight.breaks[0].rate": must have at most 4 digits after the point`),
     (`200}`, `-200}`, `"[0].surcharges[0].rates[0].rate": can't be negative`),
     (`"required": false`, `"required": null`, `"[1].surcharges[1].required": is null`),
+    (`"dutiable": false`, `"dutiable": null`, `"[2].surcharges[2].dutiable": is null`),
     (`"allow_heavier_break": false,`, "", `"[0].freight.allow_heavier_break": is needed`),
   )
 
@@ -312,5 +317,84 @@ test "a field that's left out has the default that README.md gives" with scenari
     outcome = run_command("s t --incoterms incoterms.csv")
     expect outcome.exit_code == 1
     expect outcome.stdout.ends_with("    The rate for Later doesn't start until 2027-01-06\n")
+  })
+}
+
+test "the example's landed costs are ranked and itemized" with scenarios {
+  with_examples(() => {
+    expect run_command(landed_arguments) == CommandResult { stdout: expected_landed }
+  })
+}
+
+// These shares were added up by hand, from the lines of the example's landed quote by sea.
+test "a CIF seller pays the premium, and a DDP seller the duty, the tax and the broker"
+    with scenarios {
+  (term, seller, buyer) = each(
+    ("CFR", "150.91", "1,831.59"),
+    ("CIF", "175.91", "1,806.59"),
+    ("DAP", "408.63", "1,573.87"),
+    ("DDP", "1,982.50", "0.00"),
+  )
+
+  with_examples(() => {
+    printed = run_command(landed_arguments.replace("CIF", term)).stdout
+    expect printed.contains("Total 1,982.50 USD: the seller pays {seller}, and the buyer {buyer}\n")
+  })
+}
+
+test "landed costs may be quoted in any currency" with scenarios {
+  with_examples(() => {
+    write_file("shipment.json", shipment_file.replace("USD", "CHF"))
+    write_file("tariffs.json", tariff_file.replace("USD", "CHF"))
+    write_file("exchange.csv", exchange_file.replace("USD", "CHF"))
+    expect run_command(landed_arguments).stdout == expected_landed.replace("USD", "CHF")
+  })
+}
+
+test "a mistake in the landed costs is refused, with its place" with scenarios {
+  broker = `{"name": "Brokerage", "currency": "USD", "covers": "loading", "rates": []}, `
+  (right, wrong, message): (Str, Text, Str) = each(
+    (`30100`, `0`, `"goods.items[0].value": must be above 0`),
+    (`30100`, `1.001`, `"goods.items[0].value": must have at most 2 digits after the point`),
+    (`4.7`, `-4.7`, `"goods.items[0].duty_rates[0].rate": can't be negative`),
+    (`, "duty_rates": [{"rate": 4.7}]`, "", `"goods.items[0].duty_rates": is needed`),
+    (`CNY`, `yuan`, `"goods.currency": must be three capital letters, such as USD`),
+    (`25`, `-25`, `"insurance.minimum": can't be negative`),
+    (`{"minimum": 25, "rates": [{"rate": 0.35}]}`, `null`, `"insurance": is null`),
+    (`[{"rate": 19}]`, `null`, `"tax_rates": is null`),
+    (`tax_rates`, `tax_rate`, `line 12: tax_rate isn't allowed here. Did you mean tax_rates?`),
+    (`"covers": "import_clearance", `, "", `"fees[0].covers": is needed`),
+    (`"fees": [`, `"fees": [` + broker, `"fees": must have different names`),
+    (`"cif"`, `"fob"`, `"valuation": must be cif or goods_only`),
+    (landed_file, `{}`, `"goods": is needed`),
+    (
+      landed_file,
+      `{"goods": {"currency": "USD", "items": []}}`,
+      `"goods.items": must have at least one item`,
+    ),
+  )
+
+  with_examples(() => {
+    write_file("landed.json", landed_file.replace(right, wrong))
+    expect run_command(landed_arguments) == refused("landed.json: {message}")
+  })
+}
+
+test "landed costs that are missing, huge or given twice are refused" with scenarios {
+  with_examples(() => {
+    expect run_command("{arguments} --landed x") == refused("x: no such file or folder")
+    twice = run_command("{landed_arguments} --landed landed.json")
+    expect twice.exit_code == 2 and twice.stderr.contains("--landed was given twice")
+    write_file("landed.json", landed_file.replace("30100", "92233720368547758"))
+    expect run_command(landed_arguments) == refused("an amount is too large to work out exactly")
+  })
+}
+
+test "the name of an item or a fee can't send control codes to the terminal" with scenarios {
+  with_examples(() => {
+    write_file("landed.json", landed_file.replace(each("Shades", "Brokerage"), `\u001b\n`))
+    outcome = run_command(landed_arguments)
+    expect outcome.exit_code == 0 and not outcome.stdout.contains("\u{1b}")
+    expect outcome.stdout.lines().size == expected_landed.lines().size
   })
 }
