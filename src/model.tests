@@ -39,6 +39,7 @@ data Extra {
   minimum: Cents?,
   required: Bool?,
   covers: Column?,
+  dutiable: Bool?,
   is_seasonal: Bool,  // Then its rate is valid from day 3 to day 6, and otherwise always.
 }
 
@@ -187,6 +188,23 @@ data Answer {
   reasons: List<Text> = [],
   seller: Int = 0,
   buyer: Int = 0,
+  to_border: Int = 0,
+}
+
+// Adds a line, whose cents are in euros if `exchange` isn't 100, and returns its amount.
+fn Answer.add_line(edit self, line: Line, exchange: Int, term: Term) -> Int {
+  amount = rounded(line.cents * exchange, 100)
+  local = if exchange != 100 { " {dollars(line.cents)} EUR" } else { "" }
+  party = term.party(line.cost)
+  if party == "seller" { @seller += amount } else { @buyer += amount }
+  column = line.cost.name.replace("_", " ")
+  @lines.push("{line.working}{local} {dollars(amount)} {party} ({column})")
+  amount
+}
+
+// What a hundred of a currency are worth in dollars.
+fn exchange_on(day: Day, is_in_euros: Bool) -> Int {
+  if not is_in_euros { 100 } else if day <= 5 { 107 } else { 113 }
 }
 
 fn Answer.add_leg(
@@ -220,7 +238,7 @@ fn Answer.add_leg(
   while chargeable % (terms.step?.grams else 1) != 0 { chargeable += 1 }
 
   period = if day <= 4 { "2027-01-01 to 2027-01-04" } else { "2027-01-05 to 2027-01-08" }
-  exchange = if not terms.is_in_euros { 100 } else if day <= 5 { 107 } else { 113 }
+  exchange = exchange_on(day, terms.is_in_euros)
   currency = if terms.is_in_euros { "EUR at {decimal(exchange, 2)} USD" } else { "USD" }
   @lines += [
     title,
@@ -239,13 +257,143 @@ fn Answer.add_leg(
     lines.push(Line { working: "S{at} {working}", cents, cost: journey.column(leg, extra.covers) })
   }
 
-  for line in lines {
-    amount = rounded(line.cents * exchange, 100)
-    local = if terms.is_in_euros { " {dollars(line.cents)} EUR" } else { "" }
-    party = term.party(line.cost)
-    if party == "seller" { @seller += amount } else { @buyer += amount }
-    column = line.cost.name.replace("_", " ")
-    @lines.push("{line.working}{local} {dollars(amount)} {party} ({column})")
+  for at, line in lines {
+    amount = @add_line(line, exchange, term)
+    is_exempt = at > 0 and terms.extras[at - 1].dutiable == false
+    if journey.shape.name[leg] != 'o' and not is_exempt { @to_border += amount }
+  }
+}
+
+// A list of rates, with one for days 1 to 4 and another for days 5 to 9, unless it has a flaw.
+data Rates { early: Cents, late: Cents }
+
+type Flaw = empty | only_early | only_late | late_twice
+
+fn Rates.on(self, day: Day) -> Int {
+  if day <= 4 { @early } else { @late }
+}
+
+fn Flaw.lapse(self, day: Day) -> Str? {
+  match self {
+    :empty => "is missing"
+    :only_early if day > 4 => "expired on 2027-01-04"
+    :only_late if day <= 4 => "doesn't start until 2027-01-05"
+    :late_twice if day > 4 => "has more than one version in force"
+    else => none
+  }
+}
+
+type Worth = Int where 1 <= it <= 99_999
+
+// Small values make ties, and parts of a cent that matter.
+data Article { cents: Worth, is_tiny: Bool, duty: Rates }
+
+fn Article.value(self) -> Int {
+  if @is_tiny { 1 + @cents % 3 } else { @cents }
+}
+
+data Policy { rates: Rates, minimum: Cents? }
+data Levy { rates: Rates, is_in_euros: Bool, covers: Column }
+type Count = Int where 0 <= it <= 2
+type Flawed = premium | i0 | i1 | i2 | tax | f0 | f1
+
+// The file of landed costs. It has the first `1 + more_articles` items and the first `levy_count`
+// fees.
+data Import {
+  articles: [Article; 3],
+  more_articles: Count,
+  is_in_euros: Bool,
+  policy: Policy?,
+  tax: Rates?,
+  levies: [Levy; 2],
+  levy_count: Count,
+  is_goods_only: Bool?,
+  flaws: [(Flawed, Flaw)?; 2],
+}
+
+fn Import.items(self) -> [Article] { @articles[..1 + @more_articles] }
+fn Import.fees(self) -> [Levy] { @levies[..@levy_count] }
+
+fn Import.flaw(self, key: Str) -> Flaw? {
+  for flaw in @flaws {
+    if flaw is some((flawed, kind)) and flawed.name == key { return kind }
+  }
+
+  none
+}
+
+// Returns the reason for the first row that lacks a rate.
+fn Import.reason(self, departs: Day, imported: Day) -> Text? {
+  var rows = List<(Text, Text, Day)>()
+  if @policy is not none { rows.push(("premium", "Insurance", departs)) }
+  for at in 0..@items().size { rows.push(("i{at}", "Duty on I{at}", imported)) }
+  if @tax is not none { rows.push(("tax", "Import tax", imported)) }
+  for at in 0..@fees().size { rows.push(("f{at}", "F{at}", departs)) }
+  for (key, name, day) in rows {
+    if @flaw(key) is some(flaw) and flaw.lapse(day) is some(lapse) {
+      return "The rate for {name} {lapse}"
+    }
+  }
+
+  none
+}
+
+// Hands out the leftover cents one at a time.
+fn parts_of(cents: Int, values: [Int]) -> List<Int> {
+  var parts = values.map(value => cents * value / values.sum())
+  var losses = values.map(value => cents * value % values.sum())
+  while parts.sum() < cents {
+    at = losses.find(losses.max() else 0) else panic("there's an item")
+    parts[at] += 1
+    losses[at] = -1
+  }
+
+  parts
+}
+
+fn percent(name: Str, rate: Int, base: Int, cost: Column, minimum: Int = 0) -> Line {
+  cents = rounded(base * rate, 10_000)
+  remark = if cents < minimum { ", minimum" } else { "" }
+  working = "{name} {decimal(rate, 2)}% of {dollars(base)}{remark}"
+  Line { working, cents: max(cents, minimum), cost }
+}
+
+fn Answer.add_import(edit self, file: Import, journey: Journey, term: Term) {
+  departs = journey.day(0)
+  imported = journey.day(journey.shape.name.find('o') else (journey.legs() - 1))
+  title = "Landed costs, imported on 2027-01-0{imported}"
+  if file.reason(departs, imported) is some(reason) { @reasons += [title, reason] }
+  if not @reasons.is_empty() { return }
+
+  exchange = exchange_on(imported, file.is_in_euros)
+  written = file.items().map(item => item.value())
+  values = written.map(value => rounded(value * exchange, 100))
+  local = " ({dollars(written.sum())} EUR at {decimal(exchange, 2)} USD)"
+  goods = "{dollars(values.sum())}{if file.is_in_euros { local } else { "" }}"
+  @lines += [title, "Goods {goods}, carriage to the border {dollars(@to_border)}"]
+
+  var spread = @to_border
+  if file.policy is some(policy) {
+    insured = rounded((values.sum() + @to_border) * 110, 100)
+    line =
+      percent("Insurance", policy.rates.on(departs), insured, :insurance, policy.minimum else 0)
+    spread += @add_line(line, 100, term)
+  }
+
+  var taxed = 0
+  for at, part in parts_of(if file.is_goods_only == true { 0 } else { spread }, written) {
+    rate = file.items()[at].duty.on(imported)
+    line = percent("Duty on I{at}", rate, values[at] + part, :import_clearance)
+    taxed += values[at] + part + @add_line(line, 100, term)
+  }
+
+  if file.tax is some(tax) {
+    _ = @add_line(percent("Import tax", tax.on(imported), taxed, :import_clearance), 100, term)
+  }
+
+  for at, fee in file.fees() {
+    line = Line { working: "F{at} per shipment", cents: fee.rates.on(departs), cost: fee.covers }
+    _ = @add_line(line, exchange_on(departs, fee.is_in_euros), term)
   }
 }
 
@@ -298,6 +446,7 @@ fn surcharge(at: Int, extra: Extra) -> Text {
      {field("minimum", extra.minimum.map(cents => dollars(cents)))}
      {field("required", extra.required.map(required => "{required}"))}
      {field("covers", extra.covers.map(column => "'{column.name}'"))}
+     {field("dutiable", extra.dutiable.map(dutiable => "{dutiable}"))}
      'rates': [({if extra.is_seasonal { "{valid(3, 6)}," } else { "" }} 'rate': {dollars(extra.rate)})])
     """
 }
@@ -352,6 +501,48 @@ fn shipment_file(package: Package, journeys: [Journey]) -> Text {
     """)
 }
 
+fn Import.rate_list(self, key: Str, rates: Rates) -> Text {
+  early = "({valid(1, 4)}, 'rate': {dollars(rates.early)})"
+  late = "({valid(5, 9)}, 'rate': {dollars(rates.late)})"
+  match @flaw(key) {
+    none => "[{late}, {early}]"
+    some(:empty) => "[]"
+    some(:only_early) => "[{early}]"
+    some(:only_late) => "[{late}]"
+    some(:late_twice) => "[{late}, {early}, {late}]"
+  }
+}
+
+fn currency_field(is_in_euros: Bool) -> Text {
+  "'currency': '{if is_in_euros { "EUR" } else { "USD" }}'"
+}
+
+fn landed_file(file: Import) -> Text {
+  var items = List<Text>(), fees = List<Text>()
+  for at, item in file.items() {
+    rates = file.rate_list("i{at}", item.duty)
+    items.push("('name': 'I{at}', 'value': {dollars(item.value())}, 'duty_rates': {rates})")
+  }
+
+  for at, fee in file.fees() {
+    terms = "{currency_field(fee.is_in_euros)}, 'covers': '{fee.covers.name}'"
+    fees.push("('name': 'F{at}', {terms}, 'rates': {file.rate_list("f{at}", fee.rates)})")
+  }
+
+  insurance = file.policy.map(policy => {
+    minimum = field("minimum", policy.minimum.map(cents => dollars(cents)))
+    "({minimum} 'rates': {file.rate_list("premium", policy.rates)})"
+  })
+
+  valuation = file.is_goods_only.map(is_only => "'{if is_only { "goods_only" } else { "cif" }}'")
+  as_json("""
+    ({field("insurance", insurance)} {field("valuation", valuation)}
+     {field("tax_rates", file.tax.map(tax => file.rate_list("tax", tax)))}
+     'fees': [{fees.join(",")}],
+     'goods': ({currency_field(file.is_in_euros)}, 'items': [{items.join(",")}]))
+    """)
+}
+
 // The term to use comes after its opposite.
 fn incoterm_file(term: Term) -> Text {
   var opposite = copy term
@@ -369,28 +560,57 @@ const exchange_file = """
   EUR,USD,1.13,2027-01-06,2027-01-09
   """
 
-test "every line of the report matches the model's" (
+fn expect_model(
   package: Package,
-  carriers: [Carrier; 3],
-  journeys: [Journey; 4],
+  carriers: [Carrier],
+  journeys: [Journey],
   term: Term,
-) with scenarios {
+  landed: Import?,
+) {
   var answers = List<Answer>()
   for at, journey in journeys {
     var answer = Answer { at }
     for leg in 0..journey.legs() { answer.add_leg(package, carriers[leg], journey, leg, term) }
+    if landed is some(file) { answer.add_import(file, journey, term) }
     answers.push(answer)
   }
 
   shipment = shipment_file(package, journeys)
   incoterms = incoterm_file(term)
   tariffs = tariff_file(carriers)
-  files: [(Str, [u8])] = [("s", shipment), ("t", tariffs), ("i", incoterms), ("x", exchange_file)]
+  goods = landed.map(file => landed_file(file)) else ""
+  option = if landed is none { "" } else { " --landed l" }
+  files: [(Str, [u8])] = [
+    ("s", shipment),
+    ("t", tariffs),
+    ("i", incoterms),
+    ("x", exchange_file),
+    ("l", goods),
+  ]
   scenarios.run(main.main, autostart: false, files: files, () => {
-    outcome = run_command("s t --incoterms i --exchange x")
+    outcome = run_command("s t --incoterms i --exchange x{option}")
     expect outcome.stderr == ""
     expect outcome.exit_code == if answers.any(answer => answer.reasons.is_empty()) { 0 } else { 1 }
     expect outcome.stdout.lines().map(line => line.words().list().join(" "))
       == model_report(package, answers)
   })
+}
+
+test "every line of the report matches the model's" (
+  package: Package,
+  carriers: [Carrier; 3],
+  journeys: [Journey; 4],
+  term: Term,
+) with scenarios {
+  expect_model(package, carriers, journeys, term, none)
+}
+
+test "so does every line of a report with landed costs" (
+  package: Package,
+  carriers: [Carrier; 3],
+  journeys: [Journey; 4],
+  term: Term,
+  landed: Import,
+) with scenarios {
+  expect_model(package, carriers, journeys, term, landed)
 }
