@@ -1,7 +1,9 @@
 #!/bin/sh
 # Runs the built program on far more than an agent would compare: 100,000 pieces, 50,000 tariffs and
-# 2,000 routings.
+# 2,000 routings, and then 100,000 items.
 set -eu
+
+examples=$(dirname "$0")/../examples
 
 awk 'function lane(n) {
   return sprintf("\"lane\": {\"carrier\": \"C%d\", \"mode\": \"sea\", \"from\": \"A\", \"to\": \"B\"}", n)
@@ -30,9 +32,39 @@ BEGIN {
 }'
 
 start=$(date +%s)
-"$PROGRAM" shipment.json tariffs.json --incoterms "$(dirname "$0")/../examples/incoterms.csv" > out
+"$PROGRAM" shipment.json tariffs.json --incoterms "$examples/incoterms.csv" > out
 echo "took $(( $(date +%s) - start )) s"
 
 # The last routing is the cheapest, with 200 t at 25.
 grep -Eq '^ +1 +R1999 +5,000.00 +5,000.00 +0.00$' out
 [ "$(grep -c '^  Total ' out)" = 2000 ]
+
+# Writes a file of landed costs, with that many items worth 10 and that many fees of 1.
+write_landed() {
+  awk -v items="$1" -v fees="$2" 'BEGIN {
+    printf "{\"tax_rates\": [{\"rate\": 20}], \"goods\": {\"currency\": \"USD\", \"items\": "
+    for (n = 0; n < items; n++) {
+      printf "%s{\"name\": \"I%d\", \"value\": 10, \"duty_rates\": [{\"rate\": 10}]}\n", n ? "," : "[", n
+    }
+    printf "]}, \"fees\": "
+    for (n = 0; n < fees; n++) {
+      printf "%s{\"name\": \"F%d\", \"currency\": \"USD\", \"covers\": \"loading\",", n ? "," : "[", n
+      print "\"rates\": [{\"rate\": 1}]}"
+    }
+    print "]}"
+  }' > landed.json
+}
+
+# Every routing with 100 items. The cheapest has a duty of 600, a tax of 1,320 and fees of 10.
+write_landed 100 10
+"$PROGRAM" shipment.json tariffs.json --incoterms "$examples/incoterms.csv" --landed landed.json > out
+grep -Eq '^ +1 +R1999 +6,930.00 +5,010.00 +1,920.00$' out
+[ "$(grep -c '^    Duty on ' out)" = 200000 ]
+
+# The example's two quotes with 100,000 items. By sea, 150.91 is spread as a cent on each of the first.
+write_landed 100000 10000
+"$PROGRAM" "$examples/shipment.json" "$examples/tariffs.json" --incoterms "$examples/incoterms.csv" \
+  --exchange "$examples/exchange.csv" --landed landed.json > out
+grep -Eq '^    Duty on I15090 +10% of 10.01 ' out
+grep -Eq '^    Duty on I15091 +10% of 10.00 ' out
+echo "with landed costs too, took $(( $(date +%s) - start )) s"
