@@ -71,7 +71,7 @@ fn spread(amount: Price, items: RatedItems) -> List<Money> {
   amount.split_by_weights(items.map(item => item.value.units)) else panic("values are above 0")
 }
 
-// From here to `assess`, these give each amount in cents, however large it is.
+// From here to `charged_cents`, these give each amount in cents, however large it is.
 pub spec fn Declaration.goods_cents(self) -> Int {
   @items.sum(item => converted_cents(item.value.units, @ratio))
 }
@@ -89,40 +89,63 @@ pub spec fn Declaration.spread_cents(self, carriage: Int) -> Int {
   if @valuation == :goods_only { 0 } else { carriage + @premium_cents(carriage) }
 }
 
-pub spec fn Declaration.customs_cents(self, carriage: Int, at: Int) -> Int {
-  cents = @spread_cents(carriage)
-  if not (0 <= at < @items.size and 0 <= cents and fits(cents)) { return 0 }
-  converted_cents(@items[at].value.units, @ratio) + spread(Money.units(cents), @items)[at].units
+pub spec fn Declaration.customs_cents(self, to_spread: Int, at: Int) -> Int {
+  if not (0 <= at < @items.size and 0 <= to_spread and fits(to_spread)) { return 0 }
+  part = spread(Money.units(to_spread), @items)[at]
+  converted_cents(@items[at].value.units, @ratio) + part.units
 }
 
-pub spec fn Declaration.duty_cents(self, carriage: Int, at: Int) -> Int {
+pub spec fn Declaration.duty_cents(self, to_spread: Int, at: Int) -> Int {
   item = @items.get(at) else return 0
-  percent_cents(@customs_cents(carriage, at), item.duty_rate)
+  percent_cents(@customs_cents(to_spread, at), item.duty_rate)
 }
 
-pub spec fn Declaration.taxed_cents(self, carriage: Int) -> Int {
-  range_list(0, @items.size).sum(at => @customs_cents(carriage, at) + @duty_cents(carriage, at))
+pub spec fn Declaration.duties_cents(self, to_spread: Int) -> Int {
+  range_list(0, @items.size).sum(at => @duty_cents(to_spread, at))
+}
+
+pub spec fn Declaration.taxed_cents(self, to_spread: Int) -> Int {
+  range_list(0, @items.size).sum(at => @customs_cents(to_spread, at) + @duty_cents(to_spread, at))
+}
+
+pub spec fn Declaration.tax_cents(self, to_spread: Int) -> Int {
+  if @tax_rate is some(rate) { percent_cents(@taxed_cents(to_spread), rate) } else { 0 }
 }
 
 // The premium, the duties and the tax together.
 pub spec fn Declaration.charged_cents(self, carriage: Int) -> Int {
-  @premium_cents(carriage)
-    + range_list(0, @items.size).sum(at => @duty_cents(carriage, at))
-    + if @tax_rate is some(rate) { percent_cents(@taxed_cents(carriage), rate) } else { 0 }
+  to_spread = @spread_cents(carriage)
+  @premium_cents(carriage) + @duties_cents(to_spread) + @tax_cents(to_spread)
+}
+
+pub spec fn Declaration.duties_fit(self, to_spread: Int) -> Bool {
+  every at in 0..@items.size {
+    fits(@customs_cents(to_spread, at)) and fits(@duty_cents(to_spread, at))
+  }
 }
 
 pub spec fn Declaration.amounts_fit(self, carriage: Int) -> Bool {
+  to_spread = @spread_cents(carriage)
   fits(local_cents(@items))
     and fits(@goods_cents())
     and (@cover is none or fits(@insured_cents(carriage)))
     and fits(@premium_cents(carriage))
-    and fits(@spread_cents(carriage))
-    and (every at in 0..@items.size {
-      fits(@customs_cents(carriage, at)) and fits(@duty_cents(carriage, at))
-    })
-    and if @tax_rate is some(rate) {
-      fits(@taxed_cents(carriage)) and fits(percent_cents(@taxed_cents(carriage), rate))
-    }
+    and fits(to_spread)
+    and @duties_fit(to_spread)
+    and (@tax_rate is none or fits(@taxed_cents(to_spread)))
+    and fits(@tax_cents(to_spread))
+}
+
+spec fn Declaration.are_duties(self, duties: [Percentage], to_spread: Int) -> Bool {
+  duties.size == @items.size and every at, item in @items {
+    duties[at].is_of(@customs_cents(to_spread, at), item.duty_rate, 0)
+  }
+}
+
+pub spec fn Assessment.charged_cents(self) -> Int {
+  (@premium?.amount.units else 0)
+    + @duties.sum(duty => duty.amount.units)
+    + (@tax?.amount.units else 0)
 }
 
 pub spec fn Assessment.is_right(self, declared: Declaration, carriage: Int) -> Bool {
@@ -132,19 +155,16 @@ pub spec fn Assessment.is_right(self, declared: Declaration, carriage: Int) -> B
     none => @premium is none
   }
 
-  has_right_duties = @duties.size == declared.items.size and every at, item in declared.items {
-    @duties[at].is_of(declared.customs_cents(carriage, at), item.duty_rate, 0)
-  }
-
+  to_spread = declared.spread_cents(carriage)
   has_right_tax = match declared.tax_rate {
-    some(rate) => @tax is some(tax) and tax.is_of(declared.taxed_cents(carriage), rate, 0)
+    some(rate) => @tax is some(tax) and tax.is_of(declared.taxed_cents(to_spread), rate, 0)
     none => @tax is none
   }
 
   @local_goods.units == local_cents(declared.items)
     and @goods.units == declared.goods_cents()
     and has_right_premium
-    and has_right_duties
+    and declared.are_duties(@duties, to_spread)
     and has_right_tax
 }
 
@@ -156,16 +176,66 @@ pub spec fn Assessment.adds_up(self, valuation: Valuation, carriage: Int) -> Boo
     == @goods.units + if valuation == :cif { carriage + premium } else { 0 }
 }
 
+// The sum of the items' values, each converted by itself.
+fn worth(items: [RatedItem], ratio: PositiveRatio) -> Price {
+  claim succeeds == fits(items.sum(item => converted_cents(item.value.units, ratio)))
+  claim if succeeds {
+    result.units == items.sum(item => converted_cents(item.value.units, ratio))
+  }
+
+  var sum: Price = 0
+  for item in items { sum = add(sum, convert(item.value, ratio)) }
+  sum
+}
+
+// `to_spread` is divided among the items.
+fn Declaration.duties(self, to_spread: Price) -> List<Percentage> {
+  claim succeeds == @duties_fit(to_spread.units)
+  claim if succeeds { @are_duties(result, to_spread.units) }
+  claim if succeeds {
+    result.sum(duty => duty.base.units) == @goods_cents() + to_spread.units
+  }
+
+  parts = spread(to_spread, @items)
+  var duties = List<Percentage>()
+  for at, item in @items {
+    invariant duties.sum(duty => duty.base.units)
+      == @items[..at].sum(done => converted_cents(done.value.units, @ratio))
+        + parts[..at].sum(part => part.units)
+
+    customs_value = add(convert(item.value, @ratio), parts[at])
+    prove customs_value.units == @customs_cents(to_spread.units, at)
+    duties.push(percentage(customs_value, item.duty_rate))
+  }
+
+  duties
+}
+
+fn tax_base(duties: [Percentage]) -> Price {
+  claim succeeds == fits(duties.sum(duty => duty.base.units + duty.amount.units))
+  claim if succeeds {
+    result.units == duties.sum(duty => duty.base.units + duty.amount.units)
+  }
+
+  var taxed: Price = 0
+  for duty in duties { taxed = add(taxed, add(duty.base, duty.amount)) }
+  taxed
+}
+
+proof fn duties_add_up(declared: Declaration, duties: [Percentage], to_spread: Int) {
+  require declared.are_duties(duties, to_spread)
+  claim duties.sum(duty => duty.base.units + duty.amount.units) == declared.taxed_cents(to_spread)
+  claim duties.sum(duty => duty.amount.units) == declared.duties_cents(to_spread)
+}
+
 pub fn Declaration.assess(self, carriage: Price) -> Assessment {
   claim succeeds == @amounts_fit(carriage.units)
   claim if succeeds { result.is_right(self, carriage.units) }
   claim if succeeds { result.adds_up(@valuation, carriage.units) }
+  claim if succeeds { result.charged_cents() == @charged_cents(carriage.units) }
 
-  var local_goods: Price = 0, goods: Price = 0
-  for item in @items {
-    local_goods = add(local_goods, item.value)
-    goods = add(goods, convert(item.value, @ratio))
-  }
+  local_goods = worth(@items, 1)
+  goods = worth(@items, @ratio)
 
   var premium: Percentage? = none
   if @cover is some(cover) {
@@ -173,22 +243,15 @@ pub fn Declaration.assess(self, carriage: Price) -> Assessment {
     premium = percentage(insured, cover.rate, cover.minimum)
   }
 
-  parts = match @valuation {
-    :cif => spread(add(carriage, premium?.amount else 0), @items)
-    :goods_only => spread(0, @items)
+  to_spread: Price = match @valuation {
+    :cif => add(carriage, premium?.amount else 0)
+    :goods_only => 0
   }
 
-  var duties = List<Percentage>()
-  for at, item in @items {
-    duties.push(percentage(add(convert(item.value, @ratio), parts[at]), item.duty_rate))
-  }
+  duties = @duties(to_spread)
+  proof duties_add_up(self, duties, to_spread.units)
 
   var tax: Percentage? = none
-  if @tax_rate is some(rate) {
-    var taxed: Price = 0
-    for duty in duties { taxed = add(taxed, add(duty.base, duty.amount)) }
-    tax = percentage(taxed, rate)
-  }
-
+  if @tax_rate is some(rate) { tax = percentage(tax_base(duties), rate) }
   Assessment { local_goods, goods, premium, duties, tax }
 }

@@ -108,10 +108,20 @@ pub fn price_landed(rates: LandedRates, carriage: Price) -> LandedCosts {
   }
 
   for at, item in rates.declaration.items {
+    invariant lines_cents(lines)
+      == (assessment.premium?.amount.units else 0)
+        + assessment.duties[..at].sum(duty => duty.amount.units)
+
     lines.push(percent_line(:duty(item.name), :import_clearance, assessment.duties[at]))
   }
 
   if assessment.tax is some(tax) { lines.push(percent_line(:tax, :import_clearance, tax)) }
-  for fee in rates.fees { lines.push(fee_line(fee)) }
+  for at, fee in rates.fees {
+    invariant lines_cents(lines)
+      == assessment.charged_cents() + rates.fees[..at].sum(done => fee_cents(done))
+
+    lines.push(fee_line(fee))
+  }
+
   LandedCosts { rates, carriage, assessment, lines }
 }
