@@ -1,10 +1,14 @@
 // Proves that the term, and what each surcharge or fee covers, decide only who pays.
+import ./border { border_cents, dutiable_cents }
 import ./cargo { Cargo }
-import ./exchange { Currency }
-import ./landed { Fee, Landed }
+import ./exchange { Currency, ExchangeRate }
+import ./landed { Fee, Landed, LandedRates, Occasion }
+import ./landing { fee_cents, landed_cents, lines_cents }
 import ./legs { Market, PricedLeg, has_every_rate }
 import ./incoterms { Incoterm }
-import ./quotes { Comparison, Quote, are_prices_of, compare, has_landed_rates, is_listed_before }
+import ./quotes {
+  Comparison, Quote, are_prices_of, compare, has_landed_rates, is_listed_before, occasion_of,
+}
 import ./shares { total_cents }
 import ./shipments { Leg, Routing, Routings, Shipment }
 import ./surcharges { Base, Surcharge }
@@ -89,6 +93,7 @@ proof fn leg_costs_the_same(
   require have_same_prices(a, b), x.leg == y.leg
   require x.is_right(cargo, currency, a), y.is_right(cargo, currency, b)
   claim x.charges.sum(charge => charge.amount.units) == y.charges.sum(charge => charge.amount.units)
+  claim dutiable_cents(x) == dutiable_cents(y)
 
   prove are_alike(x.tariff, y.tariff)
   prove x.chargeable == y.chargeable
@@ -109,12 +114,78 @@ proof fn routing_costs_the_same(
   require have_same_prices(a, b)
   require are_prices_of(xs, routing, cargo, currency, a),
     are_prices_of(ys, routing, cargo, currency, b)
-  claim total_cents(xs) == total_cents(ys)
+  claim total_cents(xs) == total_cents(ys) and border_cents(xs) == border_cents(ys)
 
   prove every i, x in xs {
     x.charges.sum(charge => charge.amount.units) == ys[i].charges.sum(charge => charge.amount.units)
+      and dutiable_cents(x) == dutiable_cents(ys[i])
   } by {
     leg_costs_the_same(x, ys[i], cargo, currency, a, b)
+  }
+}
+
+proof fn lacks_the_same_landed_rates(
+  a: Landed,
+  b: Landed,
+  occasion: Occasion,
+  exchange: [ExchangeRate],
+) {
+  require have_same_landed_prices(a, b)
+  claim a.has_every_rate(occasion, exchange) == b.has_every_rate(occasion, exchange)
+}
+
+proof fn landing_costs_the_same(
+  x: LandedRates,
+  y: LandedRates,
+  a: Landed,
+  b: Landed,
+  occasion: Occasion,
+  exchange: [ExchangeRate],
+  carriage: Int,
+) {
+  require have_same_landed_prices(a, b), a.has_every_rate(occasion, exchange)
+  require x.are_of(a, occasion, exchange), y.are_of(b, occasion, exchange)
+  claim landed_cents(x, carriage) == landed_cents(y, carriage)
+
+  prove x.declaration.items == y.declaration.items
+  prove x.declaration == y.declaration
+  prove every i, fee in x.fees { fee.rate == y.fees[i].rate and fee.ratio == y.fees[i].ratio }
+  prove every i, fee in x.fees { fee_cents(fee) == fee_cents(y.fees[i]) }
+}
+
+proof fn quote_costs_the_same(
+  x: Quote,
+  y: Quote,
+  cargo: Cargo,
+  currency: Currency,
+  a: Market,
+  b: Market,
+  landed: Landed?,
+  other_landed: Landed?,
+) {
+  require have_same_prices(a, b),
+    have_same_landed_prices(landed, other_landed),
+    x.routing == y.routing
+  require are_prices_of(x.legs, x.routing, cargo, currency, a),
+    are_prices_of(y.legs, y.routing, cargo, currency, b)
+  require has_landed_rates(x.routing, currency, a, landed)
+  require x.has_right_landed(currency, a, landed), y.has_right_landed(currency, b, other_landed)
+  require x.shares.total.units == total_cents(x.legs) + lines_cents(x.landed_lines())
+  require y.shares.total.units == total_cents(y.legs) + lines_cents(y.landed_lines())
+  claim are_same_entry(x, y)
+
+  routing_costs_the_same(x.legs, y.legs, x.routing, cargo, currency, a, b)
+  if (x.landed, y.landed, landed, other_landed) is (some(xs), some(ys), some(first), some(second)) {
+    occasion = occasion_of(x.routing, currency)
+    landing_costs_the_same(
+      xs.rates,
+      ys.rates,
+      first,
+      second,
+      occasion,
+      a.exchange,
+      border_cents(x.legs),
+    )
   }
 }
 
@@ -152,11 +223,20 @@ proof fn quotes_are_kept(
       lacks_the_same_rates(leg, first.cargo, shipment.currency, a, b)
     }
 
+    if landed is some(asked) and other_landed is some(other) {
+      lacks_the_same_landed_rates(
+        asked,
+        other,
+        occasion_of(x.routing, shipment.currency),
+        a.exchange,
+      )
+    }
+
     is_ranked(x.routing, shipment, other_term, b, other_landed)
     prove every y in second.ranked {
       if y.routing == x.routing { are_same_entry(x, y) }
     } by {
-      routing_costs_the_same(x.legs, y.legs, x.routing, first.cargo, shipment.currency, a, b)
+      quote_costs_the_same(x, y, first.cargo, shipment.currency, a, b, landed, other_landed)
     }
   }
 }
