@@ -14,6 +14,35 @@ pub spec fn dutiable_cents(priced: PricedLeg) -> Int {
 
 pub spec fn border_cents(legs: [PricedLeg]) -> Int { legs.sum(priced => dutiable_cents(priced)) }
 
+// All the lines of the pre-carriage and main-carriage legs.
+pub spec fn cents_before_on_carriage(legs: [PricedLeg]) -> Int {
+  legs.sum(priced => {
+    if priced.leg.stage == :on_carriage {
+      0
+    } else {
+      priced.charges.sum(charge => charge.amount.units)
+    }
+  })
+}
+
+pub proof fn border_comes_before_on_carriage(legs: [PricedLeg]) {
+  claim 0 <= border_cents(legs) <= cents_before_on_carriage(legs)
+
+  prove every priced in legs {
+    0 <= dutiable_cents(priced) <= priced.charges.sum(charge => charge.amount.units)
+  }
+}
+
+// However a routing's on-carriage legs are priced or marked, the same carriage is insured and
+// bears duty.
+pub proof fn on_carriage_is_left_out(xs: [PricedLeg], ys: [PricedLeg]) {
+  require xs.size == ys.size and every i, x in xs {
+    x == ys[i] or (x.leg.stage == :on_carriage and ys[i].leg.stage == :on_carriage)
+  }
+
+  claim border_cents(xs) == border_cents(ys)
+}
+
 fn dutiable_part(priced: PricedLeg) -> Price {
   require priced.charges.size == 1 + priced.tariff.surcharges.size
   claim succeeds == fits(dutiable_cents(priced))

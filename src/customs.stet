@@ -95,6 +95,15 @@ pub spec fn Declaration.customs_cents(self, to_spread: Int, at: Int) -> Int {
   converted_cents(@items[at].value.units, @ratio) + part.units
 }
 
+pub proof fn customs_values_add_up(declared: Declaration, to_spread: Int) {
+  require 0 <= to_spread and fits(to_spread)
+  claim range_list(0, declared.items.size).sum(at => declared.customs_cents(to_spread, at))
+    == declared.goods_cents() + to_spread
+  claim every at in 0..declared.items.size {
+    0 <= declared.customs_cents(to_spread, at) <= declared.goods_cents() + to_spread
+  }
+}
+
 pub spec fn Declaration.duty_cents(self, to_spread: Int, at: Int) -> Int {
   item = @items.get(at) else return 0
   percent_cents(@customs_cents(to_spread, at), item.duty_rate)

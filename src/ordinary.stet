@@ -1,15 +1,21 @@
 // Proves that no ordinary shipment is refused as too large. The limits here are far beyond what an
 // agent quotes, and owe nothing to the code, which doesn't enforce them.
 import time { Date }
-import ./amounts { PositiveKg, fits }
+import ./amounts { PositiveKg, Rate, fits }
+import ./border { border_cents, border_comes_before_on_carriage }
 import ./cargo { Cargo }
-import ./exchange { Currency, PositiveRatio, converted_cents }
+import ./customs { Declaration, customs_values_add_up, percent_cents }
+import ./exchange { Currency, ExchangeRate, PositiveRatio, converted_cents }
 import ./incoterms { Incoterm }
+import ./landed { Landed, LandedRates, Occasion }
+import ./landing { fee_cents }
 import ./legs { Market, PricedLeg, amounts_fit }
-import ./quotes { are_prices_of, compare, overflows }
+import ./quotes {
+  are_prices_of, compare, landed_overflows, landed_quote_fits, occasion_of, overflows,
+}
 import ./shares { total_cents }
 import ./shipments { Routing, Shipment }
-import ./surcharges { Base, Surcharge }
+import ./surcharges { Base, DatedRate, Surcharge }
 import ./tariffs { Tariff }
 
 const max_grams = 1_000_000_000           // 1,000 t
@@ -46,16 +52,73 @@ spec fn is_ordinary_cargo(cargo: Cargo) -> Bool {
   cargo.weight.units <= max_grams and cargo.volume.units <= max_volume
 }
 
+const max_items = 1000
+const max_freight_cents = 100_000_000_000_000  // a trillion
+
+spec fn are_at_most(rates: [DatedRate], limit: Rate) -> Bool {
+  every dated in rates { dated.rate <= limit }
+}
+
+spec fn is_ordinary_landed(landed: Landed) -> Bool {
+  landed.goods.items.size <= max_items
+    and (every item in landed.goods.items {
+      item.value <= 1_000_000_000 and are_at_most(item.duty_rates, 100)
+    })
+    and (if landed.insurance is some(insurance) {
+      insurance.minimum <= 1_000_000_000 and are_at_most(insurance.rates, 100)
+    })
+    and (if landed.tax_rates is some(rates) { are_at_most(rates, 100) })
+    and landed.fees.size <= 20
+    and every fee in landed.fees { are_at_most(fee.rates, 100_000) }
+}
+
+// Whether the routing's legs come to at most a trillion, if they have prices.
+spec fn has_ordinary_freight(
+  routing: Routing,
+  cargo: Cargo,
+  currency: Currency,
+  market: Market,
+) -> Bool {
+  every legs: List<PricedLeg> {
+    if are_prices_of(legs, routing, cargo, currency, market) {
+      total_cents(legs) <= max_freight_cents
+    }
+  }
+}
+
 pub proof fn ordinary_amounts_are_never_refused(
   shipment: Shipment,
   incoterm: Incoterm,
   market: Market,
+  landed: Landed?,
 ) {
   require shipment.pieces.sum(piece => piece.count * piece.weight_kg.units) <= max_grams
   require shipment.pieces.sum(piece => piece.exact_volume()) <= max_volume
   require every routing in shipment.routings { routing.legs.size <= 20 }
   require is_ordinary_market(market)
-  claim compare(shipment, incoterm, market, none) succeeds
+  require if landed is some(asked) {
+    is_ordinary_landed(asked) and every routing in shipment.routings {
+      every cargo: Cargo {
+        if cargo.is_total_of(shipment.pieces) {
+          has_ordinary_freight(routing, cargo, shipment.currency, market)
+        }
+      }
+    }
+  }
+
+  claim compare(shipment, incoterm, market, landed) succeeds
+
+  if landed is some(asked) {
+    prove every routing in shipment.routings {
+      every cargo: Cargo {
+        if cargo.is_total_of(shipment.pieces) {
+          not landed_overflows(routing, cargo, shipment.currency, market, asked)
+        }
+      }
+    } by {
+      landed_routing_fits(routing, cargo, shipment.currency, market, asked)
+    }
+  }
 
   prove every routing in shipment.routings {
     every cargo: Cargo {
@@ -148,5 +211,118 @@ proof fn routing_fits(routing: Routing, cargo: Cargo, currency: Currency, market
     if are_prices_of(legs, routing, cargo, currency, market) { fits(total_cents(legs)) }
   } by {
     sum_bounds(legs, leg => leg.charges.sum(charge => charge.amount.units), 0, 21 * max_line_cents)
+  }
+}
+
+const max_item_cents = 100_000_000_000_000  // a billion, at an exchange rate of 1,000
+const max_goods_cents = max_items * max_item_cents
+const max_spread_cents = 2 * max_goods_cents
+const max_fee_cents = 10_000_000_000
+
+spec fn is_ordinary_declaration(declared: Declaration) -> Bool {
+  declared.items.size <= max_items
+    and declared.ratio <= 1000
+    and (every item in declared.items { item.value <= 1_000_000_000 and item.duty_rate <= 100 })
+    and (if declared.cover is some(cover) { cover.minimum <= 1_000_000_000 and cover.rate <= 100 })
+    and if declared.tax_rate is some(rate) { rate <= 100 }
+}
+
+spec fn are_ordinary_rates(rates: LandedRates) -> Bool {
+  is_ordinary_declaration(rates.declaration)
+    and rates.fees.size <= 20
+    and every fee in rates.fees { fee.rate <= 100_000 and fee.ratio <= 1000 }
+}
+
+proof fn rates_are_ordinary(
+  rates: LandedRates,
+  landed: Landed,
+  occasion: Occasion,
+  exchange: [ExchangeRate],
+) {
+  require is_ordinary_landed(landed), rates.are_of(landed, occasion, exchange)
+  require every row in exchange { row.rate <= 1000 }
+  claim are_ordinary_rates(rates)
+}
+
+proof fn percentage_is_bounded(cents: Int, rate: Rate) {
+  require cents >= 0, rate <= 100
+  claim 0 <= percent_cents(cents, rate) <= cents
+}
+
+proof fn goods_are_bounded(declared: Declaration) {
+  require is_ordinary_declaration(declared)
+  claim 0 <= declared.goods_cents() <= max_goods_cents
+
+  sum_bounds(
+    declared.items,
+    item => converted_cents(item.value.units, declared.ratio),
+    0,
+    max_item_cents,
+  )
+}
+
+proof fn duties_are_bounded(declared: Declaration, to_spread: Int) {
+  require is_ordinary_declaration(declared), 0 <= to_spread <= max_spread_cents
+  claim declared.duties_fit(to_spread)
+  claim 0 <= declared.duties_cents(to_spread) <= 3 * max_goods_cents
+  claim 0 <= declared.taxed_cents(to_spread) <= 6 * max_goods_cents
+
+  goods_are_bounded(declared)
+  customs_values_add_up(declared, to_spread)
+  prove every at in 0..declared.items.size {
+    0 <= declared.duty_cents(to_spread, at) <= declared.customs_cents(to_spread, at)
+  } by {
+    percentage_is_bounded(declared.customs_cents(to_spread, at), declared.items[at].duty_rate)
+  }
+}
+
+proof fn declaration_fits(declared: Declaration, carriage: Int) {
+  require is_ordinary_declaration(declared), 0 <= carriage <= max_freight_cents
+  claim declared.amounts_fit(carriage) and declared.charged_cents(carriage) <= 11 * max_goods_cents
+
+  goods_are_bounded(declared)
+  sum_bounds(declared.items, item => item.value.units, 0, max_item_cents)
+  if declared.cover is some(cover) {
+    percentage_is_bounded(declared.insured_cents(carriage), cover.rate)
+  }
+
+  to_spread = declared.spread_cents(carriage)
+  duties_are_bounded(declared, to_spread)
+  if declared.tax_rate is some(rate) {
+    percentage_is_bounded(declared.taxed_cents(to_spread), rate)
+  }
+}
+
+proof fn landed_costs_fit(legs: [PricedLeg], rates: LandedRates) {
+  require are_ordinary_rates(rates), total_cents(legs) <= max_freight_cents
+  claim landed_quote_fits(legs, rates)
+
+  border_comes_before_on_carriage(legs)
+  declaration_fits(rates.declaration, border_cents(legs))
+  sum_bounds(rates.fees, fee => fee_cents(fee), 0, max_fee_cents)
+}
+
+proof fn landed_routing_fits(
+  routing: Routing,
+  cargo: Cargo,
+  currency: Currency,
+  market: Market,
+  landed: Landed,
+) {
+  require is_ordinary_market(market), is_ordinary_landed(landed)
+  require has_ordinary_freight(routing, cargo, currency, market)
+  claim not landed_overflows(routing, cargo, currency, market, landed)
+
+  occasion = occasion_of(routing, currency)
+  prove every legs: List<PricedLeg> {
+    every rates: LandedRates {
+      if total_cents(legs) <= max_freight_cents
+          and rates.are_of(landed, occasion, market.exchange) {
+        landed_quote_fits(legs, rates)
+      }
+    }
+  } by {
+    rates_are_ordinary(rates, landed, occasion, market.exchange)
+    landed_costs_fit(legs, rates)
   }
 }

@@ -1,6 +1,8 @@
 // Quotes each routing, and ranks those that have a price.
 import ./amounts { fits }
-import ./border { border_cents, carriage_to_border }
+import ./border {
+  border_cents, border_comes_before_on_carriage, carriage_to_border, cents_before_on_carriage,
+}
 import ./cargo { Cargo, measure, totals_fit }
 import ./exchange { Currency }
 import ./incoterms { Incoterm }
@@ -80,6 +82,18 @@ pub spec fn Quote.has_right_landed(
 spec fn Quote.customs_add_up(self) -> Bool {
   if @landed is some(costs) {
     costs.assessment.adds_up(costs.rates.declaration.valuation, border_cents(@legs))
+  }
+}
+
+// Whether duty is charged on no more than the goods, the premium and the legs before the
+// on-carriage.
+spec fn Quote.spares_on_carriage(self) -> Bool {
+  if @landed is some(costs) {
+    assessed = costs.assessment
+    assessed.duties.sum(duty => duty.base.units)
+      <= assessed.goods.units
+        + (assessed.premium?.amount.units else 0)
+        + cents_before_on_carriage(@legs)
   }
 }
 
@@ -191,6 +205,7 @@ fn quote(
           and has_landed_rates(routing, currency, market, landed)
           and quoted.has_right_landed(currency, market, landed)
           and quoted.customs_add_up()
+          and quoted.spares_on_carriage()
           and quoted.shares.is_split_of(quoted.legs, quoted.landed_lines(), incoterm)
       }
       :unquotable(refused) =>
@@ -235,6 +250,7 @@ fn quote(
     return :quoted(Quote { routing, legs, landed: none, shares })
   }
 
+  proof border_comes_before_on_carriage(legs)
   costs = price_landed(found, carriage_to_border(legs))
   shares = split(legs, costs.lines, incoterm)
   :quoted(Quote { routing, legs, landed: costs, shares })
@@ -287,7 +303,7 @@ pub fn compare(
   }
 
   claim if succeeds {
-    every quoted in result.ranked { quoted.customs_add_up() }
+    every quoted in result.ranked { quoted.customs_add_up() and quoted.spares_on_carriage() }
   }
 
   // No routing looks cheap because a rate is missing or in doubt, or a required one has lapsed.
