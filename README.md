@@ -110,16 +110,19 @@ These hold for every comparison that the program works out from what it has read
 - Each leg's chargeable weight is the greater of the actual and the volumetric weight, by its own tariff's factor, rounded up to that tariff's step.
 - Each leg of a ranked quote is priced by the one tariff of its lane that's in force on the day it departs, with that day's surcharges and exchange rate, and rounded as above.
 - The freight is that of the cheapest break that the tariff allows, and is never below the minimum. Of two that cost the same, the lighter is billed.
-- Every routing is either ranked or reported as unquotable, once. It's unquotable just when a leg lacks a rate, or has two for the same day.
+- Every routing is either ranked or reported as unquotable, once. It's unquotable just when a leg or the landed costs lack a rate, or have two for the same day.
 - A ranked quote leaves out a surcharge only if its `required` is false, and its rates have expired or haven't started. That doesn't count as lacking a rate. That it's false only where the file says so is only tested.
 - An unquotable routing has one reason for each such leg, in order, and none for any other. The reason is true, down to whether the rate is missing, expired or not yet started, and the date.
+- It has a reason for its landed costs just when they lack a rate. That reason is true in the same way, and is the first in the order given above.
+- A ranked quote's landed costs use the rates and exchange rates of the days given above, and follow the seven steps. It has one line for each row that the file calls for, under that row's cost. Of step 4, it's proved that the parts add up and that each is less than a cent from its exact share. Which items get the leftover cents is only tested.
+- The items' customs values add up, to the cent, to the goods plus what's spread. No line of an on-carriage leg is part of that, however it's marked.
 - No quote is ranked above a cheaper one, and equal totals keep the shipment's order.
-- A surcharge comes under the cost that it `covers` wherever NOTES.md says that cost can arise. Unloading on the last main-carriage leg comes under the destination terminal if another leg follows. Every other line comes under its leg's stage. Each line goes to the party that the term's row names for that cost.
+- A surcharge comes under the cost that it `covers` wherever NOTES.md says that cost can arise. Unloading on the last main-carriage leg comes under the destination terminal if another leg follows. Every other line of a leg comes under that leg's stage. Each line goes to the party that the term's row names for that cost.
 - Adding pre-carriage or on-carriage legs moves no surcharge of a main-carriage leg to another cost, except from unloading to the destination terminal.
 - Whoever pays the freight of a pre-carriage or on-carriage leg also pays for the insurance billed on it, whatever the Incoterm table says.
-- The total is the sum of the lines, each share is the sum of that party's lines, and the two shares add up to the total.
-- Changing the term, or what any surcharges cover, leaves the same routings ranked, in the same order and at the same totals. This compares two runs that aren't refused as too large.
-- Working out a comparison always ends, and never panics. It's refused as too large only if one of these doesn't fit in 64 bits: the cargo's weight or volume, a chargeable weight, the price of an allowed break, a line in either currency, or a total.
+- The total is the sum of the lines, with those of the landed costs, each share is the sum of that party's lines, and the two shares add up to the total.
+- Changing the term, or what any surcharges or fees cover, leaves the same routings ranked, in the same order and at the same totals. This compares two runs that aren't refused as too large.
+- Working out a comparison always ends, and never panics. It's refused as too large only if one of these doesn't fit in 64 bits: the cargo's weight or volume, a chargeable weight, the price of an allowed break, a line in either currency, the goods in either currency, an amount in one of the seven steps, or a total.
 - So it's never refused within these limits, which the program doesn't enforce:
 
   | Of | At most |
@@ -129,12 +132,13 @@ These hold for every comparison that the program works out from what it has read
   | A tariff | 20 surcharges, 1,000 kg to the m³, a step of 1,000 kg, and breaks that start by 1,000 t |
   | A price | 100,000 for a rate, 100 for a percentage, and a billion for a minimum |
   | An exchange rate | 1,000 |
+  | With `--landed` | 1,000 items worth a billion each, 20 fees, and a trillion for all the legs of a routing |
 
-The proofs start after the files are read, and stop before the report is laid out, with one exception. The rows that itemize a leg are proved to be one for each line, with that line's amount and party. Writing out the amounts, and putting those rows on the page, is only tested.
+The proofs start after the files are read, and stop before the report is laid out, with one exception. The rows that itemize a leg or the landed costs are proved to be one for each line, with that line's amount and party. Writing out the amounts, and putting those rows on the page, is only tested.
 
 ## What's only tested
 - Reading the files, the defaults of the fields that are left out, and passing what was read to the comparison.
-- The rest of the report, and the exit codes. One test compares every printed line with a separate model's, on generated shipments, tariffs and Incoterm tables.
+- The rest of the report, and the exit codes. Two tests compare every printed line with a separate model's, on generated shipments, tariffs, Incoterm tables and landed costs.
 - That unquotable routings are listed in the shipment's order.
 - That examples/incoterms.csv is right, by a programmer's reading of the terms.
 

@@ -731,3 +731,26 @@ test "two items with one name are a mistake" with scenarios {
   stderr = "freight: landed.json: \"goods.items\": must have different names\n"
   case.expect_outcome(CommandResult { exit_code: 2, stderr })
 }
+
+test "a duty may be above 100%, and an item and a fee may share a name" with scenarios {
+  permit = landed_fee("Cigars", "USD", "loading", one_rate("rates", "7"))
+  case = by_air("FOB", [goods("USD", [item("Cigars", "100", "250")]), list("fees", [permit])])
+  case.expect_report("""
+    Shanghai to Munich: 100 kg, 0.125 m³, FOB, in USD
+
+    Rank  Routing     Total  Seller     Buyer
+       1  Air      2,007.00    7.00  2,000.00
+
+    1. Air
+      Leg 1: Shanghai to Munich by air, Skyway, departs 2027-02-01
+        Tariff of 2027-01-01 to 2027-12-31, in USD
+        Volumetric 20.834 kg, chargeable 100 kg
+        Freight         100 kg at 5/kg      500.00  buyer (main carriage)
+      Landed costs, imported on 2027-02-01
+        Goods 100.00, carriage to the border 500.00
+        Duty on Cigars  250% of 600.00    1,500.00  buyer (import clearance)
+        Cigars          per shipment          7.00  seller (loading)
+      Total 2,007.00 USD: the seller pays 7.00, and the buyer 2,000.00
+
+    """)
+}
