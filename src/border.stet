@@ -27,10 +27,6 @@ pub spec fn cents_before_on_carriage(legs: [PricedLeg]) -> Int {
 
 pub proof fn border_comes_before_on_carriage(legs: [PricedLeg]) {
   claim 0 <= border_cents(legs) <= cents_before_on_carriage(legs)
-
-  prove every priced in legs {
-    0 <= dutiable_cents(priced) <= priced.charges.sum(charge => charge.amount.units)
-  }
 }
 
 // However a routing's on-carriage legs are priced or marked, the same carriage is insured and

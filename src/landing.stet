@@ -108,6 +108,7 @@ pub fn price_landed(rates: LandedRates, carriage: Price) -> LandedCosts {
   }
 
   for at, item in rates.declaration.items {
+    // The lines so far add up to the premium and the duties that have been seen.
     invariant lines_cents(lines)
       == (assessment.premium?.amount.units else 0)
         + assessment.duties[..at].sum(duty => duty.amount.units)

@@ -147,10 +147,8 @@ proof fn landing_costs_the_same(
   require x.are_of(a, occasion, exchange), y.are_of(b, occasion, exchange)
   claim landed_cents(x, carriage) == landed_cents(y, carriage)
 
-  prove x.declaration.items == y.declaration.items
   prove x.declaration == y.declaration
   prove every i, fee in x.fees { fee.rate == y.fees[i].rate and fee.ratio == y.fees[i].ratio }
-  prove every i, fee in x.fees { fee_cents(fee) == fee_cents(y.fees[i]) }
 }
 
 proof fn quote_costs_the_same(

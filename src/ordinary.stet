@@ -233,17 +233,6 @@ spec fn are_ordinary_rates(rates: LandedRates) -> Bool {
     and every fee in rates.fees { fee.rate <= 100_000 and fee.ratio <= 1000 }
 }
 
-proof fn rates_are_ordinary(
-  rates: LandedRates,
-  landed: Landed,
-  occasion: Occasion,
-  exchange: [ExchangeRate],
-) {
-  require is_ordinary_landed(landed), rates.are_of(landed, occasion, exchange)
-  require every row in exchange { row.rate <= 1000 }
-  claim are_ordinary_rates(rates)
-}
-
 proof fn percentage_is_bounded(cents: Int, rate: Rate) {
   require cents >= 0, rate <= 100
   claim 0 <= percent_cents(cents, rate) <= cents
@@ -252,13 +241,6 @@ proof fn percentage_is_bounded(cents: Int, rate: Rate) {
 proof fn goods_are_bounded(declared: Declaration) {
   require is_ordinary_declaration(declared)
   claim 0 <= declared.goods_cents() <= max_goods_cents
-
-  sum_bounds(
-    declared.items,
-    item => converted_cents(item.value.units, declared.ratio),
-    0,
-    max_item_cents,
-  )
 }
 
 proof fn duties_are_bounded(declared: Declaration, to_spread: Int) {
@@ -271,8 +253,6 @@ proof fn duties_are_bounded(declared: Declaration, to_spread: Int) {
   customs_values_add_up(declared, to_spread)
   prove every at in 0..declared.items.size {
     0 <= declared.duty_cents(to_spread, at) <= declared.customs_cents(to_spread, at)
-  } by {
-    percentage_is_bounded(declared.customs_cents(to_spread, at), declared.items[at].duty_rate)
   }
 }
 
@@ -288,16 +268,12 @@ proof fn declaration_fits(declared: Declaration, carriage: Int) {
 
   to_spread = declared.spread_cents(carriage)
   duties_are_bounded(declared, to_spread)
-  if declared.tax_rate is some(rate) {
-    percentage_is_bounded(declared.taxed_cents(to_spread), rate)
-  }
 }
 
 proof fn landed_costs_fit(legs: [PricedLeg], rates: LandedRates) {
   require are_ordinary_rates(rates), total_cents(legs) <= max_freight_cents
   claim landed_quote_fits(legs, rates)
 
-  border_comes_before_on_carriage(legs)
   declaration_fits(rates.declaration, border_cents(legs))
   sum_bounds(rates.fees, fee => fee_cents(fee), 0, max_fee_cents)
 }
@@ -322,7 +298,6 @@ proof fn landed_routing_fits(
       }
     }
   } by {
-    rates_are_ordinary(rates, landed, occasion, market.exchange)
     landed_costs_fit(legs, rates)
   }
 }
