@@ -1,7 +1,7 @@
 # Notes
 
 ## Open questions about the spec
-- Is a surcharge that `covers` `on_carriage`, but is billed on a pre-carriage or main-carriage leg, an "on-carriage charge" that must bear no duty? It's taken not to be, since the carriage to the border has those legs' lines "whatever they cover", and `covers` may change no total. Mark such a surcharge `"dutiable": false` to keep it out.
+- Who pays the odd cent of a shared line, such as 85.01? The halves can't be equal and still add up (rule 6). It's taken to be the seller, whose half is rounded up like any other amount: 42.51, and the buyer 42.50. Each line is halved by itself, so the seller pays the odd cent of every such line.
 
 ## Rules that must always hold
 1. Every leg is charged on the greater of my cargo's actual weight and its volumetric weight, by that leg's own factor.
@@ -9,12 +9,13 @@
 3. I pay the cheapest break that the tariff allows me, never one that it doesn't, and never less than its minimum.
 4. A routing with a missing or expired rate is reported as unquotable, and is never ranked. That includes the rates and exchange rates of its landed costs.
 5. No routing goes missing, and a dearer quote is never ranked above a cheaper one.
-6. The seller's and the buyer's shares add up to the total, to the cent, and each pays just what the Incoterm table says.
+6. The seller's and the buyer's shares add up to the total, to the cent, and each pays just what the Incoterm table says. Under a `shared` cost that's half of each line, in the quote's currency, and the two halves add up to the line.
 7. A ranked quote leaves out a surcharge only if its tariff says in so many words that it isn't required.
-8. Whoever pays the freight of a pre-carriage or on-carriage leg also pays for the insurance billed on it.
+8. Whoever pays the freight of a pre-carriage or on-carriage leg also pays for the insurance billed on it. If they share the freight, they share that insurance.
 9. The term, and what a surcharge or a fee covers, decide only who pays. They never change a total or a rank.
 10. The items' customs values add up, to the cent, to the goods plus what's spread over them.
 11. No charge on an on-carriage leg ever bears duty, even if it's marked `"dutiable": true`.
+12. Sharing one cost never changes who pays a line under another. A line whose cost isn't shared is paid in full by one party.
 
 ## Other rules that a user would notice
 - The pieces are added up first, and then the total weight is compared with the total volume.
