@@ -330,32 +330,36 @@ fn landed_fee(name: Str, currency: Str, covers: Str, rates: Str) -> Text {
 }
 
 // `landed` has the fields of the landed file, and `exchange` has the rows of the exchange rates.
-data LandedCase {
+// If either is empty, its option is left out.
+data Case {
   term: Text,
   routings: List<Text>,
   tariffs: List<Text>,
-  landed: List<Text>,
+  landed: List<Text> = [],
   exchange: List<Text> = [],
+  incoterms: Text = incoterm_file,
 }
 
-fn LandedCase.expect_outcome(self, outcome: CommandResult) {
+fn Case.expect_outcome(self, outcome: CommandResult) {
   shipment = shipment_file(@term, @routings)
   (tariffs, landed) = ("[{@tariffs.join(", ")}]", object(@landed))
   exchange = "currency,into,rate,valid_from,valid_to\n{@exchange.join("\n")}"
   files: [(Str, [u8])] = [
     ("s", shipment),
     ("t", tariffs),
-    ("i", incoterm_file),
+    ("i", @incoterms),
     ("x", exchange),
     ("landed.json", landed),
   ]
-  option = if @exchange.is_empty() { "" } else { " --exchange x" }
+  var command = "s t --incoterms i"
+  if not @exchange.is_empty() { command += " --exchange x" }
+  if not @landed.is_empty() { command += " --landed landed.json" }
   scenarios.run(main.main, autostart: false, files: files, () => {
-    expect run_command("s t --incoterms i{option} --landed landed.json") == outcome
+    expect run_command(command) == outcome
   })
 }
 
-fn LandedCase.expect_report(self, report: Str) { @expect_outcome(CommandResult { stdout: report }) }
+fn Case.expect_report(self, report: Str) { @expect_outcome(CommandResult { stdout: report }) }
 
 test "a quote has insurance, duty, tax and fees after its legs" with scenarios {
   legs = [
@@ -389,7 +393,7 @@ test "a quote has insurance, duty, tax and fees after its legs" with scenarios {
   exchange: List<Text> = [
     "EUR,USD,1.08,2027-01-01,2027-02-14", "EUR,USD,1.095,2027-02-15,2027-03-31",
   ]
-  case = LandedCase { term: "CIF", routings: [routing("Sea", legs)], tariffs, landed, exchange }
+  case = Case { term: "CIF", routings: [routing("Sea", legs)], tariffs, landed, exchange }
   case.expect_report("""
     Suzhou to Munich: 100 kg, 0.125 m³, CIF, in USD
 
@@ -429,7 +433,7 @@ test "a lapsed duty makes a routing unquotable, and is given after its legs' rea
     with scenarios {
   (to_koper, from_koper) = (Lane { ..red, to: "Koper" }, Lane { ..adler, from: "Koper" })
   january = valid("2027-01-01", "2027-01-31")
-  case = LandedCase {
+  case = Case {
     term: "CFR",
     routings: [
       routing("Hamburg", [leg(blue, "2027-01-15"), leg(adler, "2027-02-22", "on_carriage")]),
@@ -474,7 +478,7 @@ test "a lapsed duty makes a routing unquotable, and is given after its legs' rea
 }
 
 test "duty and tax can change which routing is cheapest" with scenarios {
-  case = LandedCase {
+  case = Case {
     term: "DDP",
     routings: [
       routing("Air", [leg(skyway, "2027-02-01")]),
@@ -535,7 +539,7 @@ test "the carriage and a minimum premium are spread over foreign goods" with sce
     item("Bulbs", "2010", "2.7"),
   ]
 
-  case = LandedCase {
+  case = Case {
     term: "DAP",
     routings: [routing("Sea", legs)],
     tariffs: [tariff(blue, "2.0003"), tariff(first, "1"), tariff(second, "1")],
@@ -594,7 +598,7 @@ test "each landed rate goes by its own day" with scenarios {
   duty = [dated("14", "2027-01-01", "2027-02-28"), dated("25", "2027-03-01", "2027-12-31")]
   premium = [dated("0.3", "2027-01-01", "2027-01-31"), dated("0.4", "2027-02-01", "2027-12-31")]
   forklift = [dated("40", "2027-01-01", "2027-01-31"), dated("45", "2027-02-01", "2027-02-27")]
-  case = LandedCase {
+  case = Case {
     term: "FOB",
     routings: [routing("Sea", by_sea), routing("Air", by_air)],
     tariffs: [tariff(jade, "0.5"), tariff(blue, "2"), tariff(adler, "1.5"), tariff(skyway, "5")],
@@ -654,9 +658,9 @@ test "each landed rate goes by its own day" with scenarios {
     """)
 }
 
-fn by_air(term: Str, landed: [Text]) -> LandedCase {
+fn by_air(term: Str, landed: [Text]) -> Case {
   routings: List<Text> = [routing("Air", [leg(skyway, "2027-02-01")])]
-  LandedCase { term, routings, tariffs: [tariff(skyway, "5")], landed }
+  Case { term, routings, tariffs: [tariff(skyway, "5")], landed }
 }
 
 test "under goods_only, the carriage and the premium bear no duty" with scenarios {
@@ -689,7 +693,7 @@ test "under goods_only, the carriage and the premium bear no duty" with scenario
 
 test "each routing gives the first landed rate that it lacks" with scenarios {
   premium = one_rate("rates", "0.35", [valid("2027-02-01", "2027-02-28")])
-  case = LandedCase {
+  case = Case {
     term: "CIF",
     routings: [
       routing("Early", [leg(skyway, "2027-01-20")]),
@@ -753,4 +757,86 @@ test "a duty may be above 100%, and an item and a fee may share a name" with sce
       Total 2,007.00 USD: the seller pays 7.00, and the buyer 2,000.00
 
     """)
+}
+
+// An Incoterm table with the example's columns, and just these rows.
+fn table_of(rows: [Text]) -> Text { "{incoterm_file.lines()[0]}\n{rows.join("\n")}\n" }
+
+// The term is CFR, but with `cell` under the destination terminal.
+fn varied_cfr(cell: Str) -> Case {
+  air = Lane { ..skyway, to: "Hamburg" }
+  at_port = field("covers", "destination_terminal")
+  Case {
+    term: "CFR 50/50",
+    routings: [routing("Air", [leg(air, "2027-02-03")]), routing("Sea", [leg(blue, "2027-02-03")])],
+    tariffs: [
+      tariff(blue, "2", [fee("Unstuffing", [`"rate": 85`], [at_port])]),
+      tariff(air, "5", [fee("Handling", [`"rate": 40.10`], [at_port])]),
+    ],
+    incoterms: table_of([
+      "CFR,seller,seller,seller,seller,seller,buyer,buyer,buyer,buyer,buyer",
+      "CFR 50/50,seller,seller,seller,seller,seller,buyer,{cell},buyer,buyer,buyer",
+    ]),
+  }
+}
+
+test "a shared line shows what each pays, and the halves count in the shares" with scenarios {
+  varied_cfr("shared").expect_report("""
+    Shanghai to Hamburg: 100 kg, 0.125 m³, CFR 50/50, in USD
+
+    Rank  Routing   Total  Seller  Buyer
+       1  Sea      285.00  242.50  42.50
+       2  Air      540.10  520.05  20.05
+
+    1. Sea
+      Leg 1: Shanghai to Hamburg by sea, Blue Line, departs 2027-02-03
+        Tariff of 2027-01-01 to 2027-12-31, in USD
+        Volumetric 20.834 kg, chargeable 100 kg
+        Freight     100 kg at 2/kg    200.00  seller (main carriage)
+        Unstuffing  per shipment       85.00  seller 42.50, buyer 42.50 (destination terminal)
+      Total 285.00 USD: the seller pays 242.50, and the buyer 42.50
+
+    2. Air
+      Leg 1: Shanghai to Hamburg by air, Skyway, departs 2027-02-03
+        Tariff of 2027-01-01 to 2027-12-31, in USD
+        Volumetric 20.834 kg, chargeable 100 kg
+        Freight   100 kg at 5/kg    500.00  seller (main carriage)
+        Handling  per shipment       40.10  seller 20.05, buyer 20.05 (destination terminal)
+      Total 540.10 USD: the seller pays 520.05, and the buyer 20.05
+
+    """)
+}
+
+test "a term with no shared cost is as before, though another row has one" with scenarios {
+  case = Case { ..varied_cfr("shared"), term: "CFR" }
+  case.expect_report("""
+    Shanghai to Hamburg: 100 kg, 0.125 m³, CFR, in USD
+
+    Rank  Routing   Total  Seller  Buyer
+       1  Sea      285.00  200.00  85.00
+       2  Air      540.10  500.00  40.10
+
+    1. Sea
+      Leg 1: Shanghai to Hamburg by sea, Blue Line, departs 2027-02-03
+        Tariff of 2027-01-01 to 2027-12-31, in USD
+        Volumetric 20.834 kg, chargeable 100 kg
+        Freight     100 kg at 2/kg    200.00  seller (main carriage)
+        Unstuffing  per shipment       85.00  buyer (destination terminal)
+      Total 285.00 USD: the seller pays 200.00, and the buyer 85.00
+
+    2. Air
+      Leg 1: Shanghai to Hamburg by air, Skyway, departs 2027-02-03
+        Tariff of 2027-01-01 to 2027-12-31, in USD
+        Volumetric 20.834 kg, chargeable 100 kg
+        Freight   100 kg at 5/kg    500.00  seller (main carriage)
+        Handling  per shipment       40.10  buyer (destination terminal)
+      Total 540.10 USD: the seller pays 500.00, and the buyer 40.10
+
+    """)
+}
+
+test "any other word in a cell is a mistake, whose message lists shared" with scenarios {
+  problem = "must be one of the allowed values (seller, buyer, shared), on line 3"
+  stderr = "freight: i: destination_terminal: {problem}\n"
+  varied_cfr(each("half", "50/50", "Shared")).expect_outcome(CommandResult { exit_code: 2, stderr })
 }

@@ -2,7 +2,8 @@
 import csv
 import ./names { Name }
 
-pub type Party = seller | buyer
+// A cell of the table. The seller and the buyer each pay half of a cost that's shared.
+pub type Payer = seller | buyer | shared
 
 pub type Cost =
   | export_clearance
@@ -16,24 +17,24 @@ pub type Cost =
   | on_carriage
   | unloading
 
-// A row of the table. It has a party for every cost, so no charge can be left without a payer.
+// A row of the table. It has a payer for every cost, so no charge can be left without one.
 pub data Incoterm {
   term: Name,
-  export_clearance: Party,
-  pre_carriage: Party,
-  origin_terminal: Party,
-  loading: Party,
-  main_carriage: Party,
-  insurance: Party,
-  destination_terminal: Party,
-  import_clearance: Party,
-  on_carriage: Party,
-  unloading: Party,
+  export_clearance: Payer,
+  pre_carriage: Payer,
+  origin_terminal: Payer,
+  loading: Payer,
+  main_carriage: Payer,
+  insurance: Payer,
+  destination_terminal: Payer,
+  import_clearance: Payer,
+  on_carriage: Payer,
+  unloading: Payer,
 }
 
 pub Incoterm is csv.Csv
 
-pub fn Incoterm.payer(self, cost: Cost) -> Party {
+pub fn Incoterm.payer(self, cost: Cost) -> Payer {
   claim result
     == [
       @export_clearance,

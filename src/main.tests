@@ -56,7 +56,7 @@ test "a term that the table doesn't settle is refused" with scenarios {
     write_file("incoterms.csv", incoterm_file.replace("FAS", "FOB"))
     expect run_command(arguments) == refused("incoterms.csv: has 2 rows for FOB")
     write_file("incoterms.csv", incoterm_file.replace("FOB,seller", "FOB,"))
-    problem = "is empty, but must be one of the allowed values (seller, buyer), on line 5"
+    problem = "is empty, but must be one of the allowed values (seller, buyer, shared), on line 5"
     expect run_command(arguments) == refused("incoterms.csv: export_clearance: {problem}")
   })
 }

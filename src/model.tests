@@ -71,12 +71,10 @@ type Column =
   | on_carriage
   | unloading
 
-// Whether the seller pays each column.
-data Term { is_sellers: [Bool; 10] }
+type Cell = seller | buyer | shared
 
-fn Term.party(self, column: Column) -> Str {
-  if @is_sellers[Int(column)] { "seller" } else { "buyer" }
-}
+// Who pays each column.
+data Term { cells: [Cell; 10] }
 
 // Every order of stages that up to three legs can have, as the stages' first letters.
 type Shape = m | pm | mm | mo | ppm | pmm | pmo | mmm | mmo | moo
@@ -195,8 +193,17 @@ data Answer {
 fn Answer.add_line(edit self, line: Line, exchange: Int, term: Term) -> Int {
   amount = rounded(line.cents * exchange, 100)
   local = if exchange != 100 { " {dollars(line.cents)} EUR" } else { "" }
-  party = term.party(line.cost)
-  if party == "seller" { @seller += amount } else { @buyer += amount }
+  cell = term.cells[Int(line.cost)]
+  (seller, buyer) = match cell {
+    :seller => (amount, 0)
+    :buyer => (0, amount)
+    :shared => (rounded(amount, 2), amount - rounded(amount, 2))
+  }
+
+  @seller += seller
+  @buyer += buyer
+  halves = "seller {dollars(seller)}, buyer {dollars(buyer)}"
+  party = if cell == :shared { halves } else { cell.name }
   column = line.cost.name.replace("_", " ")
   @lines.push("{line.working}{local} {dollars(amount)} {party} ({column})")
   amount
@@ -543,14 +550,12 @@ fn landed_file(file: Import) -> Text {
     """)
 }
 
-// The term to use comes after its opposite.
+// The term to use comes after one that differs in every cell.
 fn incoterm_file(term: Term) -> Text {
-  var opposite = copy term
-  for edit is_sellers in opposite.is_sellers { is_sellers = not is_sellers }
   """
     term,{Column.all.map(column => column.name).join(",")}
-    THEIRS,{Column.all.map(column => opposite.party(column)).join(",")}
-    OURS,{Column.all.map(column => term.party(column)).join(",")}
+    THEIRS,{term.cells.map(cell => if cell == :seller { "buyer" } else { "seller" }).join(",")}
+    OURS,{term.cells.map(cell => cell.name).join(",")}
     """
 }
 

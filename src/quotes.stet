@@ -98,7 +98,7 @@ spec fn Quote.spares_on_carriage(self) -> Bool {
 }
 
 // Whether, on a leg before or after the main carriage, one party pays for both the freight and any
-// insurance.
+// insurance, or else both are shared.
 spec fn insures_own_inland_leg(priced: PricedLeg, incoterm: Incoterm) -> Bool {
   priced.charges.size == 1 + priced.tariff.surcharges.size
     and every i, surcharge in priced.tariff.surcharges {

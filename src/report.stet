@@ -9,6 +9,7 @@ import ./landing { LandedCosts, Line, Working }
 import ./legs { Charge, NoRate, PricedLeg }
 import ./periods { Gap }
 import ./quotes { Comparison, Quote, Unquotable }
+import ./shares { split_charge }
 import ./shipments { Leg, Routing, Shipment }
 import ./surcharges { Levy, Surcharge }
 
@@ -49,18 +50,31 @@ fn surcharge_working(surcharge: Surcharge, levy: Levy) -> Text {
   }
 }
 
-// Whether a row ends with the amount and the party that the shares were added up from.
+fn halves(charge: Charge, incoterm: Incoterm) -> Text {
+  parts = split_charge(charge, incoterm)
+  "seller {money(parts.seller)}, buyer {money(parts.buyer)}"
+}
+
+// Whether a row ends with the amount, and the party or the halves, that the shares were added up
+// from.
 spec fn shows(row: [Text], charge: Charge, incoterm: Incoterm) -> Bool {
+  payer = incoterm.payer(charge.cost)
   row.size == 5
     and row[3] == money(charge.amount)
-    and row[4].starts_with(incoterm.payer(charge.cost).name)
+    and row[4].starts_with(if payer == :shared { halves(charge, incoterm) } else { payer.name })
 }
 
 // The last three cells of a row. `from` is the currency that the charge was priced in.
 fn amount_cells(charge: Charge, from: Currency, into: Currency, incoterm: Incoterm) -> List<Text> {
   local = if from == into { "" } else { "{money(charge.local)} {from}" }
-  payer = "{incoterm.payer(charge.cost).name} ({charge.cost.name.replace("_", " ")})"
-  [local, money(charge.amount), payer]
+  payer = incoterm.payer(charge.cost)
+  cost = charge.cost.name.replace("_", " ")
+  paid_by = match payer {
+    :seller | :buyer => "{payer.name} ({cost})"
+    :shared => "{halves(charge, incoterm)} ({cost})"
+  }
+
+  [local, money(charge.amount), paid_by]
 }
 
 fn charge_rows(priced: PricedLeg, currency: Currency, incoterm: Incoterm) -> List<List<Text>> {

@@ -1,28 +1,31 @@
 // Divides a quote between the seller and the buyer.
-import ./amounts { Price, add, fits }
-import ./incoterms { Incoterm, Party }
+import ./amounts { Money, Price, add, fits, nearest }
+import ./incoterms { Incoterm }
 import ./landing { Line, lines_cents }
-import ./legs { PricedLeg }
+import ./legs { Charge, PricedLeg }
 
 pub type Shares { pub readonly total: Price, pub readonly seller: Price, pub readonly buyer: Price }
   claim @seller + @buyer == @total
 
+pub type Party = seller | buyer
+
+// What a party pays of one line. The seller's half is rounded like any other amount.
+pub spec fn cents_owed(charge: Charge, incoterm: Incoterm, party: Party) -> Int {
+  whole = charge.amount.units
+  match (incoterm.payer(charge.cost), party) {
+    (:seller, :seller) | (:buyer, :buyer) => whole
+    (:seller, :buyer) | (:buyer, :seller) => 0
+    (:shared, :seller) => nearest(whole, 2)
+    (:shared, :buyer) => whole - nearest(whole, 2)
+  }
+}
+
 spec fn owed(legs: [PricedLeg], incoterm: Incoterm, party: Party) -> Int {
-  legs.sum(leg => {
-    leg.charges.sum(charge => if incoterm.payer(charge.cost) == party {
-      charge.amount.units
-    } else {
-      0
-    })
-  })
+  legs.sum(leg => leg.charges.sum(charge => cents_owed(charge, incoterm, party)))
 }
 
 spec fn landed_owed(landed: [Line], incoterm: Incoterm, party: Party) -> Int {
-  landed.sum(line => if incoterm.payer(line.charge.cost) == party {
-    line.charge.amount.units
-  } else {
-    0
-  })
+  landed.sum(line => cents_owed(line.charge, incoterm, party))
 }
 
 pub spec fn total_cents(legs: [PricedLeg]) -> Int {
@@ -40,7 +43,23 @@ pub spec fn Shares.is_split_of(
     and @buyer.units == owed(legs, incoterm, :buyer) + landed_owed(landed, incoterm, :buyer)
 }
 
-// Each charge is already in whole cents and goes to one party, so nothing is rounded here.
+// Divides one line. If it's shared, the seller pays any odd cent.
+pub fn split_charge(charge: Charge, incoterm: Incoterm) -> Shares {
+  claim result.total == charge.amount
+  claim result.seller.units == cents_owed(charge, incoterm, :seller)
+  claim result.buyer.units == cents_owed(charge, incoterm, :buyer)
+
+  total = charge.amount
+  buyer: Price = match incoterm.payer(charge.cost) {
+    :seller => 0
+    :buyer => total
+    :shared => Money.units(total.units / 2)
+  }
+
+  Shares { total, seller: total - buyer, buyer }
+}
+
+// Each line is divided by itself, so the shares are the sums of what the rows show.
 pub fn split(legs: [PricedLeg], landed: [Line], incoterm: Incoterm) -> Shares {
   claim succeeds == fits(total_cents(legs) + lines_cents(landed))
   claim if succeeds { result.is_split_of(legs, landed, incoterm) }
@@ -55,20 +74,18 @@ pub fn split(legs: [PricedLeg], landed: [Line], incoterm: Incoterm) -> Shares {
       invariant seller.units + buyer.units
         == total_cents(legs[..at]) + leg.charges[..i].sum(seen => seen.amount.units)
 
-      match incoterm.payer(charge.cost) {
-        :seller => seller = add(seller, charge.amount)
-        :buyer => buyer = add(buyer, charge.amount)
-      }
+      parts = split_charge(charge, incoterm)
+      seller = add(seller, parts.seller)
+      buyer = add(buyer, parts.buyer)
     }
   }
 
   for at, line in landed {
     invariant seller.units + buyer.units == total_cents(legs) + lines_cents(landed[..at])
 
-    match incoterm.payer(line.charge.cost) {
-      :seller => seller = add(seller, line.charge.amount)
-      :buyer => buyer = add(buyer, line.charge.amount)
-    }
+    parts = split_charge(line.charge, incoterm)
+    seller = add(seller, parts.seller)
+    buyer = add(buyer, parts.buyer)
   }
 
   Shares { total: add(seller, buyer), seller, buyer }
