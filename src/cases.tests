@@ -840,3 +840,167 @@ test "any other word in a cell is a mistake, whose message lists shared" with sc
   stderr = "freight: i: destination_terminal: {problem}\n"
   varied_cfr(each("half", "50/50", "Shared")).expect_outcome(CommandResult { exit_code: 2, stderr })
 }
+
+test "shared freight and surcharges are halved in the quote's currency, even at 0.00"
+    with scenarios {
+  air = Lane { ..skyway, to: "Hamburg" }
+  surcharges: List<Text> = [
+    `{"name": "Fuel", "basis": "percent_of_freight", "rates": [{"rate": 12.5}]}`,
+    fee("Peak season", [`"rate": 50`, valid("2027-01-01", "2027-01-31")], [`"required": false`]),
+    fee("Screening", [`"rate": 15`], [field("covers", "origin_terminal")]),
+  ]
+
+  case = Case {
+    term: "FOB",
+    routings: [routing("Air", [leg(jade, "2027-02-01", "pre_carriage"), leg(air, "2027-02-03")])],
+    tariffs: [tariff(jade, "0.7501"), tariff(air, "20", surcharges).replace("USD", "EUR")],
+    exchange: ["EUR,USD,1.08,2027-01-01,2027-12-31"],
+    incoterms: table_of(["FOB,seller,seller,seller,seller,shared,buyer,buyer,buyer,buyer,buyer"]),
+  }
+
+  case.expect_report("""
+    Suzhou to Hamburg: 100 kg, 0.125 m³, FOB, in USD
+
+    Rank  Routing     Total    Seller     Buyer
+       1  Air      2,521.21  1,306.21  1,215.00
+
+    1. Air
+      Leg 1: Suzhou to Shanghai by road, Jade, departs 2027-02-01
+        Tariff of 2027-01-01 to 2027-12-31, in USD
+        Volumetric 20.834 kg, chargeable 100 kg
+        Freight      100 kg at 0.7501/kg                           75.01  seller (pre carriage)
+      Leg 2: Shanghai to Hamburg by air, Skyway, departs 2027-02-03
+        Tariff of 2027-01-01 to 2027-12-31, in EUR at 1.08 USD
+        Volumetric 20.834 kg, chargeable 100 kg
+        Freight      100 kg at 20/kg              2,000.00 EUR  2,160.00  seller 1,080.00, buyer 1,080.00 (main carriage)
+        Fuel         12.5% of the freight           250.00 EUR    270.00  seller 135.00, buyer 135.00 (main carriage)
+        Peak season  none: expired on 2027-01-31      0.00 EUR      0.00  seller 0.00, buyer 0.00 (main carriage)
+        Screening    per shipment                    15.00 EUR     16.20  seller (origin terminal)
+      Total 2,521.21 USD: the seller pays 1,306.21, and the buyer 1,215.00
+
+    """)
+}
+
+// By ship to Hamburg, and on by truck.
+fn to_munich() -> Text {
+  routing("Sea", [leg(blue, "2027-02-03"), leg(adler, "2027-03-10", "on_carriage")])
+}
+
+test "a shared truck's insurance is shared, and the ship's discharge isn't" with scenarios {
+  case = Case {
+    term: "CIF",
+    routings: [to_munich()],
+    tariffs: [
+      tariff(blue, "2", [cover(30), unloading("Discharge", 44)]),
+      tariff(adler, "1.5", [cover(12), unloading("Tail lift", 25)]),
+    ],
+    incoterms: table_of([
+      "CIF,seller,seller,seller,seller,seller,seller,buyer,buyer,shared,shared",
+    ]),
+  }
+
+  case.expect_report("""
+    Shanghai to Munich: 100 kg, 0.125 m³, CIF, in USD
+
+    Rank  Routing   Total  Seller   Buyer
+       1  Sea      461.00  323.50  137.50
+
+    1. Sea
+      Leg 1: Shanghai to Hamburg by sea, Blue Line, departs 2027-02-03
+        Tariff of 2027-01-01 to 2027-12-31, in USD
+        Volumetric 20.834 kg, chargeable 100 kg
+        Freight    100 kg at 2/kg      200.00  seller (main carriage)
+        Cover      per shipment         30.00  seller (insurance)
+        Discharge  per shipment         44.00  buyer (destination terminal)
+      Leg 2: Hamburg to Munich by road, Adler, departs 2027-03-10
+        Tariff of 2027-01-01 to 2027-12-31, in USD
+        Volumetric 20.834 kg, chargeable 100 kg
+        Freight    100 kg at 1.5/kg    150.00  seller 75.00, buyer 75.00 (on carriage)
+        Cover      per shipment         12.00  seller 6.00, buyer 6.00 (on carriage)
+        Tail lift  per shipment         25.00  seller 12.50, buyer 12.50 (unloading)
+      Total 461.00 USD: the seller pays 323.50, and the buyer 137.50
+
+    """)
+}
+
+test "the premium, the duty, the tax and a fee may be shared" with scenarios {
+  case = Case {
+    term: "DDP",
+    routings: [to_munich()],
+    tariffs: [tariff(blue, "2"), tariff(adler, "1.5")],
+    landed: [
+      goods("USD", [item("Lamps", "9750", "5")]),
+      `"insurance": {"minimum": 50, "rates": [{"rate": 0.3}]}`,
+      one_rate("tax_rates", "19"),
+      list("fees", [
+        landed_fee("Brokerage", "USD", "import_clearance", one_rate("rates", "65")),
+        landed_fee("Certificate", "USD", "export_clearance", one_rate("rates", "20")),
+      ]),
+    ],
+    incoterms: table_of([
+      "DDP,seller,seller,seller,seller,seller,shared,seller,shared,seller,buyer",
+    ]),
+  }
+
+  case.expect_report("""
+    Shanghai to Munich: 100 kg, 0.125 m³, DDP, in USD
+
+    Rank  Routing     Total    Seller     Buyer
+       1  Sea      2,980.00  1,675.00  1,305.00
+
+    1. Sea
+      Leg 1: Shanghai to Hamburg by sea, Blue Line, departs 2027-02-03
+        Tariff of 2027-01-01 to 2027-12-31, in USD
+        Volumetric 20.834 kg, chargeable 100 kg
+        Freight        100 kg at 2/kg                  200.00  seller (main carriage)
+      Leg 2: Hamburg to Munich by road, Adler, departs 2027-03-10
+        Tariff of 2027-01-01 to 2027-12-31, in USD
+        Volumetric 20.834 kg, chargeable 100 kg
+        Freight        100 kg at 1.5/kg                150.00  seller (on carriage)
+      Landed costs, imported on 2027-03-10
+        Goods 9,750.00, carriage to the border 200.00
+        Insurance      0.3% of 10,945.00, minimum       50.00  seller 25.00, buyer 25.00 (insurance)
+        Duty on Lamps  5% of 10,000.00                 500.00  seller 250.00, buyer 250.00 (import clearance)
+        Import tax     19% of 10,500.00              1,995.00  seller 997.50, buyer 997.50 (import clearance)
+        Brokerage      per shipment                     65.00  seller 32.50, buyer 32.50 (import clearance)
+        Certificate    per shipment                     20.00  seller (export clearance)
+      Total 2,980.00 USD: the seller pays 1,675.00, and the buyer 1,305.00
+
+    """)
+}
+
+test "on-carriage that's billed on an earlier leg bears duty, unless it's marked" with scenarios {
+  inland = field("covers", "on_carriage")
+  surcharges = [
+    fee("Delivery", [`"rate": 100`], [inland]),
+    fee("Inland fuel", [`"rate": 30`], [inland, `"dutiable": false`]),
+  ]
+
+  case = Case {
+    term: "CFR",
+    routings: [routing("Sea", [leg(blue, "2027-02-03")])],
+    tariffs: [tariff(blue, "2", surcharges)],
+    landed: [goods("USD", [item("Lamps", "1000", "10")])],
+    incoterms: table_of(["CFR,seller,seller,seller,seller,seller,buyer,buyer,buyer,shared,buyer"]),
+  }
+
+  case.expect_report("""
+    Shanghai to Hamburg: 100 kg, 0.125 m³, CFR, in USD
+
+    Rank  Routing   Total  Seller   Buyer
+       1  Sea      460.00  265.00  195.00
+
+    1. Sea
+      Leg 1: Shanghai to Hamburg by sea, Blue Line, departs 2027-02-03
+        Tariff of 2027-01-01 to 2027-12-31, in USD
+        Volumetric 20.834 kg, chargeable 100 kg
+        Freight        100 kg at 2/kg     200.00  seller (main carriage)
+        Delivery       per shipment       100.00  seller 50.00, buyer 50.00 (on carriage)
+        Inland fuel    per shipment        30.00  seller 15.00, buyer 15.00 (on carriage)
+      Landed costs, imported on 2027-02-03
+        Goods 1,000.00, carriage to the border 300.00
+        Duty on Lamps  10% of 1,300.00    130.00  buyer (import clearance)
+      Total 460.00 USD: the seller pays 265.00, and the buyer 195.00
+
+    """)
+}
