@@ -398,3 +398,17 @@ test "the name of an item or a fee can't send control codes to the terminal" wit
     expect outcome.stdout.lines().size == expected_landed.lines().size
   })
 }
+
+// These shares were added up by hand, from the lines of the example's landed quote by sea.
+test "the seller pays the odd cent of each shared line, and the shares still add up"
+    with scenarios {
+  cif = "CIF,seller,seller,seller,seller,seller,seller,buyer"
+  with_examples(() => {
+    write_file("incoterms.csv", incoterm_file.replace("{cif},buyer", "{cif},shared"))
+    printed = run_command(landed_arguments).stdout
+    expect printed.contains(" 60.23  seller 30.12, buyer 30.11 (import clearance)\n")
+    expect printed.contains(" 202.13  seller 101.07, buyer 101.06 (import clearance)\n")
+    expect printed.contains(" 1,147.51  seller 573.76, buyer 573.75 (import clearance)\n")
+    expect printed.contains("Total 1,982.50 USD: the seller pays 962.86, and the buyer 1,019.64\n")
+  })
+}

@@ -68,3 +68,14 @@ write_landed 100000 10000
 grep -Eq '^    Duty on I15090 +10% of 10.01 ' out
 grep -Eq '^    Duty on I15091 +10% of 10.00 ' out
 echo "with landed costs too, took $(( $(date +%s) - start )) s"
+
+# The same with every cost shared. The seller pays a cent more for each line with an odd cent.
+sed -e 's/seller/shared/g' -e 's/buyer/shared/g' "$examples/incoterms.csv" > shared.csv
+"$PROGRAM" "$examples/shipment.json" "$examples/tariffs.json" --incoterms shared.csv \
+  --exchange "$examples/exchange.csv" --landed landed.json > out
+[ "$(grep -c '^    Duty on .* seller 0.50, buyer 0.50 (import clearance)$' out)" = 200000 ]
+tr -d ,. < out | awk '
+  / seller [0-9]+ buyer / { for (i = 1; i < NF; i++) if ($(i + 1) == "seller") odd += $i % 2 }
+  /^  Total / { if ($7 + $11 == $2 && $7 - $11 == odd) right++; odd = 0 }
+  END { exit right != 2 }'
+echo "with shared costs too, took $(( $(date +%s) - start )) s"
