@@ -9,7 +9,7 @@ import ./landing { LandedCosts, Line, Working }
 import ./legs { Charge, NoRate, PricedLeg }
 import ./periods { Gap }
 import ./quotes { Comparison, Quote, Unquotable }
-import ./shares { split_charge }
+import ./shares { Shares, split_charge }
 import ./shipments { Leg, Routing, Shipment }
 import ./surcharges { Levy, Surcharge }
 
@@ -50,18 +50,16 @@ fn surcharge_working(surcharge: Surcharge, levy: Levy) -> Text {
   }
 }
 
-fn halves(charge: Charge, incoterm: Incoterm) -> Text {
-  parts = split_charge(charge, incoterm)
-  "seller {money(parts.seller)}, buyer {money(parts.buyer)}"
-}
+fn halves(parts: Shares) -> Text { "seller {money(parts.seller)}, buyer {money(parts.buyer)}" }
 
 // Whether a row ends with the amount, and the party or the halves, that the shares were added up
 // from.
 spec fn shows(row: [Text], charge: Charge, incoterm: Incoterm) -> Bool {
-  payer = incoterm.payer(charge.cost)
-  row.size == 5
-    and row[3] == money(charge.amount)
-    and row[4].starts_with(if payer == :shared { halves(charge, incoterm) } else { payer.name })
+  row.size == 5 and row[3] == money(charge.amount) and match incoterm.payer(charge.cost) {
+    :seller => row[4].starts_with("seller (")
+    :buyer => row[4].starts_with("buyer (")
+    :shared => row[4].starts_with(halves(split_charge(charge, incoterm)))
+  }
 }
 
 // The last three cells of a row. `from` is the currency that the charge was priced in.
@@ -71,7 +69,7 @@ fn amount_cells(charge: Charge, from: Currency, into: Currency, incoterm: Incote
   cost = charge.cost.name.replace("_", " ")
   paid_by = match payer {
     :seller | :buyer => "{payer.name} ({cost})"
-    :shared => "{halves(charge, incoterm)} ({cost})"
+    :shared => "{halves(split_charge(charge, incoterm))} ({cost})"
   }
 
   [local, money(charge.amount), paid_by]

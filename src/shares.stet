@@ -1,16 +1,16 @@
 // Divides a quote between the seller and the buyer.
 import ./amounts { Money, Price, add, fits, nearest }
-import ./incoterms { Incoterm }
+import ./incoterms { Cost, Incoterm }
 import ./landing { Line, lines_cents }
 import ./legs { Charge, PricedLeg }
 
 pub type Shares { pub readonly total: Price, pub readonly seller: Price, pub readonly buyer: Price }
   claim @seller + @buyer == @total
 
-pub type Party = seller | buyer
+type Party = seller | buyer
 
 // What a party pays of one line. The seller's half is rounded like any other amount.
-pub spec fn cents_owed(charge: Charge, incoterm: Incoterm, party: Party) -> Int {
+spec fn cents_owed(charge: Charge, incoterm: Incoterm, party: Party) -> Int {
   whole = charge.amount.units
   match (incoterm.payer(charge.cost), party) {
     (:seller, :seller) | (:buyer, :buyer) => whole
@@ -49,6 +49,13 @@ pub fn split_charge(charge: Charge, incoterm: Incoterm) -> Shares {
   claim result.seller.units == cents_owed(charge, incoterm, :seller)
   claim result.buyer.units == cents_owed(charge, incoterm, :buyer)
 
+  // Nobody pays any of the other party's line, or over a cent more than the other of a shared one.
+  claim match incoterm.payer(charge.cost) {
+    :seller => result.buyer == 0
+    :buyer => result.seller == 0
+    :shared => -1 <= result.seller.units - result.buyer.units <= 1
+  }
+
   total = charge.amount
   buyer: Price = match incoterm.payer(charge.cost) {
     :seller => 0
@@ -57,6 +64,18 @@ pub fn split_charge(charge: Charge, incoterm: Incoterm) -> Shares {
   }
 
   Shares { total, seller: total - buyer, buyer }
+}
+
+// Whatever becomes of one cost's cell, a line under another cost is divided as it was.
+pub proof fn other_costs_are_left_alone(
+  charge: Charge,
+  term: Incoterm,
+  varied: Incoterm,
+  cost: Cost,
+) {
+  require every other: Cost { other == cost or varied.payer(other) == term.payer(other) }
+  require charge.cost != cost
+  claim split_charge(charge, varied) == split_charge(charge, term)
 }
 
 // Each line is divided by itself, so the shares are the sums of what the rows show.
