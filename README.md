@@ -18,6 +18,17 @@ A routing with a missing or expired rate is listed last as unquotable, with a re
 
 It exits with 0 if any routing has a quote, 1 if none has, 2 for a mistake in the input, and 3 if the output was lost.
 
+## Sharing a cost
+For a contract such as "CFR, destination terminal charges 50/50", add a row to your Incoterm table with `shared` in that cost's cell, and name it in the shipment or by `--term "CFR 50/50"`:
+
+    CFR 50/50,seller,seller,seller,seller,seller,buyer,shared,buyer,buyer,buyer
+
+The seller and the buyer then each pay half of every line under that cost, whether it's freight, a surcharge or a landed cost. The line keeps its one row and its whole amount, and the halves count in the shares:
+
+    Unstuffing  per shipment   85.00  seller 42.50, buyer 42.50 (destination terminal)
+
+Each line is halved by itself, in the quote's currency. The seller pays any odd cent, so 85.01 is `seller 42.51, buyer 42.50`.
+
 ## Landed costs
 Add `--landed FILE` to quote the insurance, the duty, the import tax and fees such as brokerage. They count in the total, the shares and the ranking, and the goods themselves don't.
 
@@ -43,6 +54,8 @@ That prints [examples/landed_quotes.txt](examples/landed_quotes.txt), where this
 5. Each item's duty is its rate on its customs value.
 6. The tax is its rate on the sum of all customs values and duties.
 7. A fee is charged once, and rounded and converted like a per-shipment surcharge.
+
+The leg's stage decides what bears duty. So a surcharge that covers `on_carriage`, but is billed on a pre-carriage or main-carriage leg, bears duty unless it's marked `"dutiable": false`.
 
 The premium comes under `insurance`, so this CIF seller pays it. Duty and tax come under `import_clearance`, and a fee under just what it covers.
 
@@ -99,11 +112,11 @@ Start from those in examples/. Names have to match exactly. A period includes it
 | `fees` | Each has a `name` of its own, a `currency`, `rates`, and the column of the Incoterm table that it `covers` |
 | `valuation` | `cif` (the default), or `goods_only`, as in the US |
 
-**Incoterms** (CSV) has a row for each `term`, with `seller` or `buyer` under each of `export_clearance`, `pre_carriage`, `origin_terminal`, `loading`, `main_carriage`, `insurance`, `destination_terminal`, `import_clearance`, `on_carriage` and `unloading`. The example is a usual reading of the eleven 2020 terms, so check it against your contract.
+**Incoterms** (CSV) has a row for each `term`, with `seller`, `buyer` or `shared` under each of `export_clearance`, `pre_carriage`, `origin_terminal`, `loading`, `main_carriage`, `insurance`, `destination_terminal`, `import_clearance`, `on_carriage` and `unloading`. The example is a usual reading of the eleven 2020 terms, so check it against your contract.
 
 **Exchange rates** (CSV) has `currency`, `into`, `rate`, `valid_from` and `valid_to`. One unit of `currency` is worth `rate` of `into`.
 
-**Rounding.** The arithmetic is exact. Each line is rounded to the cent in its tariff's currency, and again when it's converted, with a half going up. Landed costs are rounded in the same way at each step above, except the fourth. The total and the shares are sums of those lines.
+**Rounding.** The arithmetic is exact. Each line is rounded to the cent in its tariff's currency, and again when it's converted, with a half going up. Landed costs are rounded in the same way at each step above, except the fourth. The total is the sum of those lines, and each share is the sum of what that party pays of them.
 
 ## What's proved
 These hold for every comparison that the program works out from what it has read:
@@ -117,10 +130,12 @@ These hold for every comparison that the program works out from what it has read
 - A ranked quote's landed costs use the rates and exchange rates of the days given above, and follow the seven steps. It has one line for each row that the file calls for, under that row's cost. Of step 4, it's proved that the parts add up and that each is less than a cent from its exact share. Which items get the leftover cents is only tested.
 - The items' customs values add up, to the cent, to the goods plus what's spread. No line of an on-carriage leg is part of that, however it's marked.
 - No quote is ranked above a cheaper one, and equal totals keep the shipment's order.
-- A surcharge comes under the cost that it `covers` wherever NOTES.md says that cost can arise. Unloading on the last main-carriage leg comes under the destination terminal if another leg follows. Every other line of a leg comes under that leg's stage. Each line goes to the party that the term's row names for that cost.
+- A surcharge comes under the cost that it `covers` wherever NOTES.md says that cost can arise. Unloading on the last main-carriage leg comes under the destination terminal if another leg follows. Every other line of a leg comes under that leg's stage.
+- A line is paid in full by the party that the term's row names for its cost. If that cost is shared, the two halves add up to the line's amount in the quote's currency, and are equal but for an odd cent, which is the seller's.
+- Changing one cost's cell never changes who pays a line under another.
 - Adding pre-carriage or on-carriage legs moves no surcharge of a main-carriage leg to another cost, except from unloading to the destination terminal.
-- Whoever pays the freight of a pre-carriage or on-carriage leg also pays for the insurance billed on it, whatever the Incoterm table says.
-- The total is the sum of the lines, with those of the landed costs, each share is the sum of that party's lines, and the two shares add up to the total.
+- Whoever pays the freight of a pre-carriage or on-carriage leg also pays for the insurance billed on it, whatever the Incoterm table says. If one is shared, so is the other.
+- The total is the sum of the lines, with those of the landed costs, each share is the sum of that party's lines and halves, and the two shares add up to the total.
 - Changing the term, or what any surcharges or fees cover, leaves the same routings ranked, in the same order and at the same totals. This compares two runs that aren't refused as too large.
 - Working out a comparison always ends, and never panics. It's refused as too large only if one of these doesn't fit in 64 bits: the cargo's weight or volume, a chargeable weight, the price of an allowed break, a line in either currency, the goods in either currency, an amount in one of the seven steps, or a total.
 - So it's never refused within these limits, which the program doesn't enforce:
@@ -134,7 +149,7 @@ These hold for every comparison that the program works out from what it has read
   | An exchange rate | 1,000 |
   | With `--landed` | 1,000 items worth a billion each, 20 fees, and a trillion for all the legs of a routing |
 
-The proofs start after the files are read, and stop before the report is laid out, with one exception. The rows that itemize a leg or the landed costs are proved to be one for each line, with that line's amount and party. Writing out the amounts, and putting those rows on the page, is only tested.
+The proofs start after the files are read, and stop before the report is laid out, with one exception. The rows that itemize a leg or the landed costs are proved to be one for each line, with that line's amount, and its party or its halves. Writing out the amounts and the halves, and putting those rows on the page, is only tested.
 
 ## What's only tested
 - Reading the files, the defaults of the fields that are left out, and passing what was read to the comparison.
