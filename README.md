@@ -119,26 +119,40 @@ Start from those in examples/. Names have to match exactly. A period includes it
 **Rounding.** The arithmetic is exact. Each line is rounded to the cent in its tariff's currency, and again when it's converted, with a half going up. Landed costs are rounded in the same way at each step above, except the fourth. The total is the sum of those lines, and each share is the sum of what that party pays of them.
 
 ## What's proved
-These hold for every comparison that the program works out from what it has read:
-- Each leg's chargeable weight is the greater of the actual and the volumetric weight, by its own tariff's factor, rounded up to that tariff's step.
-- Each leg of a ranked quote is priced by the one tariff of its lane that's in force on the day it departs, with that day's surcharges and exchange rate, and rounded as above.
+The proofs cover working out the quotes. They start after the files are read, and stop before the report is laid out, except for the last rule under "Who pays".
+
+**Prices**
+- A leg's chargeable weight is the greater of the actual and the volumetric weight, by its own tariff's factor, rounded up to that tariff's step.
+- A leg is priced by the one tariff of its lane that's in force on the day it departs, with that day's surcharges and exchange rate, and rounded as above.
 - The freight is that of the cheapest break that the tariff allows, and is never below the minimum. Of two that cost the same, the lighter is billed.
-- Every routing is either ranked or reported as unquotable, once. It's unquotable just when a leg or the landed costs lack a rate, or have two for the same day.
-- A ranked quote leaves out a surcharge only if its `required` is false, and its rates have expired or haven't started. That doesn't count as lacking a rate. That it's false only where the file says so is only tested.
-- An unquotable routing has one reason for each such leg, in order, and none for any other. The reason is true, down to whether the rate is missing, expired or not yet started, and the date.
-- It has a reason for its landed costs just when they lack a rate. That reason is true in the same way, and is the first in the order given above.
-- A ranked quote's landed costs use the rates and exchange rates of the days given above, and follow the seven steps. It has one line for each row that the file calls for, under that row's cost. Of step 4, it's proved that the parts add up and that each is less than a cent from its exact share. Which items get the leftover cents is only tested.
-- The items' customs values add up, to the cent, to the goods plus what's spread. No line of an on-carriage leg is part of that, however it's marked.
+- A quote leaves out a surcharge only if its `required` is false, and its rates have expired or haven't started. That doesn't count as a missing rate.
+
+**Landed costs**
+- They use the rates and exchange rates of the days given above, and follow the seven steps. In step 4, what's proved is that the parts add up, and that each is less than a cent from its exact share.
+- The premium, each duty, the tax and each fee have one line each, under the cost given above.
+- The items' customs values add up, to the cent, to the goods plus what's spread. No charge on an on-carriage leg is part of them, however it's marked.
+
+**Ranking, and unquotable routings**
+- Every routing appears once, either ranked or unquotable.
 - No quote is ranked above a cheaper one, and equal totals keep the shipment's order.
-- A surcharge comes under the cost that it `covers` wherever NOTES.md says that cost can arise. Unloading on the last main-carriage leg comes under the destination terminal if another leg follows. Every other line of a leg comes under that leg's stage.
-- A line is paid in full by the party that the term's row names for its cost. If that cost is shared, the two halves add up to the line's amount in the quote's currency, and are equal but for an odd cent, which is the seller's.
-- Changing one cost's cell never changes who pays a line under another.
-- Adding pre-carriage or on-carriage legs moves no surcharge of a main-carriage leg to another cost, except from unloading to the destination terminal.
-- Whoever pays the freight of a pre-carriage or on-carriage leg also pays for the insurance billed on it, whatever the Incoterm table says. If one is shared, so is the other.
-- The total is the sum of the lines, with those of the landed costs, each share is the sum of that party's lines and halves, and the two shares add up to the total.
-- Changing the term, or what any surcharges or fees cover, leaves the same routings ranked, in the same order and at the same totals. This compares two runs that aren't refused as too large.
-- Working out a comparison always ends, and never panics. It's refused as too large only if one of these doesn't fit in 64 bits: the cargo's weight or volume, a chargeable weight, the price of an allowed break, a line in either currency, the goods in either currency, an amount in one of the seven steps, or a total.
-- So it's never refused within these limits, which the program doesn't enforce:
+- A routing is unquotable if a leg or the landed costs lack a rate, or have two for the same day, and never otherwise.
+- Each leg with such a problem gets one reason, in order. If the landed costs have any, they get one reason, for the first in the order given above.
+- Every reason is true, down to whether the rate is missing, expired or not yet started, and the date.
+- Changing the term, or what surcharges or fees cover, leaves the same routings ranked, in the same order and at the same totals. This assumes that neither run is refused as too large.
+
+**Who pays**
+- A quote's total is the sum of its lines, including its landed costs. Each party's share is the sum of its lines and halves, and the two shares add up to the total.
+- A line is paid in full by the party that the term names for its cost. If that cost is shared, the two halves add up to the line's amount in the quote's currency. They're equal but for an odd cent, which is the seller's.
+- Changing one cost's cell in the Incoterm table never changes who pays a line under another cost.
+- Freight comes under its leg's stage. A surcharge does too, unless it `covers` a cost that can arise on that leg. NOTES.md says where each cost can arise.
+- There's one exception: if another leg follows the main carriage, unloading at its last port comes under the destination terminal. Apart from that, adding pre-carriage or on-carriage legs moves no main-carriage surcharge to another cost.
+- Whoever pays the freight of a pre-carriage or on-carriage leg also pays for the insurance billed on it, whatever the table says under `insurance`. If one is shared, so is the other.
+- Each line gets one row for the report, with that line's amount in the quote's currency, and its payer or its halves.
+
+**Large amounts**
+- Working out the quotes always ends, and never crashes.
+- A run is refused as too large only if an amount doesn't fit in 64 bits. That amount is the cargo's weight or volume, a chargeable weight, the price of an allowed break, a line or the goods in either currency, an amount in the seven steps, or a total.
+- That never happens within these limits. The program doesn't enforce them, so larger input may still be quoted.
 
   | Of | At most |
   |-|-|
@@ -149,12 +163,12 @@ These hold for every comparison that the program works out from what it has read
   | An exchange rate | 1,000 |
   | With `--landed` | 1,000 items worth a billion each, 20 fees, and a trillion for all the legs of a routing |
 
-The proofs start after the files are read, and stop before the report is laid out, with one exception. The rows that itemize a leg or the landed costs are proved to be one for each line, with that line's amount, and its party or its halves. Writing out the amounts and the halves, and putting those rows on the page, is only tested.
-
 ## What's only tested
-- Reading the files, the defaults of the fields that are left out, and passing what was read to the comparison.
-- The rest of the report, and the exit codes. Two tests compare every printed line with a separate model's, on generated shipments, tariffs, Incoterm tables and landed costs.
+- Reading the files, and passing on what was read. That includes the defaults of fields that are left out, such as a surcharge being required unless it says otherwise.
+- Which items get the leftover cents in step 4.
+- The report as it's printed: how amounts and halves are written, the rest of each row (its name, its working, its amount in another currency and its cost), the ranking table, the totals and the wording of reasons. Two tests compare every printed line with a separate model's, on generated shipments, tariffs, Incoterm tables and landed costs.
 - That unquotable routings are listed in the shipment's order.
+- The exit codes.
 - That examples/incoterms.csv is right, by a programmer's reading of the terms.
 
 ## What's checked as it runs
