@@ -21,3 +21,29 @@ None of these breaks a written rule, but each could hurt a user.
 
 ### Noticed
 - An exchange rate of `1.2E-05` is read, but `1.08E+00` is refused with "must be a number with at most 10 decimal places", which doesn't say what's wrong.
+
+## 2027-01-06, at 9f0e602: a second review, and no bug found
+
+### What I tried
+I looked where the review above didn't. All of it ran through the built program.
+- 5,000 numbers written with exponents or trailing zeros, in JSON and CSV. None was misread or rounded.
+- What spreadsheets save: blank rows and columns, decimal commas, semicolons, quoted cells, and dates with times or in local forms. Also JSON values of the wrong shape, and options that were empty, shortened or joined by `=`.
+- 15,000 random edits of the example's five files, with shared and landed costs. None crashed, and in the 2,784 runs that gave quotes, each party's rows added up to its share.
+- The leftover cents of step 4, which aren't proved, on 1,500 lists of items with many ties and values of up to ten trillion. All went to the right items.
+- A pipe that stalled for two minutes on the way in or out, an output file that hit its size limit, and a tariff file that was rewritten during 400 runs. Each run gave a whole answer, or said that it failed.
+- Sizes that multiply: 1,000 routings with 1,000 items took 1.4 s, and one routing of 20,000 legs 5.6 s.
+- README.md's commands, from a fresh clone and with a release. They print just what it says.
+
+### For the owner to decide
+Each of these follows a written rule or a test, but could hurt a user. The five above are still open.
+
+6. **Should an inland named place change the duty?** NOTES.md says that a term's named place is given by the legs' stages. So for "CPT Munich" I marked the example's truck from Hamburg as `main_carriage`, and ran it with `--landed` and `--term CPT`. That truck and its Import customs then bear duty and tax: the carriage to the border is 358.86 and not 150.91, and the total is 2,034.75 and not 1,982.50. The stages give both the named place and the border, which differ here. Leaving the stages alone and adding a row to the Incoterm table, with `seller` under `destination_terminal` and `on_carriage`, gives the same seller's share and 1,982.50. README.md doesn't mention that.
+7. **Should a charge that covers `pre_carriage` count as such after the main carriage?** I gave the truck from Hamburg a Pickup of 100 EUR that covers `pre_carriage`. Under FOB its row is `109.50  seller (pre carriage)`, so the seller pays for the buyer's truck in Germany. Insurance and terminal charges on that truck go with its stage.
+8. **Should customs be charged on every leg whose tariff lists it?** I sent the example's sea cargo from Hamburg to Munich by way of Frankfurt, on two of Adler's tariffs. Import customs of 60.23 is charged twice, with no warning, though the goods are cleared once. That counts against a routing with more legs.
+9. **Should two surcharges whose names differ only by a space both be charged?** With `"Bunker"` at 12.5% and `"Bunker "` at 14%, the quote has two rows that both read Bunker, for 6.48 and 7.26. The same name twice is refused.
+10. **Should a surcharge at a rate of 0 still cost its minimum?** A rate of 0 is the natural way to waive a required surcharge for a while. With that rate, the example's Screening is still 15.00.
+11. **Should an extra column in the exchange rates be ignored?** Some banks quote per 100 units. With a `per` column, and CNY at 13.85 per 100, the quote by sea is 7,985.18 and not 443.86. The report does show the rate that it used.
+
+### Noticed
+- Memory grows with the number of legs in all routings times the size of their tariffs. A year of daily departures, with three legs of five surcharges that change daily, took 116 MB. With 2,000 routings, five legs and 20 such surcharges, it took 4 GB, and 2.6 s.
+- The refusal of `1.08E+00` above is only in CSV files, which take an exponent just if it has a minus sign. JSON takes both kinds.
