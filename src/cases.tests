@@ -337,13 +337,14 @@ data Case {
   tariffs: List<Text>,
   landed: List<Text> = [],
   exchange: List<Text> = [],
+  exchange_header: Text = "currency,into,rate,valid_from,valid_to",
   incoterms: Text = incoterm_file,
 }
 
 fn Case.expect_outcome(self, outcome: CommandResult) {
   shipment = shipment_file(@term, @routings)
   (tariffs, landed) = ("[{@tariffs.join(", ")}]", object(@landed))
-  exchange = "currency,into,rate,valid_from,valid_to\n{@exchange.join("\n")}"
+  exchange = "{@exchange_header}\n{@exchange.join("\n")}"
   files: [(Str, [u8])] = [
     ("s", shipment),
     ("t", tariffs),
@@ -1001,6 +1002,55 @@ test "on-carriage that's billed on an earlier leg bears duty, unless it's marked
         Goods 1,000.00, carriage to the border 300.00
         Duty on Lamps  10% of 1,300.00    130.00  buyer (import clearance)
       Total 460.00 USD: the seller pays 265.00, and the buyer 195.00
+
+    """)
+}
+
+// The freight is 1,000.00 CNY, and the exchange rates have just this header and this row.
+fn in_yuan(header: Str, row: Str) -> Case {
+  Case {
+    term: "FOB",
+    routings: [routing("Sea", [leg(blue, "2027-01-15")])],
+    tariffs: [tariff(blue, "10").replace("USD", "CNY")],
+    exchange: [row],
+    exchange_header: header,
+  }
+}
+
+test "an exchange rate per 100 units isn't taken as per unit" with scenarios {
+  case = in_yuan(
+    "currency,into,rate,units,valid_from,valid_to",
+    "CNY,USD,13.85,100,2027-01-01,2027-12-31",
+  )
+  allowed = "The columns are currency, into, rate, valid_from, valid_to and an optional note"
+  stderr = "freight: x: the column \"units\" isn't allowed. {allowed}\n"
+  case.expect_outcome(CommandResult { exit_code: 2, stderr })
+}
+
+test "a note, empty columns and an extra column of the Incoterm table are ignored" with scenarios {
+  case = Case {
+    ..in_yuan(
+      "currency,into,rate,note,valid_from,valid_to,,",
+      "CNY,USD,0.1385,from the bank,2027-01-01,2027-12-31,,",
+    ),
+    incoterms: """
+      {incoterm_file.lines()[0]},meaning
+      FOB ,seller,seller,seller,seller,buyer,buyer,buyer,buyer,buyer,buyer,Free on board
+      """,
+  }
+
+  case.expect_report("""
+    Shanghai to Hamburg: 100 kg, 0.125 m³, FOB, in USD
+
+    Rank  Routing   Total  Seller   Buyer
+       1  Sea      138.50    0.00  138.50
+
+    1. Sea
+      Leg 1: Shanghai to Hamburg by sea, Blue Line, departs 2027-01-15
+        Tariff of 2027-01-01 to 2027-12-31, in CNY at 0.1385 USD
+        Volumetric 20.834 kg, chargeable 100 kg
+        Freight  100 kg at 10/kg  1,000.00 CNY  138.50  buyer (main carriage)
+      Total 138.50 USD: the seller pays 0.00, and the buyer 138.50
 
     """)
 }
