@@ -237,6 +237,69 @@ test "a spreadsheet's extra column, spaces and line ends change nothing" with sc
   })
 }
 
+type Letter = u8 where 'A' <= it <= 'Z' or 'a' <= it <= 'z'
+type Heading = absent | note | other([Letter; 3])
+type Place = Int where 0 <= it <= 5
+
+// A column to add to the example's exchange rates, which have three rows.
+data Column { at: Place, heading: Heading, cells: [u8?; 3], is_padded: Bool }
+
+fn Column.name(self) -> Text {
+  match @heading {
+    :absent => ""
+    :note => "note"
+    :other(letters) => letters.map(letter => "{Char(letter)}").join("")
+  }
+}
+
+fn Column.added_to(self, file: Str) -> Text {
+  var text = ""
+  for row, line in file.lines() {
+    cell = if row == 0 { @name() } else { @cells[row - 1].map(number => "{number}") else "" }
+    var cells = line.split(',').map(old_cell => "{old_cell}")
+    cells.insert(@at, if @is_padded { " {cell}\t" } else { cell })
+    text += "{cells.join(",")}\n"
+  }
+
+  text
+}
+
+fn refused_column(problem: Str) -> CommandResult {
+  allowed = "The columns are currency, into, rate, valid_from, valid_to and an optional note"
+  refused("exchange.csv: {problem}. {allowed}")
+}
+
+test "nothing in the exchange rates goes unread, except a note" (column: Column) with scenarios {
+  outcome = match column.heading {
+    :other(_) => refused_column("the column \"{column.name()}\" isn't allowed")
+    :absent if column.cells.any(cell => cell is not none) =>
+      refused_column("column {column.at + 1} has no heading, but isn't empty")
+    :absent | :note => CommandResult { stdout: expected }
+  }
+
+  with_examples(() => {
+    write_file("exchange.csv", column.added_to(exchange_file))
+    expect run_command(arguments) == outcome
+  })
+}
+
+test "a column is refused even if it follows ignored ones, or no rate is needed" with scenarios {
+  row = "\nGBP,USD,1.3,2027-01-01,2027-03-31"
+  (rest, problem): (Text, Str) = each(
+    (",note,,per{row},a,,100", `the column "per" isn't allowed`),
+    (",,note,{row},,a,100", "column 8 has no heading, but isn't empty"),
+    (",Note{row},a", `the column "Note" isn't allowed`),
+    (",notes{row},a", `the column "notes" isn't allowed`),
+    (",units", `the column "units" isn't allowed`),
+  )
+
+  with_examples(() => {
+    write_file("tariffs.json", tariff_file.replace("CNY", "USD").replace("EUR", "USD"))
+    write_file("exchange.csv", "currency,into,rate,valid_from,valid_to{rest}")
+    expect run_command(arguments) == refused_column(problem)
+  })
+}
+
 test "a missing file or a huge amount is refused" with scenarios {
   with_examples(() => {
     expect run_command("{arguments} x") == refused("x: no such file or folder")
