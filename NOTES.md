@@ -34,7 +34,8 @@
 - A percentage surcharge is a share of the freight after its minimum, and not of other surcharges. No rate can be negative, and a tariff can't have two surcharges with one name.
 - An exchange rate is never inverted or chained. Every currency is kept to two decimal places, even the yen.
 - Lengths, minimums and items' values may have 2 decimal places, weights and densities 3, rates 4 and exchange rates 10. More are refused, not rounded.
-- An unknown field in a JSON file is refused. An extra column in a CSV file is ignored, but no two columns may have the same name.
+- An unknown field in a JSON file is refused. No two columns of a CSV file may have the same name, even if it's only spaces.
+- An extra column in the exchange rates is refused even if it has only a heading, or no rate is needed. `note` has to be spelled just so.
 - The insured value is rounded to the cent before the premium's rate is applied.
 - The premium is charged as well as any carrier's surcharge that covers `insurance`.
 - A duty or tax rate may be above 100%. An item and a fee may share a name.

@@ -112,9 +112,9 @@ Start from those in examples/. Names have to match exactly. A period includes it
 | `fees` | Each has a `name` of its own, a `currency`, `rates`, and the column of the Incoterm table that it `covers` |
 | `valuation` | `cif` (the default), or `goods_only`, as in the US |
 
-**Incoterms** (CSV) has a row for each `term`, with `seller`, `buyer` or `shared` under each of `export_clearance`, `pre_carriage`, `origin_terminal`, `loading`, `main_carriage`, `insurance`, `destination_terminal`, `import_clearance`, `on_carriage` and `unloading`. The example is a usual reading of the eleven 2020 terms, so check it against your contract.
+**Incoterms** (CSV) has a row for each `term`, with `seller`, `buyer` or `shared` under each of `export_clearance`, `pre_carriage`, `origin_terminal`, `loading`, `main_carriage`, `insurance`, `destination_terminal`, `import_clearance`, `on_carriage` and `unloading`. Any other column is ignored. The example is a usual reading of the eleven 2020 terms, so check it against your contract.
 
-**Exchange rates** (CSV) has `currency`, `into`, `rate`, `valid_from` and `valid_to`. One unit of `currency` is worth `rate` of `into`.
+**Exchange rates** (CSV) has `currency`, `into`, `rate`, `valid_from` and `valid_to`. One unit of `currency` is worth `rate` of `into`, so divide a rate per 100 units by 100. A `note` column is ignored, and so is a wholly empty one with no heading. Any other column is a mistake in the input.
 
 **Rounding.** The arithmetic is exact. Each line is rounded to the cent in its tariff's currency, and again when it's converted, with a half going up. Landed costs are rounded in the same way at each step above, except the fourth. The total is the sum of those lines, and each share is the sum of what that party pays of them.
 
@@ -164,7 +164,7 @@ The proofs cover working out the quotes. They start after the files are read, an
   | With `--landed` | 1,000 items worth a billion each, 20 fees, and a trillion for all the legs of a routing |
 
 ## What's only tested
-- Reading the files, and passing on what was read. That includes the defaults of fields that are left out, such as a surcharge being required unless it says otherwise.
+- Reading the files, and passing on what was read. That includes the defaults of fields that are left out, such as a surcharge being required unless it says otherwise, and refusing an extra column in the exchange rates.
 - Which items get the leftover cents in step 4.
 - The report as it's printed: how amounts and halves are written, the rest of each row (its name, its working, its amount in another currency and its cost), the ranking table, the totals and the wording of reasons. Two tests compare every printed line with a separate model's, on generated shipments, tariffs, Incoterm tables and landed costs.
 - That unquotable routings are listed in the shipment's order.

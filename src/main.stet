@@ -5,7 +5,7 @@ import io
 import json { Json }
 import system
 import ./amounts { TooLarge }
-import ./exchange { ExchangeRate }
+import ./exchange { ExchangeRate, check_columns }
 import ./incoterms { Incoterm, find_incoterm }
 import ./landed { Landed }
 import ./legs { Market }
@@ -42,24 +42,30 @@ fn read_json<T: Json + Owned>(file: cli.File) -> T {
   json.decode_strict<T>(text) catch e { fail BadInput { message: "{file.text()}: {e}" } }
 }
 
-fn read_csv<T: csv.Csv + Owned>(file: cli.File) -> List<T> {
-  text = read_file(file)
+fn decode_csv<T: csv.Csv + Owned>(file: cli.File, text: Str) -> List<T> {
   csv.decode<T>(text, ',', csv.RecordOptions { trim_cells: true }) catch e {
     fail BadInput { message: "{file.text()}: {e}" }
   }
 }
 
+fn read_exchange(file: cli.File) -> List<ExchangeRate> {
+  text = read_file(file)
+  rates = decode_csv<ExchangeRate>(file, text)
+  check_columns(text) catch e { fail BadInput { message: "{file.text()}: {e}" } }
+  rates
+}
+
 // Returns the report, and whether it has any quote.
 fn run(options: Options) -> (Text, Bool) {
   shipment = read_json<Shipment>(options.shipment)
-  rows = read_csv<Incoterm>(options.incoterms)
+  rows = decode_csv<Incoterm>(options.incoterms, read_file(options.incoterms))
   incoterm = find_incoterm(rows, options.term else shipment.incoterm) catch e {
     fail BadInput { message: "{options.incoterms.text()}: {e}" }
   }
 
   market = Market {
     tariffs: options.tariffs.flat_map(file => read_json<List<Tariff>>(file)),
-    exchange: if options.exchange is some(file) { read_csv<ExchangeRate>(file) } else { [] },
+    exchange: if options.exchange is some(file) { read_exchange(file) } else { [] },
   }
 
   landed: Landed? = if options.landed is some(file) { read_json<Landed>(file) } else { none }
