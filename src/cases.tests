@@ -1054,3 +1054,101 @@ test "a note, empty columns and an extra column of the Incoterm table are ignore
 
     """)
 }
+
+fn pickup_and_delivery(pickup: Int, delivery: Int) -> List<Text> {
+  [
+    fee("Pickup", ["\"rate\": {pickup}"], [field("covers", "pre_carriage")]),
+    fee("Delivery", ["\"rate\": {delivery}"], [field("covers", "on_carriage")]),
+  ]
+}
+
+const jade_trucking = Lane { ..jade, carrier: "Jade Trucking" }
+
+fn door_to_door(by_sea: [Text] = [leg(blue, "2027-01-15")]) -> Text {
+  to_port = leg(jade_trucking, "2027-01-12", "pre_carriage")
+  routing("Sea", [to_port] + by_sea + [leg(adler, "2027-02-22", "on_carriage")])
+}
+
+test "neither party pays for a pickup or a delivery on the other's truck" with scenarios {
+  case = Case {
+    term: "FOB",
+    routings: [door_to_door()],
+    tariffs: [
+      tariff(jade_trucking, "1", pickup_and_delivery(10, 20)),
+      tariff(blue, "2"),
+      tariff(adler, "1.5", pickup_and_delivery(100, 40)),
+    ],
+  }
+
+  case.expect_report("""
+    Suzhou to Munich: 100 kg, 0.125 m³, FOB, in USD
+
+    Rank  Routing   Total  Seller   Buyer
+       1  Sea      620.00  130.00  490.00
+
+    1. Sea
+      Leg 1: Suzhou to Shanghai by road, Jade Trucking, departs 2027-01-12
+        Tariff of 2027-01-01 to 2027-12-31, in USD
+        Volumetric 20.834 kg, chargeable 100 kg
+        Freight   100 kg at 1/kg      100.00  seller (pre carriage)
+        Pickup    per shipment         10.00  seller (pre carriage)
+        Delivery  per shipment         20.00  seller (pre carriage)
+      Leg 2: Shanghai to Hamburg by sea, Blue Line, departs 2027-01-15
+        Tariff of 2027-01-01 to 2027-12-31, in USD
+        Volumetric 20.834 kg, chargeable 100 kg
+        Freight   100 kg at 2/kg      200.00  buyer (main carriage)
+      Leg 3: Hamburg to Munich by road, Adler, departs 2027-02-22
+        Tariff of 2027-01-01 to 2027-12-31, in USD
+        Volumetric 20.834 kg, chargeable 100 kg
+        Freight   100 kg at 1.5/kg    150.00  buyer (on carriage)
+        Pickup    per shipment        100.00  buyer (on carriage)
+        Delivery  per shipment         40.00  buyer (on carriage)
+      Total 620.00 USD: the seller pays 130.00, and the buyer 490.00
+
+    """)
+}
+
+test "a pickup or a delivery at a transshipment port is part of the main carriage" with scenarios {
+  (feeder, onward) = (Lane { ..blue, to: "Singapore" }, Lane { ..blue, from: "Singapore" })
+  case = Case {
+    term: "CFR",
+    routings: [door_to_door([leg(feeder, "2027-01-15"), leg(onward, "2027-01-25")])],
+    tariffs: [
+      tariff(jade_trucking, "1"),
+      tariff(feeder, "1", pickup_and_delivery(10, 20)),
+      tariff(onward, "2", pickup_and_delivery(30, 40)),
+      tariff(adler, "1.5"),
+    ],
+  }
+
+  case.expect_report("""
+    Suzhou to Munich: 100 kg, 0.125 m³, CFR, in USD
+
+    Rank  Routing   Total  Seller   Buyer
+       1  Sea      650.00  460.00  190.00
+
+    1. Sea
+      Leg 1: Suzhou to Shanghai by road, Jade Trucking, departs 2027-01-12
+        Tariff of 2027-01-01 to 2027-12-31, in USD
+        Volumetric 20.834 kg, chargeable 100 kg
+        Freight   100 kg at 1/kg      100.00  seller (pre carriage)
+      Leg 2: Shanghai to Singapore by sea, Blue Line, departs 2027-01-15
+        Tariff of 2027-01-01 to 2027-12-31, in USD
+        Volumetric 20.834 kg, chargeable 100 kg
+        Freight   100 kg at 1/kg      100.00  seller (main carriage)
+        Pickup    per shipment         10.00  seller (pre carriage)
+        Delivery  per shipment         20.00  seller (main carriage)
+      Leg 3: Singapore to Hamburg by sea, Blue Line, departs 2027-01-25
+        Tariff of 2027-01-01 to 2027-12-31, in USD
+        Volumetric 20.834 kg, chargeable 100 kg
+        Freight   100 kg at 2/kg      200.00  seller (main carriage)
+        Pickup    per shipment         30.00  seller (main carriage)
+        Delivery  per shipment         40.00  buyer (on carriage)
+      Leg 4: Hamburg to Munich by road, Adler, departs 2027-02-22
+        Tariff of 2027-01-01 to 2027-12-31, in USD
+        Volumetric 20.834 kg, chargeable 100 kg
+        Freight   100 kg at 1.5/kg    150.00  buyer (on carriage)
+      Total 650.00 USD: the seller pays 460.00, and the buyer 190.00
+
+    """)
+}
