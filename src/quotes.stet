@@ -108,6 +108,14 @@ spec fn insures_own_inland_leg(priced: PricedLeg, incoterm: Incoterm) -> Bool {
     }
 }
 
+// Whether no charge on an inland leg comes under the inland carriage at the other end.
+spec fn stays_at_own_end(priced: PricedLeg) -> Bool {
+  every charge in priced.charges {
+    (if priced.leg.stage == :on_carriage { charge.cost != :pre_carriage })
+      and (if priced.leg.stage == :pre_carriage { charge.cost != :on_carriage })
+  }
+}
+
 pub spec fn landed_quote_fits(legs: [PricedLeg], rates: LandedRates) -> Bool {
   carriage = border_cents(legs)
   fits(carriage)
@@ -317,6 +325,13 @@ pub fn compare(
   claim if succeeds {
     every quoted in result.ranked {
       every leg in quoted.legs { insures_own_inland_leg(leg, incoterm) }
+    }
+  }
+
+  // Paying for the trucks at one end never means paying a charge on a truck at the other.
+  claim if succeeds {
+    every quoted in result.ranked {
+      every leg in quoted.legs { stays_at_own_end(leg) }
     }
   }
 
