@@ -16,6 +16,7 @@
 10. The items' customs values add up, to the cent, to the goods plus what's spread over them.
 11. No charge on an on-carriage leg ever bears duty, even if it's marked `"dutiable": true`.
 12. Sharing one cost never changes who pays a line under another. A line whose cost isn't shared is paid in full by one party.
+13. No charge on an on-carriage leg comes under pre-carriage, and none on a pre-carriage leg under on-carriage.
 
 ## Other rules that a user would notice
 - The pieces are added up first, and then the total weight is compared with the total volume.
@@ -28,6 +29,7 @@
 - Quotes with equal totals keep the shipment's order, and get consecutive ranks.
 - A routing's legs have to join up, depart in order, go through the stages in order, and include a main carriage. All routings have to share their two ends, and have different names. Anything else is a mistake in the input, and nothing is quoted.
 - `origin_terminal` and `loading` count as such only on the first main-carriage leg, `destination_terminal` only on the last, and `unloading` only on the routing's last leg. On the last main-carriage leg, `unloading` counts as `destination_terminal` if another leg follows. Elsewhere they go with their leg's stage, so an FOB seller doesn't pay for handling at a transshipment port.
+- A surcharge that covers `pre_carriage` counts as such only on a pre-carriage leg or the first main-carriage leg, and one that covers `on_carriage` only on the last main-carriage leg or an on-carriage leg. Elsewhere each goes with its leg's stage. `main_carriage` and the two clearances count as such on any leg.
 - A trucker's `origin_terminal` fee goes with the truck's stage, since that depot isn't the port.
 - `insurance` counts as such on any main-carriage leg. On a pre-carriage or on-carriage leg it goes with that leg's stage.
 - A term's named place is given by the legs' stages. Any term may be used with any mode, even FOB by air.

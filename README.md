@@ -98,7 +98,7 @@ Start from those in examples/. Names have to match exactly. A period includes it
 | a surcharge's `basis` | `per_shipment`, `per_actual_kg`, `per_chargeable_kg`, `per_chargeable_tonne` or `percent_of_freight` |
 | a surcharge's `rates` | Each has a `rate`, and a `valid` period unless it always applies. If there are none, the routing is unquotable |
 | a surcharge's `required` | By default it's true, and a day that none of its rates covers makes the routing unquotable. Mark a seasonal surcharge with `"required": false`, as the example's Peak season is, and nothing is charged on such a day |
-| a surcharge's `covers` | Its column in the Incoterm table. By default, that of its leg's stage. Insurance, terminal, loading and unloading charges also go with their leg's stage, except on the legs that NOTES.md gives. If another leg follows the main carriage, `unloading` at its last port comes under `destination_terminal` |
+| a surcharge's `covers` | Its column in the Incoterm table. By default, that of its leg's stage. Pre-carriage, on-carriage, insurance, terminal, loading and unloading charges also go with their leg's stage, except on the legs that NOTES.md gives. If another leg follows the main carriage, `unloading` at its last port comes under `destination_terminal` |
 | a surcharge's `dutiable` | By default it's true. Mark such things as handling at the arrival port with `"dutiable": false`, to keep them out of the carriage to the border. Nothing on an on-carriage leg is part of that, however it's marked |
 
 **Landed costs** (JSON). Only `goods` is needed, and what's left out has no row. Each list of rates is written like a surcharge's, and an empty one is a missing rate. All but a fee's are percentages.
@@ -146,6 +146,7 @@ The proofs cover working out the quotes. They start after the files are read, an
 - Changing one cost's cell in the Incoterm table never changes who pays a line under another cost.
 - Freight comes under its leg's stage. A surcharge does too, unless it `covers` a cost that can arise on that leg. NOTES.md says where each cost can arise.
 - There's one exception: if another leg follows the main carriage, unloading at its last port comes under the destination terminal. Apart from that, adding pre-carriage or on-carriage legs moves no main-carriage surcharge to another cost.
+- No charge on an on-carriage leg comes under pre-carriage, and none on a pre-carriage leg under on-carriage.
 - Whoever pays the freight of a pre-carriage or on-carriage leg also pays for the insurance billed on it, whatever the table says under `insurance`. If one is shared, so is the other.
 - Each line gets one row for the report, with that line's amount in the quote's currency, and its payer or its halves.
 

@@ -107,6 +107,8 @@ fn Journey.column(self, leg: Int, covers: Column?) -> Column {
     some(:unloading) if leg == last_main and @end_of(leg) != 3 => :destination_terminal
     some(:unloading) if @end_of(leg) != 3 => @stage(leg)
     some(:insurance) if letters[leg] != 'm' => @stage(leg)
+    some(:pre_carriage) if letters[leg] != 'p' and leg != letters.count("p") => @stage(leg)
+    some(:on_carriage) if letters[leg] != 'o' and leg != last_main => @stage(leg)
     some(column) => column
   }
 }

@@ -47,12 +47,15 @@ pub fn Routing.import_day(self) -> Date {
 // Whether a cost can arise on the leg at `at`. The main carriage has one origin and one
 // destination, and the cargo is delivered once. A term's insurance is that of the main carriage.
 spec fn Routing.is_place_for(self, at: Size, cost: Cost) -> Bool {
-  is_main = at < @legs.size and @legs[at].stage == :main_carriage
+  stage = @legs.get(at)?.stage else return false
+  is_main = stage == :main_carriage
+  is_first_main = is_main and every i in 0..at { @legs[i].stage == :pre_carriage }
+  is_last_main = is_main and every i in at + 1..@legs.size { @legs[i].stage == :on_carriage }
   match cost {
-    :origin_terminal | :loading => is_main and every i in 0..at { @legs[i].stage == :pre_carriage }
-    :destination_terminal => {
-      is_main and every i in at + 1..@legs.size { @legs[i].stage == :on_carriage }
-    }
+    :pre_carriage => stage == :pre_carriage or is_first_main
+    :origin_terminal | :loading => is_first_main
+    :destination_terminal => is_last_main
+    :on_carriage => is_last_main or stage == :on_carriage
     :unloading => at == @legs.size - 1
     :insurance => is_main
     else => true
@@ -97,8 +100,10 @@ pub fn Routing.cost_of(self, at: Size, covers: Cost?) -> Cost {
       stage == :main_carriage and not @legs[at + 1..].any(leg => leg.stage == :main_carriage)
     }
     :insurance => stage == :main_carriage
-    :export_clearance | :import_clearance | :unloading => true
-    :pre_carriage | :main_carriage | :on_carriage => true
+    // The stages are in order, so these reach just one leg into the main carriage.
+    :pre_carriage => at == 0 or @legs[at - 1].stage == :pre_carriage
+    :on_carriage => at == @legs.size - 1 or @legs[at + 1].stage == :on_carriage
+    :export_clearance | :main_carriage | :import_clearance | :unloading => true
   }
 
   if is_in_place { cost } else { stage.cost }

@@ -98,9 +98,14 @@ test "insurance is the term's on each main-carriage leg, and otherwise goes with
   expect costs_by_leg(:insurance) == [:pre_carriage, :insurance, :insurance, :on_carriage]
 }
 
-test "a charge for another stage's carriage is what it says on any leg" {
-  cost = each(Cost.pre_carriage, Cost.main_carriage, Cost.on_carriage)
+test "a charge for the main carriage is what it says on any leg" {
+  cost = Cost.main_carriage
   expect costs_by_leg(cost) == [cost, cost, cost, cost]
+}
+
+test "a pickup or a delivery is what it says only at its own end of the main carriage" {
+  expect costs_by_leg(:pre_carriage) == [:pre_carriage, :pre_carriage, :main_carriage, :on_carriage]
+  expect costs_by_leg(:on_carriage) == [:pre_carriage, :main_carriage, :on_carriage, :on_carriage]
 }
 
 test "from port to port, the one leg has every cost" {
