@@ -1152,3 +1152,45 @@ test "a pickup or a delivery at a transshipment port is part of the main carriag
 
     """)
 }
+
+const readme: Str = embed "../README.md"
+
+test "README.md's row for an inland named place keeps the truck out of the duty" with scenarios {
+  customs = fee("Import customs", [`"rate": 55`], [field("covers", "import_clearance")])
+  rows = readme.lines().map(line => "{line.trim()}").filter(line => line.starts_with("CPT Munich,"))
+  case = Case {
+    term: "CPT Munich",
+    routings: [door_to_door()],
+    tariffs: [tariff(jade_trucking, "1"), tariff(blue, "2"), tariff(adler, "1.5", [customs])],
+    landed: [goods("USD", [item("Lamps", "5000", "10")])],
+    incoterms: table_of(rows),
+  }
+
+  expect rows == ["CPT Munich,seller,seller,seller,seller,seller,buyer,seller,buyer,seller,buyer"]
+  case.expect_report("""
+    Suzhou to Munich: 100 kg, 0.125 m³, CPT Munich, in USD
+
+    Rank  Routing     Total  Seller   Buyer
+       1  Sea      1,035.00  450.00  585.00
+
+    1. Sea
+      Leg 1: Suzhou to Shanghai by road, Jade Trucking, departs 2027-01-12
+        Tariff of 2027-01-01 to 2027-12-31, in USD
+        Volumetric 20.834 kg, chargeable 100 kg
+        Freight         100 kg at 1/kg      100.00  seller (pre carriage)
+      Leg 2: Shanghai to Hamburg by sea, Blue Line, departs 2027-01-15
+        Tariff of 2027-01-01 to 2027-12-31, in USD
+        Volumetric 20.834 kg, chargeable 100 kg
+        Freight         100 kg at 2/kg      200.00  seller (main carriage)
+      Leg 3: Hamburg to Munich by road, Adler, departs 2027-02-22
+        Tariff of 2027-01-01 to 2027-12-31, in USD
+        Volumetric 20.834 kg, chargeable 100 kg
+        Freight         100 kg at 1.5/kg    150.00  seller (on carriage)
+        Import customs  per shipment         55.00  buyer (import clearance)
+      Landed costs, imported on 2027-02-22
+        Goods 5,000.00, carriage to the border 300.00
+        Duty on Lamps   10% of 5,300.00     530.00  buyer (import clearance)
+      Total 1,035.00 USD: the seller pays 450.00, and the buyer 585.00
+
+    """)
+}
