@@ -32,7 +32,8 @@
 - A surcharge that covers `pre_carriage` counts as such only on a pre-carriage leg or the first main-carriage leg, and one that covers `on_carriage` only on the last main-carriage leg or an on-carriage leg. Elsewhere each goes with its leg's stage. `main_carriage` and the two clearances count as such on any leg.
 - A trucker's `origin_terminal` fee goes with the truck's stage, since that depot isn't the port.
 - `insurance` counts as such on any main-carriage leg. On a pre-carriage or on-carriage leg it goes with that leg's stage.
-- A term's named place is given by the legs' stages. Any term may be used with any mode, even FOB by air.
+- The on-carriage starts where the goods enter the importing country, whatever the term. An inland named place gets its own row in the Incoterm table, as README.md shows.
+- Any term may be used with any mode, even FOB by air.
 - A percentage surcharge is a share of the freight after its minimum, and not of other surcharges. No rate can be negative, and a tariff can't have two surcharges with one name.
 - An exchange rate is never inverted or chained. Every currency is kept to two decimal places, even the yen.
 - Lengths, minimums and items' values may have 2 decimal places, weights and densities 3, rates 4 and exchange rates 10. More are refused, not rounded.

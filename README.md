@@ -29,6 +29,13 @@ The seller and the buyer then each pay half of every line under that cost, wheth
 
 Each line is halved by itself, in the quote's currency. The seller pays any odd cent, so 85.01 is `seller 42.51, buyer 42.50`.
 
+## An inland named place
+The on-carriage starts where the goods enter the importing country, whatever the term. So under "CPT Munich", the truck from Hamburg is still `on_carriage`. Marked as `main_carriage`, it would bear duty. To have the seller pay as far as Munich, give the term its own row in your Incoterm table:
+
+    CPT Munich,seller,seller,seller,seller,seller,buyer,seller,buyer,seller,buyer
+
+That's CPT's row, with `seller` under `destination_terminal` and `on_carriage`.
+
 ## Landed costs
 Add `--landed FILE` to quote the insurance, the duty, the import tax and fees such as brokerage. They count in the total, the shares and the ranking, and the goods themselves don't.
 
@@ -81,7 +88,7 @@ Start from those in examples/. Names have to match exactly. A period includes it
 | `routings` | Each has a `name` and `legs` |
 | a leg's `lane` | `carrier`, `mode` (`air`, `sea` or `road`), `from` and `to` |
 | a leg's `departs` | The day whose tariff, surcharges and exchange rate apply |
-| a leg's `stage` | `pre_carriage`, `main_carriage` or `on_carriage` |
+| a leg's `stage` | `pre_carriage`, `main_carriage` or `on_carriage`. The on-carriage starts where the goods enter the importing country |
 
 **Tariffs** (a JSON list). For a new version of a tariff, add another with the same lane and a later period.
 
