@@ -1194,3 +1194,98 @@ test "README.md's row for an inland named place keeps the truck out of the duty"
 
     """)
 }
+
+fn with_minimum(name: Str, basis: Str, minimum: Int, rates: Str) -> Text {
+  object([field("name", name), field("basis", basis), "\"minimum\": {minimum}", rates])
+}
+
+test "a surcharge that's waived for a month costs nothing in that month" with scenarios {
+  rates = [dated("0", "2027-01-01", "2027-01-31"), dated("0.12", "2027-02-01", "2027-02-28")]
+  screening = with_minimum("Screening", "per_actual_kg", 15, list("rates", rates))
+  case = Case {
+    term: "FOB",
+    routings: [
+      routing("Red", [leg(red, "2027-01-15")]),
+      routing("Blue", [leg(blue, "2027-01-15")]),
+      routing("February", [leg(blue, "2027-02-01")]),
+      routing("March", [leg(blue, "2027-03-01")]),
+    ],
+    tariffs: [tariff(blue, "2", [screening]), tariff(red, "2.1")],
+  }
+
+  case.expect_report("""
+    Shanghai to Hamburg: 100 kg, 0.125 m³, FOB, in USD
+
+    Rank  Routing    Total  Seller   Buyer
+       1  Blue      200.00    0.00  200.00
+       2  Red       210.00    0.00  210.00
+       3  February  215.00    0.00  215.00
+
+    1. Blue
+      Leg 1: Shanghai to Hamburg by sea, Blue Line, departs 2027-01-15
+        Tariff of 2027-01-01 to 2027-12-31, in USD
+        Volumetric 20.834 kg, chargeable 100 kg
+        Freight    100 kg at 2/kg           200.00  buyer (main carriage)
+        Screening  0/kg of actual weight      0.00  buyer (main carriage)
+      Total 200.00 USD: the seller pays 0.00, and the buyer 200.00
+
+    2. Red
+      Leg 1: Shanghai to Hamburg by sea, Red Line, departs 2027-01-15
+        Tariff of 2027-01-01 to 2027-12-31, in USD
+        Volumetric 20.834 kg, chargeable 100 kg
+        Freight  100 kg at 2.1/kg    210.00  buyer (main carriage)
+      Total 210.00 USD: the seller pays 0.00, and the buyer 210.00
+
+    3. February
+      Leg 1: Shanghai to Hamburg by sea, Blue Line, departs 2027-02-01
+        Tariff of 2027-01-01 to 2027-12-31, in USD
+        Volumetric 20.834 kg, chargeable 100 kg
+        Freight    100 kg at 2/kg                       200.00  buyer (main carriage)
+        Screening  0.12/kg of actual weight, minimum     15.00  buyer (main carriage)
+      Total 215.00 USD: the seller pays 0.00, and the buyer 215.00
+
+    Unquotable: March
+      Leg 1: Shanghai to Hamburg by sea, Blue Line, departs 2027-03-01
+        The rate for Screening expired on 2027-02-28
+
+    """)
+}
+
+test "a tiny rate brings a surcharge's minimum, and 0 the freight's and the premium's"
+    with scenarios {
+  surcharges = [
+    with_minimum("Documents", "per_shipment", 30, one_rate("rates", "0")),
+    with_minimum("Wharfage", "per_chargeable_tonne", 5, one_rate("rates", "0.0001")),
+  ]
+
+  case = Case {
+    term: "CIF",
+    routings: [routing("Sea", [leg(blue, "2027-01-15")])],
+    tariffs: [tariff(blue, "0", surcharges).replace(`"breaks"`, `"minimum": 45, "breaks"`)],
+    landed: [
+      goods("USD", [item("Lamps", "5000", "10")]),
+      `"insurance": {"minimum": 25, "rates": [{"rate": 0}]}`,
+    ],
+  }
+
+  case.expect_report("""
+    Shanghai to Hamburg: 100 kg, 0.125 m³, CIF, in USD
+
+    Rank  Routing   Total  Seller   Buyer
+       1  Sea      582.50   75.00  507.50
+
+    1. Sea
+      Leg 1: Shanghai to Hamburg by sea, Blue Line, departs 2027-01-15
+        Tariff of 2027-01-01 to 2027-12-31, in USD
+        Volumetric 20.834 kg, chargeable 100 kg
+        Freight        100 kg at 0/kg, minimum                    45.00  seller (main carriage)
+        Documents      per shipment                                0.00  seller (main carriage)
+        Wharfage       0.0001/t of chargeable weight, minimum      5.00  seller (main carriage)
+      Landed costs, imported on 2027-01-15
+        Goods 5,000.00, carriage to the border 50.00
+        Insurance      0% of 5,555.00, minimum                    25.00  seller (insurance)
+        Duty on Lamps  10% of 5,075.00                           507.50  buyer (import clearance)
+      Total 582.50 USD: the seller pays 75.00, and the buyer 507.50
+
+    """)
+}
