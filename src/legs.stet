@@ -131,6 +131,29 @@ pub spec fn PricedLeg.skips_only_out_of_season(self) -> Bool {
   }
 }
 
+// A surcharge at a rate of 0 costs nothing, and at any other rate at least its minimum. Every leg
+// of a ranked quote meets what this requires.
+pub proof fn only_a_rate_of_zero_waives_the_minimum(
+  priced: PricedLeg,
+  cargo: Cargo,
+  currency: Currency,
+  market: Market,
+) {
+  require priced.is_right(cargo, currency, market)
+  claim every i, surcharge in priced.tariff.surcharges {
+    charge = priced.charges[1 + i]
+    every dated in surcharge.rates {
+      if dated.valid.has(priced.leg.departs) {
+        if dated.rate == 0 {
+          charge.local == 0 and charge.amount == 0
+        } else {
+          charge.local >= surcharge.minimum
+        }
+      }
+    }
+  }
+}
+
 // Whether this is the leg at `at`, with each charge under the cost that it has there.
 pub spec fn PricedLeg.is_in_place(self, routing: Routing, at: Size) -> Bool {
   at < routing.legs.size
