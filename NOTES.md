@@ -17,6 +17,7 @@
 11. No charge on an on-carriage leg ever bears duty, even if it's marked `"dutiable": true`.
 12. Sharing one cost never changes who pays a line under another. A line whose cost isn't shared is paid in full by one party.
 13. No charge on an on-carriage leg comes under pre-carriage, and none on a pre-carriage leg under on-carriage.
+14. A surcharge at a rate of 0 costs nothing, and at any other rate at least its minimum.
 
 ## Other rules that a user would notice
 - The pieces are added up first, and then the total weight is compared with the total volume.

@@ -104,6 +104,7 @@ Start from those in examples/. Names have to match exactly. A period includes it
 | `surcharges` | Each has a `name`, a `basis` and `rates`, and perhaps a `minimum`, `required`, `covers` and `dutiable` |
 | a surcharge's `basis` | `per_shipment`, `per_actual_kg`, `per_chargeable_kg`, `per_chargeable_tonne` or `percent_of_freight` |
 | a surcharge's `rates` | Each has a `rate`, and a `valid` period unless it always applies. If there are none, the routing is unquotable |
+| a surcharge's `minimum` | The least that it costs at any rate above 0, however small (default 0). A rate of exactly 0 waives the surcharge, which keeps its row at 0.00. Freight and the insurance premium keep their minimums even at a rate of 0 |
 | a surcharge's `required` | By default it's true, and a day that none of its rates covers makes the routing unquotable. Mark a seasonal surcharge with `"required": false`, as the example's Peak season is, and nothing is charged on such a day |
 | a surcharge's `covers` | Its column in the Incoterm table. By default, that of its leg's stage. Pre-carriage, on-carriage, insurance, terminal, loading and unloading charges also go with their leg's stage, except on the legs that NOTES.md gives. If another leg follows the main carriage, `unloading` at its last port comes under `destination_terminal` |
 | a surcharge's `dutiable` | By default it's true. Mark such things as handling at the arrival port with `"dutiable": false`, to keep them out of the carriage to the border. Nothing on an on-carriage leg is part of that, however it's marked |
@@ -132,6 +133,7 @@ The proofs cover working out the quotes. They start after the files are read, an
 - A leg's chargeable weight is the greater of the actual and the volumetric weight, by its own tariff's factor, rounded up to that tariff's step.
 - A leg is priced by the one tariff of its lane that's in force on the day it departs, with that day's surcharges and exchange rate, and rounded as above.
 - The freight is that of the cheapest break that the tariff allows, and is never below the minimum. Of two that cost the same, the lighter is billed.
+- A surcharge whose rate that day is 0 costs nothing. At any other rate it costs at least its minimum, in its tariff's currency.
 - A quote leaves out a surcharge only if its `required` is false, and its rates have expired or haven't started. That doesn't count as a missing rate.
 
 **Landed costs**

@@ -177,6 +177,7 @@ fn Extra.charge(self, actual: Int, chargeable: Int, freight: Int) -> (Text, Int)
     :percent_of_freight => ("{rate}% of the freight", rounded(freight * @rate, 10_000))
   }
 
+  if @rate == 0 { return (working, 0) }
   minimum = @minimum else 0
   if cents < minimum { ("{working}, minimum", minimum) } else { (working, cents) }
 }

@@ -89,7 +89,7 @@ pub spec fn Surcharge.is_known(self, day: Date) -> Bool {
 pub spec fn Surcharge.periods(self) -> [Period] { @rates.map(dated => dated.valid) }
 
 pub spec fn Surcharge.cents_at(self, rate: Rate, base: Base) -> Int {
-  max(@minimum.units, exact_cents(@basis, rate, base))
+  if rate == 0 { 0 } else { max(@minimum.units, exact_cents(@basis, rate, base)) }
 }
 
 pub spec fn Surcharge.is_due(self, levy: Levy, day: Date, base: Base) -> Bool {
@@ -97,7 +97,7 @@ pub spec fn Surcharge.is_due(self, levy: Levy, day: Date, base: Base) -> Bool {
     :charged(rate, amount, is_minimum) => {
       (any dated in @rates { dated.valid.has(day) and dated.rate == rate })
         and amount.units == @cents_at(rate, base)
-        and is_minimum == (exact_cents(@basis, rate, base) < @minimum.units)
+        and is_minimum == (rate > 0 and exact_cents(@basis, rate, base) < @minimum.units)
     }
     :not_in_force(gap) => {
       gap.is_true(@periods(), day) and every dated in @rates { not dated.valid.has(day) }
@@ -119,7 +119,8 @@ pub fn Surcharge.levy(self, day: Date, base: Base) -> Levy {
     :at(at) => {
       rate = @rates[at].rate
       amount = price(@basis, rate, base)
-      :charged(rate, max(amount, @minimum), amount < @minimum)
+      minimum: Price = if rate == 0 { 0 } else { @minimum }  // A rate of 0 waives the surcharge.
+      :charged(rate, max(amount, minimum), amount < minimum)
     }
     :gap(gap) if not @required and gap is :expired(_) | :not_yet(_) => :not_in_force(gap)
     :gap(gap) => fail NoSurchargeRate { gap }
