@@ -1289,3 +1289,14 @@ test "a tiny rate brings a surcharge's minimum, and 0 the freight's and the prem
 
     """)
 }
+
+test "a stray space doesn't double a charge" with scenarios {
+  case = Case {
+    term: "FOB",
+    routings: [routing("Sea", [leg(blue, "2027-01-15")])],
+    tariffs: [tariff(blue, "2", [fee("Bunker", [`"rate": 80`]), fee("Bunker ", [`"rate": 90`])])],
+  }
+
+  stderr = "freight: t: \"[0].surcharges[1].name\": can't start or end with a space\n"
+  case.expect_outcome(CommandResult { exit_code: 2, stderr })
+}
