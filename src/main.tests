@@ -475,3 +475,38 @@ test "the seller pays the odd cent of each shared line, and the shares still add
     expect printed.contains("Total 1,982.50 USD: the seller pays 962.86, and the buyer 1,019.64\n")
   })
 }
+
+test "no name in a JSON file may start or end with a space" with scenarios {
+  (file, text, field, name) = each(
+    ("shipment.json", shipment_file, "incoterm", "FOB"),
+    ("shipment.json", shipment_file, "routings[2].name", "Later sailing"),
+    ("shipment.json", shipment_file, "routings[0].legs[1].lane.carrier", "Skyway"),
+    ("shipment.json", shipment_file, "routings[0].legs[0].lane.from", "Suzhou"),
+    ("shipment.json", shipment_file, "routings[0].legs[2].lane.to", "Munich"),
+    ("tariffs.json", tariff_file, "[1].lane.carrier", "Skyway"),
+    ("tariffs.json", tariff_file, "[0].lane.from", "Suzhou"),
+    ("tariffs.json", tariff_file, "[0].lane.to", "Shanghai"),
+    ("tariffs.json", tariff_file, "[1].surcharges[0].name", "Fuel"),
+    ("landed.json", landed_file, "goods.items[1].name", "Shades"),
+    ("landed.json", landed_file, "fees[0].name", "Brokerage"),
+  )
+
+  space = each(" ", "\t", "\u{a0}")
+  padded = each("{space}{name}", "{name}{space}")
+  with_examples(() => {
+    write_file(file, text.replace(json.quote(name), json.quote(padded)))
+    expect run_command(landed_arguments)
+      == refused("{file}: \"{field}\": can't start or end with a space")
+  })
+}
+
+test "a term in the Incoterm table may have a no-break space, which has to match" with scenarios {
+  with_examples(() => {
+    write_file("incoterms.csv", incoterm_file.replace("DAP", "DAP\u{a0}"))
+    expect run_command(arguments) == CommandResult { stdout: expected }
+    expect run_command("{arguments} --term DAP\u{a0}").stdout.contains("the seller pays 383.63,")
+    expect run_command("{arguments} --term DAP") == refused("incoterms.csv: has no row for DAP")
+    write_file("incoterms.csv", incoterm_file.replace("DAP", "\u{a0}"))
+    expect run_command(arguments) == refused("incoterms.csv: term: can't be blank, on line 10")
+  })
+}
