@@ -1,6 +1,7 @@
 # Notes
 
 ## Open questions about the spec
+- Is a zero-width character, such as U+200B, white space at the end of a name? It's taken not to be, as in Unicode, so such a name is accepted. "Bunker" with one and "Bunker" without are both charged.
 - Who pays the odd cent of a shared line, such as 85.01? The halves can't be equal and still add up (rule 6). It's taken to be the seller, whose half is rounded up like any other amount: 42.51, and the buyer 42.50. Each line is halved by itself, so the seller pays the odd cent of every such line.
 
 ## Rules that must always hold
@@ -40,6 +41,7 @@
 - Lengths, minimums and items' values may have 2 decimal places, weights and densities 3, rates 4 and exchange rates 10. More are refused, not rounded.
 - An unknown field in a JSON file is refused. No two columns of a CSV file may have the same name, even if it's only spaces.
 - An extra column in the exchange rates is refused even if it has only a heading, or no rate is needed. `note` has to be spelled just so.
+- A name that's all white space is refused as blank. A no-break space in a CSV cell isn't dropped, so a term that starts or ends with one can only be named by `--term`.
 - The insured value is rounded to the cent before the premium's rate is applied.
 - The premium is charged as well as any carrier's surcharge that covers `insurance`.
 - A duty or tax rate may be above 100%. An item and a fee may share a name.

@@ -77,7 +77,7 @@ A routing is unquotable if any of these rates is missing, expired, not yet start
         The rate for Duty on Shades expired on 2027-02-28
 
 ## The files
-Start from those in examples/. Names have to match exactly. A period includes its first and last days.
+Start from those in examples/. Names have to match exactly. In a JSON file, a name can't start or end with white space, including a tab or a no-break space. Spaces and tabs around a CSV cell are dropped. A period includes its first and last days.
 
 **The shipment** (JSON)
 
@@ -174,7 +174,7 @@ The proofs cover working out the quotes. They start after the files are read, an
   | With `--landed` | 1,000 items worth a billion each, 20 fees, and a trillion for all the legs of a routing |
 
 ## What's only tested
-- Reading the files, and passing on what was read. That includes the defaults of fields that are left out, such as a surcharge being required unless it says otherwise, and refusing an extra column in the exchange rates.
+- Reading the files, and passing on what was read. That includes the defaults of fields that are left out, such as a surcharge being required unless it says otherwise, and refusing an extra column in the exchange rates or a stray space in a name.
 - Which items get the leftover cents in step 4.
 - The report as it's printed: how amounts and halves are written, the rest of each row (its name, its working, its amount in another currency and its cost), the ranking table, the totals and the wording of reasons. Two tests compare every printed line with a separate model's, on generated shipments, tariffs, Incoterm tables and landed costs.
 - That unquotable routings are listed in the shipment's order.

@@ -1,6 +1,6 @@
 // Who pays each kind of cost. No term is built in: they all come from the user's table.
 import csv
-import ./names { Name }
+import ./names { NonBlank }
 
 // A cell of the table. The seller and the buyer each pay half of a cost that's shared.
 pub type Payer = seller | buyer | shared
@@ -19,7 +19,7 @@ pub type Cost =
 
 // A row of the table. It has a payer for every cost, so no charge can be left without one.
 pub data Incoterm {
-  term: Name,
+  term: NonBlank,  // It isn't a Name, since a trimmed cell may still end with a no-break space.
   export_clearance: Payer,
   pre_carriage: Payer,
   origin_terminal: Payer,

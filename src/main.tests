@@ -321,7 +321,7 @@ test "a name can't send control codes to the terminal" with scenarios {
 }
 
 test "nor can the name of a carrier, a place or a surcharge" with scenarios {
-  (name, hostile) = (each("Blue Line", "Suzhou", "Bunker", "Fuel"), `\u001b\n`)
+  (name, hostile) = (each("Blue Line", "Suzhou", "Bunker", "Fuel"), `\u001b\nx`)
   with_examples(() => {
     // The fuel surcharge has lapsed by then, so its name is in a reason.
     later = shipment_file.replace("2027-02-0", "2027-03-0")
@@ -455,7 +455,7 @@ test "landed costs that are missing, huge or given twice are refused" with scena
 
 test "the name of an item or a fee can't send control codes to the terminal" with scenarios {
   with_examples(() => {
-    write_file("landed.json", landed_file.replace(each("Shades", "Brokerage"), `\u001b\n`))
+    write_file("landed.json", landed_file.replace(each("Shades", "Brokerage"), `\u001b\nx`))
     outcome = run_command(landed_arguments)
     expect outcome.exit_code == 0 and not outcome.stdout.contains("\u{1b}")
     expect outcome.stdout.lines().size == expected_landed.lines().size
