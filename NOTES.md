@@ -2,7 +2,6 @@
 
 ## Open questions about the spec
 - Is a zero-width character, such as U+200B, white space at the end of a name? It's taken not to be, as in Unicode, so such a name is accepted. "Bunker" with one and "Bunker" without are both charged.
-- Who pays the odd cent of a shared line, such as 85.01? The halves can't be equal and still add up (rule 6). It's taken to be the seller, whose half is rounded up like any other amount: 42.51, and the buyer 42.50. Each line is halved by itself, so the seller pays the odd cent of every such line.
 
 ## Rules that must always hold
 1. Every leg is charged on the greater of my cargo's actual weight and its volumetric weight, by that leg's own factor.
@@ -10,7 +9,7 @@
 3. I pay the cheapest break that the tariff allows me, never one that it doesn't, and never less than its minimum.
 4. A routing with a missing or expired rate is reported as unquotable, and is never ranked. That includes the rates and exchange rates of its landed costs.
 5. No routing goes missing, and a dearer quote is never ranked above a cheaper one.
-6. The seller's and the buyer's shares add up to the total, to the cent, and each pays just what the Incoterm table says. Under a `shared` cost that's half of each line, in the quote's currency, and the two halves add up to the line.
+6. The seller's and the buyer's shares add up to the total, to the cent, and each pays just what the Incoterm table says. Under a `shared` cost that's half of each line, in the quote's currency, and the two halves add up to the line. The seller pays the odd cent, line by line.
 7. A ranked quote leaves out a surcharge only if its tariff says in so many words that it isn't required.
 8. Whoever pays the freight of a pre-carriage or on-carriage leg also pays for the insurance billed on it. If they share the freight, they share that insurance.
 9. The term, and what a surcharge or a fee covers, decide only who pays. They never change a total or a rank.
@@ -37,12 +36,11 @@
 - The on-carriage starts where the goods enter the importing country, whatever the term. An inland named place gets its own row in the Incoterm table, as README.md shows.
 - Any term may be used with any mode, even FOB by air.
 - A percentage surcharge is a share of the freight after its minimum, and not of other surcharges. No rate can be negative, and a tariff can't have two surcharges with one name.
-- An exchange rate is never inverted or chained. Every currency is kept to two decimal places, even the yen.
+- An exchange rate is never inverted or chained.
 - Lengths, minimums and items' values may have 2 decimal places, weights and densities 3, rates 4 and exchange rates 10. More are refused, not rounded.
 - An unknown field in a JSON file is refused. No two columns of a CSV file may have the same name, even if it's only spaces.
 - An extra column in the exchange rates is refused even if it has only a heading, or no rate is needed. `note` has to be spelled just so.
 - A name that's all white space is refused as blank. A no-break space in a CSV cell isn't dropped, so a term that starts or ends with one can only be named by `--term`.
 - The insured value is rounded to the cent before the premium's rate is applied.
-- The premium is charged as well as any carrier's surcharge that covers `insurance`.
 - A duty or tax rate may be above 100%. An item and a fee may share a name.
 - `insurance` and `tax_rates` may be left out of the landed file, but `null` is refused, so that no tax is dropped by accident.

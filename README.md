@@ -126,6 +126,11 @@ Start from those in examples/. Names have to match exactly. In a JSON file, a na
 
 **Rounding.** The arithmetic is exact. Each line is rounded to the cent in its tariff's currency, and again when it's converted, with a half going up. Landed costs are rounded in the same way at each step above, except the fourth. The total is the sum of those lines, and each share is the sum of what that party pays of them.
 
+## Limits
+- Sharing follows the cost that a row shows. So port handling that a trucker bills goes with the truck, and sharing `destination_terminal` doesn't share it.
+- Customs that two legs' tariffs list is charged twice, and the premium is charged as well as a carrier's insurance.
+- Every currency has two decimal places, even the yen.
+
 ## What's proved
 The proofs cover working out the quotes. They start after the files are read, and stop before the report is laid out, except for the last rule under "Who pays".
 
