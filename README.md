@@ -18,7 +18,24 @@ A routing with a missing or expired rate is listed last as unquotable, with a re
 
 It exits with 0 if any routing has a quote, 1 if none has, 2 for a mistake in the input, and 3 if the output was lost.
 
-## Sharing a cost
+## Who pays
+Every line of a quote comes under one of ten costs, which the report shows in brackets. Your Incoterm table has a column for each cost and a row for each term, and each cell says `seller`, `buyer` or `shared`. No term is built in. [examples/incoterms.csv](examples/incoterms.csv) is a usual reading of the eleven 2020 terms, so check it against your contract.
+
+A leg's freight comes under the leg's stage, which the shipment gives as `pre_carriage`, `main_carriage` or `on_carriage`. A surcharge does too, unless its tariff says that it `covers` another cost, and that cost counts on this leg:
+
+| A surcharge that covers | Comes under that cost on |
+|-|-|
+| `export_clearance`, `import_clearance` or `main_carriage` | Any leg |
+| `pre_carriage` | A pre-carriage leg, or the first main-carriage leg |
+| `origin_terminal` or `loading` | The first main-carriage leg |
+| `insurance` | Any main-carriage leg |
+| `destination_terminal` | The last main-carriage leg |
+| `on_carriage` | The last main-carriage leg, or an on-carriage leg |
+| `unloading` | The routing's last leg |
+
+On any other leg, the surcharge goes with that leg's stage. So an FOB seller doesn't pay for handling where the cargo changes ships, and a fee at a trucker's depot goes with the truck. There's one exception: if another leg follows the main carriage, `unloading` on the last main-carriage leg comes under `destination_terminal`.
+
+### Sharing a cost
 For a contract such as "CFR, destination terminal charges 50/50", add a row to your Incoterm table with `shared` in that cost's cell, and name it in the shipment or by `--term "CFR 50/50"`:
 
     CFR 50/50,seller,seller,seller,seller,seller,buyer,shared,buyer,buyer,buyer
@@ -29,7 +46,7 @@ The seller and the buyer then each pay half of every line under that cost, wheth
 
 Each line is halved by itself, in the quote's currency. The seller pays any odd cent, so 85.01 is `seller 42.51, buyer 42.50`.
 
-## An inland named place
+### An inland named place
 The on-carriage starts where the goods enter the importing country, whatever the term. So under "CPT Munich", the truck from Hamburg is still `on_carriage`. Marked as `main_carriage`, it would bear duty. To have the seller pay as far as Munich, give the term its own row in your Incoterm table:
 
     CPT Munich,seller,seller,seller,seller,seller,buyer,seller,buyer,seller,buyer
@@ -106,7 +123,7 @@ Start from those in examples/. Names have to match exactly. In a JSON file, a na
 | a surcharge's `rates` | Each has a `rate`, and a `valid` period unless it always applies. If there are none, the routing is unquotable |
 | a surcharge's `minimum` | The least that it costs at any rate above 0, however small (default 0). A rate of exactly 0 waives the surcharge, which keeps its row at 0.00. Freight and the insurance premium keep their minimums even at a rate of 0 |
 | a surcharge's `required` | By default it's true, and a day that none of its rates covers makes the routing unquotable. Mark a seasonal surcharge with `"required": false`, as the example's Peak season is, and nothing is charged on such a day |
-| a surcharge's `covers` | Its column in the Incoterm table. By default, that of its leg's stage. Pre-carriage, on-carriage, insurance, terminal, loading and unloading charges also go with their leg's stage, except on the legs that NOTES.md gives. If another leg follows the main carriage, `unloading` at its last port comes under `destination_terminal` |
+| a surcharge's `covers` | The cost that it comes under, which is a column of the Incoterm table. By default, that's its leg's stage. "Who pays" above says which legs each cost counts on |
 | a surcharge's `dutiable` | By default it's true. Mark such things as handling at the arrival port with `"dutiable": false`, to keep them out of the carriage to the border. Nothing on an on-carriage leg is part of that, however it's marked |
 
 **Landed costs** (JSON). Only `goods` is needed, and what's left out has no row. Each list of rates is written like a surcharge's, and an empty one is a missing rate. All but a fee's are percentages.
@@ -120,7 +137,7 @@ Start from those in examples/. Names have to match exactly. In a JSON file, a na
 | `fees` | Each has a `name` of its own, a `currency`, `rates`, and the column of the Incoterm table that it `covers` |
 | `valuation` | `cif` (the default), or `goods_only`, as in the US |
 
-**Incoterms** (CSV) has a row for each `term`, with `seller`, `buyer` or `shared` under each of `export_clearance`, `pre_carriage`, `origin_terminal`, `loading`, `main_carriage`, `insurance`, `destination_terminal`, `import_clearance`, `on_carriage` and `unloading`. Any other column is ignored. The example is a usual reading of the eleven 2020 terms, so check it against your contract.
+**Incoterms** (CSV) has a `term` column, and a column for each of the ten costs under "Who pays". Any other column is ignored.
 
 **Exchange rates** (CSV) has `currency`, `into`, `rate`, `valid_from` and `valid_to`. One unit of `currency` is worth `rate` of `into`, so divide a rate per 100 units by 100. A `note` column is ignored, and so is a wholly empty one with no heading. Any other column is a mistake in the input.
 
@@ -130,6 +147,8 @@ Start from those in examples/. Names have to match exactly. In a JSON file, a na
 - Sharing follows the cost that a row shows. So port handling that a trucker bills goes with the truck, and sharing `destination_terminal` doesn't share it.
 - Customs that two legs' tariffs list is charged twice, and the premium is charged as well as a carrier's insurance.
 - Every currency has two decimal places, even the yen.
+- A zero-width character, such as U+200B, isn't white space. Two names that differ only by one are different names, though they look alike, so two such surcharges are both charged.
+- If `rate` is the last column of the exchange rates, a file that's cut short inside its last number is read as it stands, so 0.1385 could become 0.1.
 
 ## What's proved
 The proofs cover working out the quotes. They start after the files are read, and stop before the report is laid out, except for the last rule under "Who pays".
@@ -158,7 +177,7 @@ The proofs cover working out the quotes. They start after the files are read, an
 - A quote's total is the sum of its lines, including its landed costs. Each party's share is the sum of its lines and halves, and the two shares add up to the total.
 - A line is paid in full by the party that the term names for its cost. If that cost is shared, the two halves add up to the line's amount in the quote's currency. They're equal but for an odd cent, which is the seller's.
 - Changing one cost's cell in the Incoterm table never changes who pays a line under another cost.
-- Freight comes under its leg's stage. A surcharge does too, unless it `covers` a cost that can arise on that leg. NOTES.md says where each cost can arise.
+- Freight comes under its leg's stage. A surcharge does too, unless it `covers` a cost that can arise on that leg. The table under "Who pays" says where each cost can arise.
 - There's one exception: if another leg follows the main carriage, unloading at its last port comes under the destination terminal. Apart from that, adding pre-carriage or on-carriage legs moves no main-carriage surcharge to another cost.
 - No charge on an on-carriage leg comes under pre-carriage, and none on a pre-carriage leg under on-carriage.
 - Whoever pays the freight of a pre-carriage or on-carriage leg also pays for the insurance billed on it, whatever the table says under `insurance`. If one is shared, so is the other.
