@@ -2,73 +2,61 @@
 import server/scenarios { CommandResult, run_command }
 import ./main
 import ./samples { incoterm_file }
-
-fn object(fields: [Text]) -> Text { "\{{fields.join(", ")}}" }
-fn list(name: Str, items: [Text]) -> Text { "\"{name}\": [{items.join(", ")}]" }
-fn field(name: Str, value: Str) -> Text { "\"{name}\": \"{value}\"" }
-
-fn valid(from: Str, to: Str) -> Text {
-  "\"valid\": {object([field("from", from), field("to", to)])}"
-}
-
-data Lane { carrier: Text, mode: Text, from: Text, to: Text }
-
-fn Lane.field(self) -> Text {
-  ends: List<Text> = [field("from", @from), field("to", @to)]
-  "\"lane\": {object([field("carrier", @carrier), field("mode", @mode)] + ends)}"
+import ./writers {
+  Lane, Tariff, covers, dated, fee, goods, insurance, item, leg, list, object, routing,
+  shipment_file, surcharge, tariff, tariff_file, undated,
 }
 
 const blue = Lane { carrier: "Blue Line", mode: "sea", from: "Shanghai", to: "Hamburg" }
 const red = Lane { ..blue, carrier: "Red Line" }
 const jade = Lane { carrier: "Jade", mode: "road", from: "Suzhou", to: "Shanghai" }
 const adler = Lane { carrier: "Adler", mode: "road", from: "Hamburg", to: "Munich" }
+const skyway = Lane { carrier: "Skyway", mode: "air", from: "Shanghai", to: "Munich" }
 
-fn leg(lane: Lane, departs: Str, stage: Str = "main_carriage") -> Text {
-  object([lane.field(), field("departs", departs), field("stage", stage)])
+// `landed` has the fields of the landed file, and `exchange` has the rows of the exchange rates.
+// If either is empty, its option is left out.
+data Case {
+  term: Text,
+  routings: List<Text>,
+  tariffs: List<Tariff>,
+  landed: List<Text> = [],
+  exchange: List<Text> = [],
+  exchange_header: Text = "currency,into,rate,valid_from,valid_to",
+  incoterms: Text = incoterm_file,
 }
 
-fn routing(name: Str, legs: [Text]) -> Text { object([field("name", name), list("legs", legs)]) }
-
-// A surcharge for each shipment. It has one rate, and any other `fields`.
-fn fee(name: Str, rate: [Text], fields: [Text] = []) -> Text {
-  object(
-    [field("name", name), field("basis", "per_shipment"), list("rates", [object(rate)])] + fields
-  )
-}
-
-fn tariff(lane: Lane, per_kg: Str, surcharges: [Text] = []) -> Text {
-  breaks = list("breaks", [object([`"from_kg": 0`, "\"rate\": {per_kg}"])])
-  object([
-    lane.field(),
-    valid("2027-01-01", "2027-12-31"),
-    `"currency": "USD", "volumetric": {"cm3_per_kg": 6000}`,
-    "\"freight\": {object([`"allow_heavier_break": false`, breaks])}",
-    list("surcharges", surcharges),
-  ])
-}
-
-fn shipment_file(term: Str, routings: [Text]) -> Text {
-  object([
-    field("incoterm", term),
-    field("currency", "USD"),
-    `"pieces": [{"weight_kg": 100, "length_cm": 50, "width_cm": 50, "height_cm": 50}]`,
-    list("routings", routings),
-  ])
-}
-
-fn expect_report(term: Str, routings: [Text], tariffs: [Text], report: Str) {
-  shipment = shipment_file(term, routings)
-  tariff_file = "[{tariffs.join(", ")}]"
-  files: [(Str, [u8])] = [("s", shipment), ("t", tariff_file), ("i", incoterm_file)]
+fn Case.expect_outcome(self, outcome: CommandResult) {
+  shipment = shipment_file(@term, @routings)
+  (tariffs, landed) = (tariff_file(@tariffs), object(@landed))
+  exchange = "{@exchange_header}\n{@exchange.join("\n")}"
+  files: [(Str, [u8])] = [
+    ("s", shipment),
+    ("t", tariffs),
+    ("i", @incoterms),
+    ("x", exchange),
+    ("landed.json", landed),
+  ]
+  var command = "s t --incoterms i"
+  if not @exchange.is_empty() { command += " --exchange x" }
+  if not @landed.is_empty() { command += " --landed landed.json" }
   scenarios.run(main.main, autostart: false, files: files, () => {
-    expect run_command("s t --incoterms i") == CommandResult { stdout: report }
+    expect run_command(command) == outcome
   })
 }
 
+fn Case.expect_report(self, report: Str, exit_code: u8 = 0) {
+  @expect_outcome(CommandResult { exit_code, stdout: report })
+}
+
+fn Case.expect_refusal(self, message: Str) {
+  @expect_outcome(CommandResult { exit_code: 2, stderr: "freight: {message}\n" })
+}
+
 test "a lapsed surcharge that isn't marked can't win the ranking" with scenarios {
-  bunker = fee("Bunker", [`"rate": 80`, valid("2027-01-01", "2027-01-31")])
+  bunker = surcharge("Bunker", [dated("80", "2027-01-01", "2027-01-31")])
   routings = [routing("Blue", [leg(blue, "2027-02-01")]), routing("Red", [leg(red, "2027-02-01")])]
-  expect_report("FOB", routings, [tariff(blue, "2", [bunker]), tariff(red, "2.5")], """
+  case = Case { term: "FOB", routings, tariffs: [tariff(blue, "2", [bunker]), tariff(red, "2.5")] }
+  case.expect_report("""
     Shanghai to Hamburg: 100 kg, 0.125 m³, FOB, in USD
 
     Rank  Routing   Total  Seller   Buyer
@@ -89,16 +77,21 @@ test "a lapsed surcharge that isn't marked can't win the ranking" with scenarios
 }
 
 test "only a surcharge that's marked as not required may be out of season" with scenarios {
-  peak =
-    fee("Peak season", [`"rate": 80`, valid("2027-01-01", "2027-01-31")], [`"required": false`])
-  bunker = fee("Bunker", [`"rate": 30`, valid("2027-03-01", "2027-03-31")])
+  peak = surcharge("Peak season", [dated("80", "2027-01-01", "2027-01-31")], [`"required": false`])
+  bunker = surcharge("Bunker", [dated("30", "2027-03-01", "2027-03-31")])
   routings = [
     routing("Early", [leg(blue, "2027-01-31")]),
     routing("Late", [leg(blue, "2027-02-01")]),
     routing("Red", [leg(red, "2027-02-01")]),
   ]
 
-  expect_report("FOB", routings, [tariff(blue, "2", [peak]), tariff(red, "1", [bunker])], """
+  case = Case {
+    term: "FOB",
+    routings,
+    tariffs: [tariff(blue, "2", [peak]), tariff(red, "1", [bunker])],
+  }
+
+  case.expect_report("""
     Shanghai to Hamburg: 100 kg, 0.125 m³, FOB, in USD
 
     Rank  Routing   Total  Seller   Buyer
@@ -129,164 +122,153 @@ test "only a surcharge that's marked as not required may be out of season" with 
 }
 
 fn cover(rate: Int) -> Text {
-  fee("Cover", ["\"rate\": {rate}"], [field("covers", "insurance")])
+  surcharge("Cover", [undated("{rate}")], [covers("insurance")])
 }
 
 // Door to door, with insurance billed on each leg.
-fn expect_insured(term: Str, report: Str) {
+fn insured(term: Str) -> Case {
   legs = [
     leg(jade, "2027-01-12", "pre_carriage"),
     leg(blue, "2027-01-15"),
     leg(adler, "2027-02-22", "on_carriage"),
   ]
 
-  tariffs = [
+  tariffs: List<Tariff> = [
     tariff(jade, "1", [cover(10)]),
     tariff(blue, "2", [cover(25)]),
     tariff(adler, "1.5", [cover(40)]),
   ]
 
-  expect_report(term, [routing("Sea", legs)], tariffs, report)
+  Case { term, routings: [routing("Sea", legs)], tariffs }
 }
 
 test "a CIF seller doesn't insure the buyer's truck" with scenarios {
-  expect_insured(
-    "CIF",
-    """
-      Suzhou to Munich: 100 kg, 0.125 m³, CIF, in USD
+  insured("CIF").expect_report("""
+    Suzhou to Munich: 100 kg, 0.125 m³, CIF, in USD
 
-      Rank  Routing   Total  Seller   Buyer
-         1  Sea      525.00  335.00  190.00
+    Rank  Routing   Total  Seller   Buyer
+       1  Sea      525.00  335.00  190.00
 
-      1. Sea
-        Leg 1: Suzhou to Shanghai by road, Jade, departs 2027-01-12
-          Tariff of 2027-01-01 to 2027-12-31, in USD
-          Volumetric 20.834 kg, chargeable 100 kg
-          Freight  100 kg at 1/kg      100.00  seller (pre carriage)
-          Cover    per shipment         10.00  seller (pre carriage)
-        Leg 2: Shanghai to Hamburg by sea, Blue Line, departs 2027-01-15
-          Tariff of 2027-01-01 to 2027-12-31, in USD
-          Volumetric 20.834 kg, chargeable 100 kg
-          Freight  100 kg at 2/kg      200.00  seller (main carriage)
-          Cover    per shipment         25.00  seller (insurance)
-        Leg 3: Hamburg to Munich by road, Adler, departs 2027-02-22
-          Tariff of 2027-01-01 to 2027-12-31, in USD
-          Volumetric 20.834 kg, chargeable 100 kg
-          Freight  100 kg at 1.5/kg    150.00  buyer (on carriage)
-          Cover    per shipment         40.00  buyer (on carriage)
-        Total 525.00 USD: the seller pays 335.00, and the buyer 190.00
+    1. Sea
+      Leg 1: Suzhou to Shanghai by road, Jade, departs 2027-01-12
+        Tariff of 2027-01-01 to 2027-12-31, in USD
+        Volumetric 20.834 kg, chargeable 100 kg
+        Freight  100 kg at 1/kg      100.00  seller (pre carriage)
+        Cover    per shipment         10.00  seller (pre carriage)
+      Leg 2: Shanghai to Hamburg by sea, Blue Line, departs 2027-01-15
+        Tariff of 2027-01-01 to 2027-12-31, in USD
+        Volumetric 20.834 kg, chargeable 100 kg
+        Freight  100 kg at 2/kg      200.00  seller (main carriage)
+        Cover    per shipment         25.00  seller (insurance)
+      Leg 3: Hamburg to Munich by road, Adler, departs 2027-02-22
+        Tariff of 2027-01-01 to 2027-12-31, in USD
+        Volumetric 20.834 kg, chargeable 100 kg
+        Freight  100 kg at 1.5/kg    150.00  buyer (on carriage)
+        Cover    per shipment         40.00  buyer (on carriage)
+      Total 525.00 USD: the seller pays 335.00, and the buyer 190.00
 
-      """,
-  )
+    """)
 }
 
 test "an FOB buyer doesn't insure the seller's truck" with scenarios {
-  expect_insured(
-    "FOB",
-    """
-      Suzhou to Munich: 100 kg, 0.125 m³, FOB, in USD
+  insured("FOB").expect_report("""
+    Suzhou to Munich: 100 kg, 0.125 m³, FOB, in USD
 
-      Rank  Routing   Total  Seller   Buyer
-         1  Sea      525.00  110.00  415.00
+    Rank  Routing   Total  Seller   Buyer
+       1  Sea      525.00  110.00  415.00
 
-      1. Sea
-        Leg 1: Suzhou to Shanghai by road, Jade, departs 2027-01-12
-          Tariff of 2027-01-01 to 2027-12-31, in USD
-          Volumetric 20.834 kg, chargeable 100 kg
-          Freight  100 kg at 1/kg      100.00  seller (pre carriage)
-          Cover    per shipment         10.00  seller (pre carriage)
-        Leg 2: Shanghai to Hamburg by sea, Blue Line, departs 2027-01-15
-          Tariff of 2027-01-01 to 2027-12-31, in USD
-          Volumetric 20.834 kg, chargeable 100 kg
-          Freight  100 kg at 2/kg      200.00  buyer (main carriage)
-          Cover    per shipment         25.00  buyer (insurance)
-        Leg 3: Hamburg to Munich by road, Adler, departs 2027-02-22
-          Tariff of 2027-01-01 to 2027-12-31, in USD
-          Volumetric 20.834 kg, chargeable 100 kg
-          Freight  100 kg at 1.5/kg    150.00  buyer (on carriage)
-          Cover    per shipment         40.00  buyer (on carriage)
-        Total 525.00 USD: the seller pays 110.00, and the buyer 415.00
+    1. Sea
+      Leg 1: Suzhou to Shanghai by road, Jade, departs 2027-01-12
+        Tariff of 2027-01-01 to 2027-12-31, in USD
+        Volumetric 20.834 kg, chargeable 100 kg
+        Freight  100 kg at 1/kg      100.00  seller (pre carriage)
+        Cover    per shipment         10.00  seller (pre carriage)
+      Leg 2: Shanghai to Hamburg by sea, Blue Line, departs 2027-01-15
+        Tariff of 2027-01-01 to 2027-12-31, in USD
+        Volumetric 20.834 kg, chargeable 100 kg
+        Freight  100 kg at 2/kg      200.00  buyer (main carriage)
+        Cover    per shipment         25.00  buyer (insurance)
+      Leg 3: Hamburg to Munich by road, Adler, departs 2027-02-22
+        Tariff of 2027-01-01 to 2027-12-31, in USD
+        Volumetric 20.834 kg, chargeable 100 kg
+        Freight  100 kg at 1.5/kg    150.00  buyer (on carriage)
+        Cover    per shipment         40.00  buyer (on carriage)
+      Total 525.00 USD: the seller pays 110.00, and the buyer 415.00
 
-      """,
-  )
+    """)
 }
 
 fn unloading(name: Str, rate: Int) -> Text {
-  fee(name, ["\"rate\": {rate}"], [field("covers", "unloading")])
+  surcharge(name, [undated("{rate}")], [covers("unloading")])
 }
 
 // By ship and then by truck, with unloading billed on both.
-fn expect_discharged(term: Str, report: Str) {
+fn discharged(term: Str) -> Case {
   legs = [leg(blue, "2027-01-15"), leg(adler, "2027-02-22", "on_carriage")]
-  tariffs = [
+  tariffs: List<Tariff> = [
     tariff(blue, "2", [unloading("Discharge", 70)]),
     tariff(adler, "1.5", [unloading("Tail lift", 20)]),
   ]
 
-  expect_report(term, [routing("Sea", legs)], tariffs, report)
+  Case { term, routings: [routing("Sea", legs)], tariffs }
 }
 
 test "a CFR buyer pays for the ship's discharge, though a truck follows" with scenarios {
-  expect_discharged(
-    "CFR",
-    """
-      Shanghai to Munich: 100 kg, 0.125 m³, CFR, in USD
+  discharged("CFR").expect_report("""
+    Shanghai to Munich: 100 kg, 0.125 m³, CFR, in USD
 
-      Rank  Routing   Total  Seller   Buyer
-         1  Sea      440.00  200.00  240.00
+    Rank  Routing   Total  Seller   Buyer
+       1  Sea      440.00  200.00  240.00
 
-      1. Sea
-        Leg 1: Shanghai to Hamburg by sea, Blue Line, departs 2027-01-15
-          Tariff of 2027-01-01 to 2027-12-31, in USD
-          Volumetric 20.834 kg, chargeable 100 kg
-          Freight    100 kg at 2/kg      200.00  seller (main carriage)
-          Discharge  per shipment         70.00  buyer (destination terminal)
-        Leg 2: Hamburg to Munich by road, Adler, departs 2027-02-22
-          Tariff of 2027-01-01 to 2027-12-31, in USD
-          Volumetric 20.834 kg, chargeable 100 kg
-          Freight    100 kg at 1.5/kg    150.00  buyer (on carriage)
-          Tail lift  per shipment         20.00  buyer (unloading)
-        Total 440.00 USD: the seller pays 200.00, and the buyer 240.00
+    1. Sea
+      Leg 1: Shanghai to Hamburg by sea, Blue Line, departs 2027-01-15
+        Tariff of 2027-01-01 to 2027-12-31, in USD
+        Volumetric 20.834 kg, chargeable 100 kg
+        Freight    100 kg at 2/kg      200.00  seller (main carriage)
+        Discharge  per shipment         70.00  buyer (destination terminal)
+      Leg 2: Hamburg to Munich by road, Adler, departs 2027-02-22
+        Tariff of 2027-01-01 to 2027-12-31, in USD
+        Volumetric 20.834 kg, chargeable 100 kg
+        Freight    100 kg at 1.5/kg    150.00  buyer (on carriage)
+        Tail lift  per shipment         20.00  buyer (unloading)
+      Total 440.00 USD: the seller pays 200.00, and the buyer 240.00
 
-      """,
-  )
+    """)
 }
 
 test "a DAP seller pays for the discharge, and the buyer for unloading the truck" with scenarios {
-  expect_discharged(
-    "DAP",
-    """
-      Shanghai to Munich: 100 kg, 0.125 m³, DAP, in USD
+  discharged("DAP").expect_report("""
+    Shanghai to Munich: 100 kg, 0.125 m³, DAP, in USD
 
-      Rank  Routing   Total  Seller  Buyer
-         1  Sea      440.00  420.00  20.00
+    Rank  Routing   Total  Seller  Buyer
+       1  Sea      440.00  420.00  20.00
 
-      1. Sea
-        Leg 1: Shanghai to Hamburg by sea, Blue Line, departs 2027-01-15
-          Tariff of 2027-01-01 to 2027-12-31, in USD
-          Volumetric 20.834 kg, chargeable 100 kg
-          Freight    100 kg at 2/kg      200.00  seller (main carriage)
-          Discharge  per shipment         70.00  seller (destination terminal)
-        Leg 2: Hamburg to Munich by road, Adler, departs 2027-02-22
-          Tariff of 2027-01-01 to 2027-12-31, in USD
-          Volumetric 20.834 kg, chargeable 100 kg
-          Freight    100 kg at 1.5/kg    150.00  seller (on carriage)
-          Tail lift  per shipment         20.00  buyer (unloading)
-        Total 440.00 USD: the seller pays 420.00, and the buyer 20.00
+    1. Sea
+      Leg 1: Shanghai to Hamburg by sea, Blue Line, departs 2027-01-15
+        Tariff of 2027-01-01 to 2027-12-31, in USD
+        Volumetric 20.834 kg, chargeable 100 kg
+        Freight    100 kg at 2/kg      200.00  seller (main carriage)
+        Discharge  per shipment         70.00  seller (destination terminal)
+      Leg 2: Hamburg to Munich by road, Adler, departs 2027-02-22
+        Tariff of 2027-01-01 to 2027-12-31, in USD
+        Volumetric 20.834 kg, chargeable 100 kg
+        Freight    100 kg at 1.5/kg    150.00  seller (on carriage)
+        Tail lift  per shipment         20.00  buyer (unloading)
+      Total 440.00 USD: the seller pays 420.00, and the buyer 20.00
 
-      """,
-  )
+    """)
 }
 
 test "discharge at a transshipment port is part of the main carriage" with scenarios {
   (first, second) = (Lane { ..blue, to: "Singapore" }, Lane { ..red, from: "Singapore" })
   relay = routing("Relay", [leg(first, "2027-01-15"), leg(second, "2027-01-25")])
-  tariffs = [
+  tariffs: List<Tariff> = [
     tariff(first, "1", [unloading("Discharge", 35), cover(5)]),
     tariff(second, "2", [unloading("Discharge", 70), cover(15)]),
   ]
 
-  expect_report("CFR", [relay], tariffs, """
+  case = Case { term: "CFR", routings: [relay], tariffs }
+  case.expect_report("""
     Shanghai to Hamburg: 100 kg, 0.125 m³, CFR, in USD
 
     Rank  Routing   Total  Seller  Buyer
@@ -310,58 +292,6 @@ test "discharge at a transshipment port is part of the main carriage" with scena
     """)
 }
 
-const skyway = Lane { carrier: "Skyway", mode: "air", from: "Shanghai", to: "Munich" }
-
-// A list of one rate, with any other `fields`.
-fn one_rate(name: Str, rate: Str, fields: [Text] = []) -> Text {
-  list(name, [object(["\"rate\": {rate}"] + fields)])
-}
-
-fn item(name: Str, value: Str, duty: Str, fields: [Text] = []) -> Text {
-  object([field("name", name), "\"value\": {value}", one_rate("duty_rates", duty, fields)])
-}
-
-fn goods(currency: Str, items: [Text]) -> Text {
-  "\"goods\": {object([field("currency", currency), list("items", items)])}"
-}
-
-fn landed_fee(name: Str, currency: Str, covers: Str, rates: Str) -> Text {
-  object([field("name", name), field("currency", currency), field("covers", covers), rates])
-}
-
-// `landed` has the fields of the landed file, and `exchange` has the rows of the exchange rates.
-// If either is empty, its option is left out.
-data Case {
-  term: Text,
-  routings: List<Text>,
-  tariffs: List<Text>,
-  landed: List<Text> = [],
-  exchange: List<Text> = [],
-  exchange_header: Text = "currency,into,rate,valid_from,valid_to",
-  incoterms: Text = incoterm_file,
-}
-
-fn Case.expect_outcome(self, outcome: CommandResult) {
-  shipment = shipment_file(@term, @routings)
-  (tariffs, landed) = ("[{@tariffs.join(", ")}]", object(@landed))
-  exchange = "{@exchange_header}\n{@exchange.join("\n")}"
-  files: [(Str, [u8])] = [
-    ("s", shipment),
-    ("t", tariffs),
-    ("i", @incoterms),
-    ("x", exchange),
-    ("landed.json", landed),
-  ]
-  var command = "s t --incoterms i"
-  if not @exchange.is_empty() { command += " --exchange x" }
-  if not @landed.is_empty() { command += " --landed landed.json" }
-  scenarios.run(main.main, autostart: false, files: files, () => {
-    expect run_command(command) == outcome
-  })
-}
-
-fn Case.expect_report(self, report: Str) { @expect_outcome(CommandResult { stdout: report }) }
-
 test "a quote has insurance, duty, tax and fees after its legs" with scenarios {
   legs = [
     leg(jade, "2027-01-12", "pre_carriage"),
@@ -369,25 +299,25 @@ test "a quote has insurance, duty, tax and fees after its legs" with scenarios {
     leg(adler, "2027-02-22", "on_carriage"),
   ]
 
-  at_port = field("covers", "destination_terminal")
-  tariffs: List<Text> = [
+  at_port = covers("destination_terminal")
+  tariffs: List<Tariff> = [
     tariff(jade, "0.5", [
-      fee("Export customs", [`"rate": 30`], [field("covers", "export_clearance")]),
+      surcharge("Export customs", [undated("30")], [covers("export_clearance")]),
     ]),
     tariff(blue, "2", [
-      fee("Unstuffing", [`"rate": 85`], [at_port, `"dutiable": false`]),
-      fee("Seal", [`"rate": 20`], [at_port]),
+      surcharge("Unstuffing", [undated("85")], [at_port, `"dutiable": false`]),
+      surcharge("Seal", [undated("20")], [at_port]),
     ]),
-    tariff(adler, "1.5", [fee("Toll", [`"rate": 10`], [`"dutiable": true`])]),
+    tariff(adler, "1.5", [surcharge("Toll", [undated("10")], [`"dutiable": true`])]),
   ]
 
   landed: List<Text> = [
-    goods("USD", [item("Speakers", "12000", "4.5")]),
-    `"insurance": {"minimum": 25, "rates": [{"rate": 0.35}]}`,
-    one_rate("tax_rates", "19"),
+    goods("USD", [item("Speakers", "12000", [undated("4.5")])]),
+    insurance([undated("0.35")], [`"minimum": 25`]),
+    list("tax_rates", [undated("19")]),
     list("fees", [
-      landed_fee("Brokerage", "EUR", "import_clearance", one_rate("rates", "65")),
-      landed_fee("Certificate of origin", "USD", "export_clearance", one_rate("rates", "17.505")),
+      fee("Brokerage", "EUR", "import_clearance", [undated("65")]),
+      fee("Certificate of origin", "USD", "export_clearance", [undated("17.505")]),
     ]),
   ]
 
@@ -433,7 +363,6 @@ test "a quote has insurance, duty, tax and fees after its legs" with scenarios {
 test "a lapsed duty makes a routing unquotable, and is given after its legs' reasons"
     with scenarios {
   (to_koper, from_koper) = (Lane { ..red, to: "Koper" }, Lane { ..adler, from: "Koper" })
-  january = valid("2027-01-01", "2027-01-31")
   case = Case {
     term: "CFR",
     routings: [
@@ -443,8 +372,8 @@ test "a lapsed duty makes a routing unquotable, and is given after its legs' rea
     ],
     tariffs: [tariff(skyway, "5"), tariff(blue, "2"), tariff(adler, "1"), tariff(from_koper, "1")],
     landed: [
-      goods("USD", [item("Coats", "1000", "12", [january])]),
-      one_rate("tax_rates", "19", [january]),
+      goods("USD", [item("Coats", "1000", [dated("12", "2027-01-01", "2027-01-31")])]),
+      list("tax_rates", [dated("19", "2027-01-01", "2027-01-31")]),
     ],
   }
 
@@ -486,7 +415,10 @@ test "duty and tax can change which routing is cheapest" with scenarios {
       routing("Sea", [leg(blue, "2027-01-15"), leg(adler, "2027-02-22", "on_carriage")]),
     ],
     tariffs: [tariff(skyway, "5"), tariff(blue, "2"), tariff(adler, "3.2")],
-    landed: [goods("USD", [item("Coats", "1000", "12")]), one_rate("tax_rates", "19")],
+    landed: [
+      goods("USD", [item("Coats", "1000", [undated("12")])]),
+      list("tax_rates", [undated("19")]),
+    ],
   }
 
   case.expect_report("""
@@ -534,10 +466,10 @@ test "the carriage and a minimum premium are spread over foreign goods" with sce
   ]
 
   items = [
-    item("Lamps", "3010", "10"),
-    item("Cables", "1010", "0"),
-    item("Shades", "1010", "6.5"),
-    item("Bulbs", "2010", "2.7"),
+    item("Lamps", "3010", [undated("10")]),
+    item("Cables", "1010", [undated("0")]),
+    item("Shades", "1010", [undated("6.5")]),
+    item("Bulbs", "2010", [undated("2.7")]),
   ]
 
   case = Case {
@@ -546,7 +478,8 @@ test "the carriage and a minimum premium are spread over foreign goods" with sce
     tariffs: [tariff(blue, "2.0003"), tariff(first, "1"), tariff(second, "1")],
     landed: [
       goods("CNY", items),
-      `"insurance": {"minimum": 25, "rates": [{"rate": 0.35}]}, "valuation": "cif", "fees": []`,
+      insurance([undated("0.35")], [`"minimum": 25`]),
+      `"valuation": "cif", "fees": []`,
     ],
     exchange: [
       "CNY,USD,0.14,2027-01-01,2027-01-31",
@@ -586,8 +519,6 @@ test "the carriage and a minimum premium are spread over foreign goods" with sce
     """)
 }
 
-fn dated(rate: Str, from: Str, to: Str) -> Text { object(["\"rate\": {rate}", valid(from, to)]) }
-
 test "each landed rate goes by its own day" with scenarios {
   by_sea = [
     leg(jade, "2027-01-30", "pre_carriage"),
@@ -605,9 +536,9 @@ test "each landed rate goes by its own day" with scenarios {
     tariffs: [tariff(jade, "0.5"), tariff(blue, "2"), tariff(adler, "1.5"), tariff(skyway, "5")],
     landed: [
       goods("USD", [object([`"name": "Bicycles", "value": 5000`, list("duty_rates", duty)])]),
-      "\"insurance\": {object([list("rates", premium)])}",
+      insurance(premium),
       list("tax_rates", [dated("19", "2027-02-28", "2027-12-31")]),
-      list("fees", [landed_fee("Forklift", "USD", "unloading", list("rates", forklift))]),
+      list("fees", [fee("Forklift", "USD", "unloading", forklift)]),
     ],
   }
 
@@ -666,8 +597,10 @@ fn by_air(term: Str, landed: [Text]) -> Case {
 
 test "under goods_only, the carriage and the premium bear no duty" with scenarios {
   case = by_air("EXW", [
-    goods("USD", [item("Coats", "1000", "12"), item("Hats", "250.5", "7")]),
-    `"insurance": {"rates": [{"rate": 0.5}]}, "tax_rates": [{"rate": 5}], "valuation": "goods_only"`,
+    goods("USD", [item("Coats", "1000", [undated("12")]), item("Hats", "250.5", [undated("7")])]),
+    insurance([undated("0.5")]),
+    list("tax_rates", [undated("5")]),
+    `"valuation": "goods_only"`,
   ])
 
   case.expect_report("""
@@ -693,7 +626,6 @@ test "under goods_only, the carriage and the premium bear no duty" with scenario
 }
 
 test "each routing gives the first landed rate that it lacks" with scenarios {
-  premium = one_rate("rates", "0.35", [valid("2027-02-01", "2027-02-28")])
   case = Case {
     term: "CIF",
     routings: [
@@ -703,9 +635,9 @@ test "each routing gives the first landed rate that it lacks" with scenarios {
     ],
     tariffs: [tariff(skyway, "5")],
     landed: [
-      goods("CNY", [item("Coats", "7000", "12")]),
-      "\"insurance\": {object([premium])}",
-      list("fees", [landed_fee("Brokerage", "EUR", "import_clearance", list("rates", []))]),
+      goods("CNY", [item("Coats", "7000", [undated("12")])]),
+      insurance([dated("0.35", "2027-02-01", "2027-02-28")]),
+      list("fees", [fee("Brokerage", "EUR", "import_clearance", [])]),
     ],
     exchange: ["CNY,USD,0.1385,2027-01-01,2027-02-28"],
   }
@@ -728,18 +660,20 @@ test "each routing gives the first landed rate that it lacks" with scenarios {
         The exchange rate from CNY into USD expired on 2027-02-28
 
     """
-  case.expect_outcome(CommandResult { exit_code: 1, stdout: report })
+  case.expect_report(report, exit_code: 1)
 }
 
 test "two items with one name are a mistake" with scenarios {
-  case = by_air("CIF", [goods("USD", [item("Coats", "1000", "12"), item("Coats", "500", "12")])])
-  stderr = "freight: landed.json: \"goods.items\": must have different names\n"
-  case.expect_outcome(CommandResult { exit_code: 2, stderr })
+  case = by_air("CIF", [
+    goods("USD", [item("Coats", "1000", [undated("12")]), item("Coats", "500", [undated("12")])]),
+  ])
+  case.expect_refusal("landed.json: \"goods.items\": must have different names")
 }
 
 test "a duty may be above 100%, and an item and a fee may share a name" with scenarios {
-  permit = landed_fee("Cigars", "USD", "loading", one_rate("rates", "7"))
-  case = by_air("FOB", [goods("USD", [item("Cigars", "100", "250")]), list("fees", [permit])])
+  permit = fee("Cigars", "USD", "loading", [undated("7")])
+  case =
+    by_air("FOB", [goods("USD", [item("Cigars", "100", [undated("250")])]), list("fees", [permit])])
   case.expect_report("""
     Shanghai to Munich: 100 kg, 0.125 m³, FOB, in USD
 
@@ -766,13 +700,13 @@ fn table_of(rows: [Text]) -> Text { "{incoterm_file.lines()[0]}\n{rows.join("\n"
 // The term is CFR, but with `cell` under the destination terminal.
 fn varied_cfr(cell: Str) -> Case {
   air = Lane { ..skyway, to: "Hamburg" }
-  at_port = field("covers", "destination_terminal")
+  at_port = covers("destination_terminal")
   Case {
     term: "CFR 50/50",
     routings: [routing("Air", [leg(air, "2027-02-03")]), routing("Sea", [leg(blue, "2027-02-03")])],
     tariffs: [
-      tariff(blue, "2", [fee("Unstuffing", [`"rate": 85`], [at_port])]),
-      tariff(air, "5", [fee("Handling", [`"rate": 40.10`], [at_port])]),
+      tariff(blue, "2", [surcharge("Unstuffing", [undated("85")], [at_port])]),
+      tariff(air, "5", [surcharge("Handling", [undated("40.10")], [at_port])]),
     ],
     incoterms: table_of([
       "CFR,seller,seller,seller,seller,seller,buyer,buyer,buyer,buyer,buyer",
@@ -838,23 +772,22 @@ test "a term with no shared cost is as before, though another row has one" with 
 
 test "any other word in a cell is a mistake, whose message lists shared" with scenarios {
   problem = "must be one of the allowed values (seller, buyer, shared), on line 3"
-  stderr = "freight: i: destination_terminal: {problem}\n"
-  varied_cfr(each("half", "50/50", "Shared")).expect_outcome(CommandResult { exit_code: 2, stderr })
+  varied_cfr(each("half", "50/50", "Shared")).expect_refusal("i: destination_terminal: {problem}")
 }
 
 test "shared freight and surcharges are halved in the quote's currency, even at 0.00"
     with scenarios {
   air = Lane { ..skyway, to: "Hamburg" }
   surcharges: List<Text> = [
-    `{"name": "Fuel", "basis": "percent_of_freight", "rates": [{"rate": 12.5}]}`,
-    fee("Peak season", [`"rate": 50`, valid("2027-01-01", "2027-01-31")], [`"required": false`]),
-    fee("Screening", [`"rate": 15`], [field("covers", "origin_terminal")]),
+    surcharge("Fuel", [undated("12.5")], basis: "percent_of_freight"),
+    surcharge("Peak season", [dated("50", "2027-01-01", "2027-01-31")], [`"required": false`]),
+    surcharge("Screening", [undated("15")], [covers("origin_terminal")]),
   ]
 
   case = Case {
     term: "FOB",
     routings: [routing("Air", [leg(jade, "2027-02-01", "pre_carriage"), leg(air, "2027-02-03")])],
-    tariffs: [tariff(jade, "0.7501"), tariff(air, "20", surcharges).replace("USD", "EUR")],
+    tariffs: [tariff(jade, "0.7501"), Tariff { ..tariff(air, "20", surcharges), currency: "EUR" }],
     exchange: ["EUR,USD,1.08,2027-01-01,2027-12-31"],
     incoterms: table_of(["FOB,seller,seller,seller,seller,shared,buyer,buyer,buyer,buyer,buyer"]),
   }
@@ -930,12 +863,12 @@ test "the premium, the duty, the tax and a fee may be shared" with scenarios {
     routings: [to_munich()],
     tariffs: [tariff(blue, "2"), tariff(adler, "1.5")],
     landed: [
-      goods("USD", [item("Lamps", "9750", "5")]),
-      `"insurance": {"minimum": 50, "rates": [{"rate": 0.3}]}`,
-      one_rate("tax_rates", "19"),
+      goods("USD", [item("Lamps", "9750", [undated("5")])]),
+      insurance([undated("0.3")], [`"minimum": 50`]),
+      list("tax_rates", [undated("19")]),
       list("fees", [
-        landed_fee("Brokerage", "USD", "import_clearance", one_rate("rates", "65")),
-        landed_fee("Certificate", "USD", "export_clearance", one_rate("rates", "20")),
+        fee("Brokerage", "USD", "import_clearance", [undated("65")]),
+        fee("Certificate", "USD", "export_clearance", [undated("20")]),
       ]),
     ],
     incoterms: table_of([
@@ -971,17 +904,17 @@ test "the premium, the duty, the tax and a fee may be shared" with scenarios {
 }
 
 test "on-carriage that's billed on an earlier leg bears duty, unless it's marked" with scenarios {
-  inland = field("covers", "on_carriage")
+  inland = covers("on_carriage")
   surcharges = [
-    fee("Delivery", [`"rate": 100`], [inland]),
-    fee("Inland fuel", [`"rate": 30`], [inland, `"dutiable": false`]),
+    surcharge("Delivery", [undated("100")], [inland]),
+    surcharge("Inland fuel", [undated("30")], [inland, `"dutiable": false`]),
   ]
 
   case = Case {
     term: "CFR",
     routings: [routing("Sea", [leg(blue, "2027-02-03")])],
     tariffs: [tariff(blue, "2", surcharges)],
-    landed: [goods("USD", [item("Lamps", "1000", "10")])],
+    landed: [goods("USD", [item("Lamps", "1000", [undated("10")])])],
     incoterms: table_of(["CFR,seller,seller,seller,seller,seller,buyer,buyer,buyer,shared,buyer"]),
   }
 
@@ -1011,7 +944,7 @@ fn in_yuan(header: Str, row: Str) -> Case {
   Case {
     term: "FOB",
     routings: [routing("Sea", [leg(blue, "2027-01-15")])],
-    tariffs: [tariff(blue, "10").replace("USD", "CNY")],
+    tariffs: [Tariff { ..tariff(blue, "10"), currency: "CNY" }],
     exchange: [row],
     exchange_header: header,
   }
@@ -1023,8 +956,7 @@ test "an exchange rate per 100 units isn't taken as per unit" with scenarios {
     "CNY,USD,13.85,100,2027-01-01,2027-12-31",
   )
   allowed = "The columns are currency, into, rate, valid_from, valid_to and an optional note"
-  stderr = "freight: x: the column \"units\" isn't allowed. {allowed}\n"
-  case.expect_outcome(CommandResult { exit_code: 2, stderr })
+  case.expect_refusal("x: the column \"units\" isn't allowed. {allowed}")
 }
 
 test "a note, empty columns and an extra column of the Incoterm table are ignored" with scenarios {
@@ -1057,8 +989,8 @@ test "a note, empty columns and an extra column of the Incoterm table are ignore
 
 fn pickup_and_delivery(pickup: Int, delivery: Int) -> List<Text> {
   [
-    fee("Pickup", ["\"rate\": {pickup}"], [field("covers", "pre_carriage")]),
-    fee("Delivery", ["\"rate\": {delivery}"], [field("covers", "on_carriage")]),
+    surcharge("Pickup", [undated("{pickup}")], [covers("pre_carriage")]),
+    surcharge("Delivery", [undated("{delivery}")], [covers("on_carriage")]),
   ]
 }
 
@@ -1156,13 +1088,13 @@ test "a pickup or a delivery at a transshipment port is part of the main carriag
 const readme: Str = embed "../README.md"
 
 test "README.md's row for an inland named place keeps the truck out of the duty" with scenarios {
-  customs = fee("Import customs", [`"rate": 55`], [field("covers", "import_clearance")])
+  customs = surcharge("Import customs", [undated("55")], [covers("import_clearance")])
   rows = readme.lines().map(line => "{line.trim()}").filter(line => line.starts_with("CPT Munich,"))
   case = Case {
     term: "CPT Munich",
     routings: [door_to_door()],
     tariffs: [tariff(jade_trucking, "1"), tariff(blue, "2"), tariff(adler, "1.5", [customs])],
-    landed: [goods("USD", [item("Lamps", "5000", "10")])],
+    landed: [goods("USD", [item("Lamps", "5000", [undated("10")])])],
     incoterms: table_of(rows),
   }
 
@@ -1195,13 +1127,9 @@ test "README.md's row for an inland named place keeps the truck out of the duty"
     """)
 }
 
-fn with_minimum(name: Str, basis: Str, minimum: Int, rates: Str) -> Text {
-  object([field("name", name), field("basis", basis), "\"minimum\": {minimum}", rates])
-}
-
 test "a surcharge that's waived for a month costs nothing in that month" with scenarios {
   rates = [dated("0", "2027-01-01", "2027-01-31"), dated("0.12", "2027-02-01", "2027-02-28")]
-  screening = with_minimum("Screening", "per_actual_kg", 15, list("rates", rates))
+  screening = surcharge("Screening", rates, [`"minimum": 15`], "per_actual_kg")
   case = Case {
     term: "FOB",
     routings: [
@@ -1254,17 +1182,17 @@ test "a surcharge that's waived for a month costs nothing in that month" with sc
 test "a tiny rate brings a surcharge's minimum, and 0 the freight's and the premium's"
     with scenarios {
   surcharges = [
-    with_minimum("Documents", "per_shipment", 30, one_rate("rates", "0")),
-    with_minimum("Wharfage", "per_chargeable_tonne", 5, one_rate("rates", "0.0001")),
+    surcharge("Documents", [undated("0")], [`"minimum": 30`]),
+    surcharge("Wharfage", [undated("0.0001")], [`"minimum": 5`], "per_chargeable_tonne"),
   ]
 
   case = Case {
     term: "CIF",
     routings: [routing("Sea", [leg(blue, "2027-01-15")])],
-    tariffs: [tariff(blue, "0", surcharges).replace(`"breaks"`, `"minimum": 45, "breaks"`)],
+    tariffs: [Tariff { ..tariff(blue, "0", surcharges), minimum: "45" }],
     landed: [
-      goods("USD", [item("Lamps", "5000", "10")]),
-      `"insurance": {"minimum": 25, "rates": [{"rate": 0}]}`,
+      goods("USD", [item("Lamps", "5000", [undated("10")])]),
+      insurance([undated("0")], [`"minimum": 25`]),
     ],
   }
 
@@ -1294,9 +1222,13 @@ test "a stray space doesn't double a charge" with scenarios {
   case = Case {
     term: "FOB",
     routings: [routing("Sea", [leg(blue, "2027-01-15")])],
-    tariffs: [tariff(blue, "2", [fee("Bunker", [`"rate": 80`]), fee("Bunker ", [`"rate": 90`])])],
+    tariffs: [
+      tariff(blue, "2", [
+        surcharge("Bunker", [undated("80")]),
+        surcharge("Bunker ", [undated("90")]),
+      ]),
+    ],
   }
 
-  stderr = "freight: t: \"[0].surcharges[1].name\": can't start or end with a space\n"
-  case.expect_outcome(CommandResult { exit_code: 2, stderr })
+  case.expect_refusal("t: \"[0].surcharges[1].name\": can't start or end with a space")
 }

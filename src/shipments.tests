@@ -1,58 +1,53 @@
 import ./samples { flight, jan }
+import ./writers { routing, shipment_file }
 
-fn leg(from: Str, to: Str, departs: Str = "2027-01-10", stage: Str = "main_carriage") -> Text {
-  lane = json.object().put("carrier", "C").put("mode", "sea").put("from", from).put("to", to)
-  "\{\"lane\": {lane.finish()}, \"departs\": \"{departs}\", \"stage\": \"{stage}\"}"
-}
-
-fn routing(name: Str, legs: [Text]) -> Text {
-  "\{\"name\": \"{name}\", \"legs\": [{legs.join(", ")}]}"
+// A leg between two places, whose carrier and mode don't matter.
+fn hop(from: Str, to: Str, departs: Str = "2027-01-10", stage: Str = "main_carriage") -> Text {
+  writers.leg(writers.Lane { carrier: "C", mode: "sea", from, to }, departs, stage)
 }
 
 // Returns why a shipment with these routings is refused, or "accepted".
 fn verdict(routings: [Text]) -> Text {
-  pieces = `[{"weight_kg": 1, "length_cm": 1, "width_cm": 1, "height_cm": 1}]`
-  terms = `"incoterm": "FOB", "currency": "USD"`
-  text = "\{{terms}, \"pieces\": {pieces}, \"routings\": [{routings.join(", ")}]}"
+  text = shipment_file("FOB", routings)
   _ = json.decode_strict<Shipment>(text) catch e { return "{e.path}: {e.reason}" }
   "accepted"
 }
 
 test "routings may take different ways between the same places" {
-  direct = routing("direct", [leg("A", "C")])
-  expect verdict([direct, routing("by B", [leg("A", "B"), leg("B", "C")])]) == "accepted"
+  direct = routing("direct", [hop("A", "C")])
+  expect verdict([direct, routing("by B", [hop("A", "B"), hop("B", "C")])]) == "accepted"
 }
 
 test "legs have to join up, in place and in time" {
   expect verdict([routing("x", [])]) == "routings[0].legs: must have at least one leg"
-  expect verdict([routing("x", [leg("A", "B"), leg("C", "D")])])
+  expect verdict([routing("x", [hop("A", "B"), hop("C", "D")])])
     == "routings[0].legs: must each start where the one before ends"
-  expect verdict([routing("x", [leg("A", "B"), leg("B", "C", "2027-01-09")])])
+  expect verdict([routing("x", [hop("A", "B"), hop("B", "C", "2027-01-09")])])
     == "routings[0].legs: can't depart before the leg before"
 }
 
 test "routings have to be comparable" {
-  direct = routing("direct", [leg("A", "C")])
+  direct = routing("direct", [hop("A", "C")])
   expect verdict([]) == "routings: must have at least one routing"
   expect verdict([direct, direct]) == "routings: must have different names"
-  expect verdict([direct, routing("short", [each(leg("A", "B"), leg("B", "C"))])])
+  expect verdict([direct, routing("short", [each(hop("A", "B"), hop("B", "C"))])])
     == "routings: must all start at one place, and all end at one place"
 }
 
 test "the stages have to be in order, around a main carriage" {
-  expect verdict([routing("x", [leg("A", "B"), leg("B", "C", stage: "pre_carriage")])])
+  expect verdict([routing("x", [hop("A", "B"), hop("B", "C", stage: "pre_carriage")])])
     == "routings[0].legs: must go from pre_carriage to main_carriage to on_carriage"
-  expect verdict([routing("x", [leg("A", "B", stage: "on_carriage")])])
+  expect verdict([routing("x", [hop("A", "B", stage: "on_carriage")])])
     == "routings[0].legs: must have a main_carriage leg"
 }
 
 test "a mistake is found after the second leg too" {
-  start: List<Text> = [leg("A", "B", "2027-01-01", "pre_carriage"), leg("B", "C")]
+  start: List<Text> = [hop("A", "B", "2027-01-01", "pre_carriage"), hop("B", "C")]
   (last, problem) = each(
-    (leg("B", "D"), "must each start where the one before ends"),
-    (leg("C", "D", "2027-01-09"), "can't depart before the leg before"),
+    (hop("B", "D"), "must each start where the one before ends"),
+    (hop("C", "D", "2027-01-09"), "can't depart before the leg before"),
     (
-      leg("C", "D", stage: "pre_carriage"),
+      hop("C", "D", stage: "pre_carriage"),
       "must go from pre_carriage to main_carriage to on_carriage",
     ),
   )
@@ -61,9 +56,9 @@ test "a mistake is found after the second leg too" {
 }
 
 test "and after the second routing" {
-  (first, second) = (routing("x", [leg("A", "C")]), routing("y", [leg("A", "C")]))
+  (first, second) = (routing("x", [hop("A", "C")]), routing("y", [hop("A", "C")]))
   expect verdict([first, second, first]) == "routings: must have different names"
-  expect verdict([first, second, routing("z", [each(leg("A", "B"), leg("B", "C"))])])
+  expect verdict([first, second, routing("z", [each(hop("A", "B"), hop("B", "C"))])])
     == "routings: must all start at one place, and all end at one place"
 }
 
