@@ -2,7 +2,7 @@
 import server/scenarios
 import /src/samples { incoterm_file }
 import /src/writers { Tariff, goods, item, leg, routing, surcharge, tariff, undated }
-import ./runner { Case, blue, by_air }
+import ./runner { Case, adler, blue, by_air }
 
 // The freight is 1,000.00 CNY, and the exchange rates have just this header and this row.
 fn in_yuan(header: Str, row: Str) -> Case {
@@ -13,6 +13,19 @@ fn in_yuan(header: Str, row: Str) -> Case {
     exchange: [row],
     exchange_header: header,
   }
+}
+
+test "a routing that stops short of the others is a mistake" with scenarios {
+  case = Case {
+    term: "DAP",
+    routings: [
+      routing("Door", [leg(blue, "2027-01-15"), leg(adler, "2027-02-22", "on_carriage")]),
+      routing("Port", [leg(blue, "2027-01-15")]),
+    ],
+    tariffs: [tariff(blue, "2"), tariff(adler, "1.5")],
+  }
+
+  case.expect_refusal(`s: "routings": must all start at one place, and all end at one place`)
 }
 
 test "two items with one name are a mistake" with scenarios {

@@ -47,6 +47,14 @@ fn pickup_and_delivery(pickup: Int, delivery: Int) -> List<Text> {
   ]
 }
 
+fn port_handling(origin: Int, loading: Int, destination: Int) -> List<Text> {
+  [
+    surcharge("Handling", [undated("{origin}")], [covers("origin_terminal")]),
+    surcharge("Crane", [undated("{loading}")], [covers("loading")]),
+    surcharge("Unstuffing", [undated("{destination}")], [covers("destination_terminal")]),
+  ]
+}
+
 test "a CIF seller doesn't insure the buyer's truck" with scenarios {
   insured("CIF").expect_report("""
     Suzhou to Munich: 100 kg, 0.125 m³, CIF, in USD
@@ -178,6 +186,74 @@ test "discharge at a transshipment port is part of the main carriage" with scena
         Discharge  per shipment       70.00  buyer (unloading)
         Cover      per shipment       15.00  buyer (insurance)
       Total 425.00 USD: the seller pays 335.00, and the buyer 90.00
+
+    """)
+}
+
+test "handling is a terminal's cost only at the ends of the main carriage, and customs on any leg"
+    with scenarios {
+  (feeder, onward) = (Lane { ..blue, to: "Singapore" }, Lane { ..red, from: "Singapore" })
+  (to_kassel, from_kassel) = (Lane { ..adler, to: "Kassel" }, Lane { ..adler, from: "Kassel" })
+  legs = [
+    leg(jade, "2027-01-12", "pre_carriage"),
+    leg(feeder, "2027-01-15"),
+    leg(onward, "2027-01-25"),
+    leg(to_kassel, "2027-02-22", "on_carriage"),
+    leg(from_kassel, "2027-02-23", "on_carriage"),
+  ]
+
+  port_fee = surcharge("Port fee", [undated("30")], [covers("destination_terminal")])
+  customs = surcharge("Import customs", [undated("55")], [covers("import_clearance")])
+  case = Case {
+    term: "FOB",
+    routings: [routing("Relay", legs)],
+    tariffs: [
+      tariff(jade, "1", [surcharge("Depot", [undated("5")], [covers("origin_terminal")])]),
+      tariff(feeder, "1", port_handling(10, 11, 12)),
+      tariff(onward, "2", port_handling(20, 21, 22)),
+      tariff(to_kassel, "1", [port_fee, customs]),
+      tariff(from_kassel, "1", [customs]),
+    ],
+  }
+
+  case.expect_report("""
+    Suzhou to Munich: 100 kg, 0.125 m³, FOB, in USD
+
+    Rank  Routing   Total  Seller   Buyer
+       1  Relay    841.00  126.00  715.00
+
+    1. Relay
+      Leg 1: Suzhou to Shanghai by road, Jade, departs 2027-01-12
+        Tariff of 2027-01-01 to 2027-12-31, in USD
+        Volumetric 20.834 kg, chargeable 100 kg
+        Freight         100 kg at 1/kg    100.00  seller (pre carriage)
+        Depot           per shipment        5.00  seller (pre carriage)
+      Leg 2: Shanghai to Singapore by sea, Blue Line, departs 2027-01-15
+        Tariff of 2027-01-01 to 2027-12-31, in USD
+        Volumetric 20.834 kg, chargeable 100 kg
+        Freight         100 kg at 1/kg    100.00  buyer (main carriage)
+        Handling        per shipment       10.00  seller (origin terminal)
+        Crane           per shipment       11.00  seller (loading)
+        Unstuffing      per shipment       12.00  buyer (main carriage)
+      Leg 3: Singapore to Hamburg by sea, Red Line, departs 2027-01-25
+        Tariff of 2027-01-01 to 2027-12-31, in USD
+        Volumetric 20.834 kg, chargeable 100 kg
+        Freight         100 kg at 2/kg    200.00  buyer (main carriage)
+        Handling        per shipment       20.00  buyer (main carriage)
+        Crane           per shipment       21.00  buyer (main carriage)
+        Unstuffing      per shipment       22.00  buyer (destination terminal)
+      Leg 4: Hamburg to Kassel by road, Adler, departs 2027-02-22
+        Tariff of 2027-01-01 to 2027-12-31, in USD
+        Volumetric 20.834 kg, chargeable 100 kg
+        Freight         100 kg at 1/kg    100.00  buyer (on carriage)
+        Port fee        per shipment       30.00  buyer (on carriage)
+        Import customs  per shipment       55.00  buyer (import clearance)
+      Leg 5: Kassel to Munich by road, Adler, departs 2027-02-23
+        Tariff of 2027-01-01 to 2027-12-31, in USD
+        Volumetric 20.834 kg, chargeable 100 kg
+        Freight         100 kg at 1/kg    100.00  buyer (on carriage)
+        Import customs  per shipment       55.00  buyer (import clearance)
+      Total 841.00 USD: the seller pays 126.00, and the buyer 715.00
 
     """)
 }

@@ -4,8 +4,8 @@ import server/scenarios { CommandResult, run_command }
 import /src/main
 import /src/samples { incoterm_file }
 import /src/writers {
-  Lane, Tariff, covers, leg, object, routing, shipment_file, surcharge, tariff, tariff_file,
-  undated,
+  Lane, Tariff, covers, hundred_kg, leg, object, routing, shipment_file, surcharge, tariff,
+  tariff_file, undated,
 }
 
 // `landed` has the fields of the landed file, and `exchange` has the rows of the exchange rates.
@@ -14,6 +14,8 @@ pub data Case {
   term: Text,
   routings: List<Text>,
   tariffs: List<Tariff>,
+  more_tariffs: List<Tariff> = [],  // in a second file
+  pieces: List<Text> = [hundred_kg],
   landed: List<Text> = [],
   exchange: List<Text> = [],
   exchange_header: Text = "currency,into,rate,valid_from,valid_to",
@@ -21,17 +23,21 @@ pub data Case {
 }
 
 fn Case.expect_outcome(self, outcome: CommandResult) {
-  shipment = shipment_file(@term, @routings)
-  (tariffs, landed) = (tariff_file(@tariffs), object(@landed))
+  shipment = shipment_file(@term, @routings, @pieces)
+  (tariffs, more_tariffs) = (tariff_file(@tariffs), tariff_file(@more_tariffs))
+  landed = object(@landed)
   exchange = "{@exchange_header}\n{@exchange.join("\n")}"
   files: [(Str, [u8])] = [
     ("s", shipment),
     ("t", tariffs),
+    ("more", more_tariffs),
     ("i", @incoterms),
     ("x", exchange),
     ("landed.json", landed),
   ]
-  var command = "s t --incoterms i"
+  var command = "s t"
+  if not @more_tariffs.is_empty() { command += " more" }
+  command += " --incoterms i"
   if not @exchange.is_empty() { command += " --exchange x" }
   if not @landed.is_empty() { command += " --landed landed.json" }
   scenarios.run(main.main, autostart: false, files: files, () => {

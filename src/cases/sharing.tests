@@ -211,3 +211,56 @@ test "the premium, the duty, the tax and a fee may be shared" with scenarios {
 
     """)
 }
+
+test "the seller pays each line's odd cent, and the earlier items get the leftover ones"
+    with scenarios {
+  at_port: List<Text> = [covers("destination_terminal"), `"dutiable": false`]
+  customs = surcharge("Import customs", [undated("55")], [covers("import_clearance")])
+  case = Case {
+    term: "CIF 50/50",
+    routings: [routing("Sea", [leg(blue, "2027-01-15"), leg(adler, "2027-02-22", "on_carriage")])],
+    tariffs: [
+      tariff(blue, "2", [
+        surcharge("Unstuffing", [undated("85.01")], at_port),
+        surcharge("Seal", [undated("0.01")], at_port),
+      ]),
+      Tariff { ..tariff(adler, "1.5", [customs]), currency: "EUR" },
+    ],
+    landed: [
+      goods("USD", ["Lamps", "Shades", "Bulbs"].map(name => item(name, "100", [undated("4.5")]))),
+      list("fees", [fee("Brokerage", "EUR", "import_clearance", [undated("10.005")])]),
+    ],
+    exchange: ["EUR,USD,1.095,2027-01-01,2027-12-31"],
+    incoterms: table_of([
+      "CIF 50/50,seller,seller,seller,seller,seller,seller,shared,shared,buyer,buyer",
+    ]),
+  }
+
+  case.expect_report("""
+    Shanghai to Munich: 100 kg, 0.125 m³, CIF 50/50, in USD
+
+    Rank  Routing   Total  Seller   Buyer
+       1  Sea      542.96  289.37  253.59
+
+    1. Sea
+      Leg 1: Shanghai to Hamburg by sea, Blue Line, departs 2027-01-15
+        Tariff of 2027-01-01 to 2027-12-31, in USD
+        Volumetric 20.834 kg, chargeable 100 kg
+        Freight         100 kg at 2/kg                200.00  seller (main carriage)
+        Unstuffing      per shipment                   85.01  seller 42.51, buyer 42.50 (destination terminal)
+        Seal            per shipment                    0.01  seller 0.01, buyer 0.00 (destination terminal)
+      Leg 2: Hamburg to Munich by road, Adler, departs 2027-02-22
+        Tariff of 2027-01-01 to 2027-12-31, in EUR at 1.095 USD
+        Volumetric 20.834 kg, chargeable 100 kg
+        Freight         100 kg at 1.5/kg  150.00 EUR  164.25  buyer (on carriage)
+        Import customs  per shipment       55.00 EUR   60.23  seller 30.12, buyer 30.11 (import clearance)
+      Landed costs, imported on 2027-02-22
+        Goods 300.00, carriage to the border 200.00
+        Duty on Lamps   4.5% of 166.67                  7.50  seller 3.75, buyer 3.75 (import clearance)
+        Duty on Shades  4.5% of 166.67                  7.50  seller 3.75, buyer 3.75 (import clearance)
+        Duty on Bulbs   4.5% of 166.66                  7.50  seller 3.75, buyer 3.75 (import clearance)
+        Brokerage       per shipment       10.01 EUR   10.96  seller 5.48, buyer 5.48 (import clearance)
+      Total 542.96 USD: the seller pays 289.37, and the buyer 253.59
+
+    """)
+}
