@@ -292,6 +292,24 @@ test "a term in the Incoterm table may have a no-break space, which has to match
   })
 }
 
+test "names that differ only by a zero-width character are different names" with scenarios {
+  with_examples(() => {
+    write_file("tariffs.json", tariff_file.replace("Unstuffing", "Stuffing\u{200b}"))
+    printed = run_command(arguments).stdout
+    expect printed.count("    Stuffing") == 2 and printed.contains("Total 443.86 USD")
+  })
+}
+
+test "an exchange rate that's cut short at the end of its file is read as it stands"
+    with scenarios {
+  with_examples(() => {
+    write_file("tariffs.json", tariff_file.replace("EUR", "USD"))
+    header = "currency,into,valid_from,valid_to,rate"
+    write_file("exchange.csv", "{header}\nCNY,USD,2027-01-01,2027-03-31,0.1")
+    expect run_command(arguments).stdout.contains(", in CNY at 0.1 USD\n")
+  })
+}
+
 // Refusals
 
 test "an option that's given twice is refused, so that neither value is dropped" with scenarios {
