@@ -1,4 +1,4 @@
-// Converts a tariff's currency to the quote's, at a dated rate.
+// Converts a tariff's prices, the goods and the fees into the quote's currency, at a dated rate.
 import csv
 import time { Date }
 import ./amounts { Price, fits, nearest, round_cents }
@@ -21,38 +21,6 @@ pub data ExchangeRate {
 } where valid_from <= valid_to, "valid_to is before valid_from"
 
 pub ExchangeRate is csv.Csv
-
-pub type ExtraColumn = named(Text) | unnamed(at: Size)
-
-ExtraColumn is Shown {
-  fn text(self) -> Text {
-    problem = match self {
-      :named(heading) => "the column \"{heading}\" isn't allowed"
-      :unnamed(at) => "column {at + 1} has no heading, but isn't empty"
-    }
-
-    used = csv.column_names<ExchangeRate>().join(", ")
-    "{problem}. The columns are {used} and an optional note"
-  }
-}
-
-const padding = ascii_set(" \t")  // what csv's `trim_cells` drops
-
-// Refuses a column that would go unread, since it may change what a rate means, as "units" does.
-pub fn check_columns(text: Str) {
-  allowed = csv.column_names<ExchangeRate>() + ["note", ""]
-  var reader = csv.named_reader(text, ',')
-  headings: List<Text> = reader.names.map(name => name.trim_chars(padding))
-  for heading in headings {
-    if not allowed.has(heading) { fail ExtraColumn.named(heading) }
-  }
-
-  while reader.next() {
-    for at, cell in reader.row {
-      if headings[at] == "" and cell.trim_chars(padding) != "" { fail ExtraColumn.unnamed(at) }
-    }
-  }
-}
 
 pub spec fn ExchangeRate.applies(self, currency: Currency, into: Currency, day: Date) -> Bool {
   @currency == currency and @into == into and @valid_from <= day <= @valid_to

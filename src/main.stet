@@ -1,12 +1,9 @@
-// The command. It reads the files, and leaves the pricing to modules that use no ports.
+// The command. Only this module and inputs.stet use ports, and the others work on plain values.
 import cli
-import csv
 import io
-import json { Json }
 import system
 import ./amounts { TooLarge }
-import ./exchange { ExchangeRate, check_columns }
-import ./incoterms { Incoterm, find_incoterm }
+import ./inputs { BadInput, read_exchange, read_incoterm, read_json }
 import ./landed { Landed }
 import ./legs { Market }
 import ./quotes
@@ -31,38 +28,10 @@ Options is cli.Cli {
   shipment as "SHIPMENT", tariffs as "TARIFFS", term as "--term TERM"
 }
 
-data BadInput { message: Text }
-
-fn read_file(file: cli.File) -> Text {
-  io.read_text(file.path()) catch e { fail BadInput { message: "{e.unquoted()}" } }
-}
-
-fn read_json<T: Json + Owned>(file: cli.File) -> T {
-  text = read_file(file)
-  json.decode_strict<T>(text) catch e { fail BadInput { message: "{file.text()}: {e}" } }
-}
-
-fn decode_csv<T: csv.Csv + Owned>(file: cli.File, text: Str) -> List<T> {
-  csv.decode<T>(text, ',', csv.RecordOptions { trim_cells: true }) catch e {
-    fail BadInput { message: "{file.text()}: {e}" }
-  }
-}
-
-fn read_exchange(file: cli.File) -> List<ExchangeRate> {
-  text = read_file(file)
-  rates = decode_csv<ExchangeRate>(file, text)
-  check_columns(text) catch e { fail BadInput { message: "{file.text()}: {e}" } }
-  rates
-}
-
 // Returns the report, and whether it has any quote.
 fn run(options: Options) -> (Text, Bool) {
   shipment = read_json<Shipment>(options.shipment)
-  rows = decode_csv<Incoterm>(options.incoterms, read_file(options.incoterms))
-  incoterm = find_incoterm(rows, options.term else shipment.incoterm) catch e {
-    fail BadInput { message: "{options.incoterms.text()}: {e}" }
-  }
-
+  incoterm = read_incoterm(options.incoterms, options.term else shipment.incoterm)
   market = Market {
     tariffs: options.tariffs.flat_map(file => read_json<List<Tariff>>(file)),
     exchange: if options.exchange is some(file) { read_exchange(file) } else { [] },

@@ -1,4 +1,5 @@
 // These tests run the real main on a simulated machine, which has the files of examples/.
+import json
 import server/scenarios { CommandResult, run_command, write_file }
 import ./samples { incoterm_file }
 
