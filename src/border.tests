@@ -2,9 +2,10 @@ import ./amounts { Rate }
 import ./cargo { measure }
 import ./incoterms { Cost }
 import ./legs { Market, price_leg }
+import ./periods { DatedRate }
 import ./samples { crate, days, flat_tariff, flight, jan }
 import ./shipments { Leg, Routing, Stage }
-import ./surcharges { DatedRate, Surcharge }
+import ./surcharges { Surcharge }
 import ./tariffs { Lane, Tariff }
 
 fn fee(name: Str, rate: Rate, covers: Cost?) -> Surcharge {

@@ -8,8 +8,7 @@ import ./exchange {
 }
 import ./incoterms { Cost }
 import ./names { Name, are_distinct }
-import ./periods { Gap, find_in_force }
-import ./surcharges { DatedRate }
+import ./periods { DatedRate, Gap, find_in_force }
 
 pub data Item { name: Name, value: Value, duty_rates: List<DatedRate> }
 

@@ -2,7 +2,7 @@
 // agent quotes, and owe nothing to the code, which doesn't enforce them.
 import time { Date }
 import ./amounts { PositiveKg, Rate, fits }
-import ./border { border_cents, border_comes_before_on_carriage }
+import ./border { border_cents }
 import ./cargo { Cargo }
 import ./customs { Declaration, customs_values_add_up, percent_cents }
 import ./exchange { Currency, ExchangeRate, PositiveRatio, converted_cents }
@@ -10,12 +10,13 @@ import ./incoterms { Incoterm }
 import ./landed { Landed, LandedRates, Occasion }
 import ./landing { fee_cents }
 import ./legs { Market, PricedLeg, amounts_fit }
+import ./periods { DatedRate }
 import ./quotes {
   are_prices_of, compare, landed_overflows, landed_quote_fits, occasion_of, overflows,
 }
 import ./shares { total_cents }
 import ./shipments { Routing, Shipment }
-import ./surcharges { Base, DatedRate, Surcharge }
+import ./surcharges { Base, Surcharge }
 import ./tariffs { Tariff }
 
 const max_grams = 1_000_000_000           // 1,000 t

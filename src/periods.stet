@@ -1,7 +1,8 @@
-// Finds which of several dated rates is in force on a day. Tariffs, surcharges and exchange rates
-// all go by this one rule.
+// Dated rates, and which of several is in force on a day. Tariffs, surcharges, exchange rates,
+// duties, the import tax, the insurance and fees all go by this one rule.
 import json { Json }
 import time { Date }
+import ./amounts { Rate }
 
 // Both days are included.
 pub data Period { from: Date, to: Date } where from <= to, "ends before it starts"
@@ -13,6 +14,16 @@ pub fn Period.has(self, day: Date) -> Bool {
 
   @from <= day <= @to
 }
+
+const always_valid = Period {
+  from: Date { year: 0, month: 1, day: 1 },
+  to: Date { year: 9999, month: 12, day: 31 },
+}
+
+claim every day: Date { always_valid.has(day) }
+
+// One rate of a surcharge, a duty, the import tax, the insurance or a fee.
+pub data DatedRate { rate: Rate, valid: Period = always_valid }
 
 // Why there's no rate to use on a day.
 pub type Gap = missing | expired(last_day: Date) | not_yet(first_day: Date) | conflict

@@ -2,9 +2,10 @@ import ./amounts { Money, TooLarge }
 import ./breaks { Break }
 import ./incoterms { Cost }
 import ./landed { Goods, Item }
+import ./periods { DatedRate }
 import ./samples { crate, days, flat_tariff, flight, incoterm, jan, truck }
 import ./shipments { Routings }
-import ./surcharges { DatedRate, Surcharge }
+import ./surcharges { Surcharge }
 import ./tariffs { Lane, Tariff }
 
 fn fly_and_drive(name: Str, fly: Int, drive: Int) -> Routing {

@@ -5,7 +5,7 @@ import ./amounts { PositiveKg, Price, Rate, TooLarge, fits, nearest, round_cents
 import ./breaks { cents_by_weight, price_by_weight }
 import ./incoterms { Cost }
 import ./names { Name, are_distinct }
-import ./periods { Gap, Period, find_in_force }
+import ./periods { DatedRate, Gap, Period, find_in_force }
 
 pub type Basis =
   | per_shipment
@@ -13,15 +13,6 @@ pub type Basis =
   | per_chargeable_kg
   | per_chargeable_tonne
   | percent_of_freight
-
-const always_valid = Period {
-  from: Date { year: 0, month: 1, day: 1 },
-  to: Date { year: 9999, month: 12, day: 31 },
-}
-
-claim every day: Date { always_valid.has(day) }
-
-pub data DatedRate { rate: Rate, valid: Period = always_valid }
 
 // On a day that none of its rates covers, a required surcharge leaves the leg without a price, and
 // any other isn't charged. One with no rates at all never has a price.
