@@ -39,6 +39,27 @@ pub fn round_cents(a: Int, b: Int, divisor: Int) -> Price {
   Money.units(Int.of(cents) else fail TooLarge {})
 }
 
+const rate_units_per_cent = 100
+const rate_units_per_percent = 10_000
+
+pub spec fn flat_cents(rate: Rate) -> Int { nearest(rate.units, 100) }
+
+// The price of a rate that's charged once.
+pub fn flat_price(rate: Rate) -> Price {
+  claim succeeds and result.units == flat_cents(rate)
+
+  round_cents(1, rate.units, rate_units_per_cent)
+}
+
+pub spec fn percent_cents(cents: Int, rate: Rate) -> Int { nearest(cents * rate.units, 1_000_000) }
+
+pub fn percent_of(base: Price, rate: Rate) -> Price {
+  claim succeeds == fits(percent_cents(base.units, rate))
+  claim if succeeds { result.units == percent_cents(base.units, rate) }
+
+  round_cents(base.units, rate.units, 100 * rate_units_per_percent)
+}
+
 pub fn add(a: Price, b: Price) -> Price { a.checked_add(b) else fail TooLarge {} }
 
 test "half a cent rounds up" {

@@ -1,5 +1,5 @@
 // Works out the premium, the duties and the import tax, once their rates are known.
-import ./amounts { Money, Price, Rate, add, fits, nearest, round_cents }
+import ./amounts { Money, Price, Rate, add, fits, nearest, percent_cents, percent_of, round_cents }
 import ./exchange { PositiveRatio, convert, converted_cents }
 import ./names { Name }
 
@@ -35,8 +35,6 @@ pub data Assessment {
   tax: Percentage?,
 }
 
-pub spec fn percent_cents(cents: Int, rate: Rate) -> Int { nearest(cents * rate.units, 1_000_000) }
-
 pub spec fn Percentage.is_of(self, cents: Int, rate: Rate, minimum: Price) -> Bool {
   @rate == rate
     and @base.units == cents
@@ -48,7 +46,7 @@ fn percentage(base: Price, rate: Rate, minimum: Price = 0) -> Percentage {
   claim succeeds == fits(percent_cents(base.units, rate))
   claim if succeeds { result.is_of(base.units, rate, minimum) }
 
-  by_rate = round_cents(base.units, rate.units, 100 * 10_000)
+  by_rate = percent_of(base, rate)
   Percentage { rate, base, amount: max(by_rate, minimum), is_minimum: by_rate < minimum }
 }
 

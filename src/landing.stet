@@ -1,5 +1,5 @@
 // Prices a routing's landed costs, once it has every rate, as lines of its quote.
-import ./amounts { Price, fits, nearest, round_cents }
+import ./amounts { Price, fits, flat_cents, flat_price }
 import ./customs { Assessment, Percentage }
 import ./exchange { Currency, convert, converted_cents }
 import ./incoterms { Cost }
@@ -32,15 +32,13 @@ fn percent_line(row: Row, cost: Cost, worked: Percentage) -> Line {
   Line { row, working: :percent(worked), charge }
 }
 
-pub spec fn fee_cents(fee: RatedFee) -> Int {
-  converted_cents(nearest(fee.rate.units, 100), fee.ratio)
-}
+pub spec fn fee_cents(fee: RatedFee) -> Int { converted_cents(flat_cents(fee.rate), fee.ratio) }
 
 spec fn Line.is_fee(self, fee: RatedFee) -> Bool {
   @row == :fee(fee.name)
     and @working == :per_shipment(fee.currency)
     and @charge.cost == fee.covers
-    and @charge.local.units == nearest(fee.rate.units, 100)
+    and @charge.local.units == flat_cents(fee.rate)
     and @charge.amount.units == fee_cents(fee)
 }
 
@@ -48,8 +46,7 @@ fn fee_line(fee: RatedFee) -> Line {
   claim succeeds == fits(fee_cents(fee))
   claim if succeeds { result.is_fee(fee) }
 
-  // There are 100 units of a rate to a cent.
-  local = round_cents(1, fee.rate.units, 100)
+  local = flat_price(fee.rate)
   charge = Charge { cost: fee.covers, local, amount: convert(local, fee.ratio) }
   Line { row: :fee(fee.name), working: :per_shipment(fee.currency), charge }
 }

@@ -1,10 +1,10 @@
 // Proves that no ordinary shipment is refused as too large. The limits here are far beyond what an
 // agent quotes, and owe nothing to the code, which doesn't enforce them.
 import time { Date }
-import ./amounts { PositiveKg, Rate, fits }
+import ./amounts { PositiveKg, Rate, fits, percent_cents }
 import ./border { border_cents }
 import ./cargo { Cargo }
-import ./customs { Declaration, customs_values_add_up, percent_cents }
+import ./customs { Declaration, customs_values_add_up }
 import ./exchange { Currency, ExchangeRate, PositiveRatio, converted_cents }
 import ./incoterms { Incoterm }
 import ./landed { Landed, LandedRates, Occasion }

@@ -7,6 +7,8 @@ import ./legs { Charge, PricedLeg }
 pub type Shares { pub readonly total: Price, pub readonly seller: Price, pub readonly buyer: Price }
   claim @seller + @buyer == @total
 
+// Who owes a share, for the claims below. A Payer is a cell of the table, which may also say
+// `shared`, and that isn't anyone who can owe.
 type Party = seller | buyer
 
 // What a party pays of one line. The seller's half is rounded like any other amount.

@@ -1,7 +1,9 @@
 // Dated charges on top of a leg's freight.
 import json { Json }
 import time { Date }
-import ./amounts { PositiveKg, Price, Rate, TooLarge, fits, nearest, round_cents }
+import ./amounts {
+  PositiveKg, Price, Rate, TooLarge, fits, flat_cents, flat_price, percent_cents, percent_of,
+}
 import ./breaks { cents_by_weight, price_by_weight }
 import ./incoterms { Cost }
 import ./names { Name, are_distinct }
@@ -50,11 +52,11 @@ pub data NoSurchargeRate { gap: Gap }
 
 spec fn exact_cents(basis: Basis, rate: Rate, base: Base) -> Int {
   match basis {
-    :per_shipment => nearest(rate.units, 100)
+    :per_shipment => flat_cents(rate)
     :per_actual_kg => cents_by_weight(base.actual.units, rate, :kg)
     :per_chargeable_kg => cents_by_weight(base.chargeable.units, rate, :kg)
     :per_chargeable_tonne => cents_by_weight(base.chargeable.units, rate, :tonne)
-    :percent_of_freight => nearest(base.freight.units * rate.units, 1_000_000)
+    :percent_of_freight => percent_cents(base.freight.units, rate)
   }
 }
 
@@ -63,11 +65,11 @@ fn price(basis: Basis, rate: Rate, base: Base) -> Price {
   claim if succeeds { result.units == exact_cents(basis, rate, base) }
 
   match basis {
-    :per_shipment => round_cents(1, rate.units, 100)
+    :per_shipment => flat_price(rate)
     :per_actual_kg => price_by_weight(base.actual, rate, :kg)
     :per_chargeable_kg => price_by_weight(base.chargeable, rate, :kg)
     :per_chargeable_tonne => price_by_weight(base.chargeable, rate, :tonne)
-    :percent_of_freight => round_cents(base.freight.units, rate.units, 100 * 10_000)
+    :percent_of_freight => percent_of(base.freight, rate)
   }
 }
 
