@@ -90,30 +90,32 @@ pub fn Routing.cost_of(self, at: Size, covers: Cost?) -> Cost {
     or (covers == :unloading and result == :destination_terminal)
 
   stage = @legs[at].stage
-  given = covers else return stage.cost
+  cost = covers else return stage.cost
 
-  // Unloading short of the place of delivery is handling at a terminal.
-  cost = if given == :unloading and at < @legs.size - 1 { Cost.destination_terminal } else { given }
-  is_in_place = match cost {
-    :origin_terminal | :loading => @legs.find_where(leg => leg.stage == :main_carriage) == at
-    :destination_terminal => {
-      stage == :main_carriage and not @legs[at + 1..].any(leg => leg.stage == :main_carriage)
-    }
-    :insurance => stage == :main_carriage
-    // The stages are in order, so these reach just one leg into the main carriage.
-    :pre_carriage => at == 0 or @legs[at - 1].stage == :pre_carriage
-    :on_carriage => at == @legs.size - 1 or @legs[at + 1].stage == :on_carriage
-    :export_clearance | :main_carriage | :import_clearance | :unloading => true
+  // The stages are in order, so a leg's neighbors show whether it's at an end of the main carriage.
+  is_main = stage == :main_carriage
+  is_last = at == @legs.size - 1
+  is_first_main = is_main and (at == 0 or @legs[at - 1].stage == :pre_carriage)
+  is_last_main = is_main and (is_last or @legs[at + 1].stage == :on_carriage)
+  match cost {
+    :export_clearance | :main_carriage | :import_clearance => cost
+    :pre_carriage | :origin_terminal | :loading => if is_first_main { cost } else { stage.cost }
+    :insurance => if is_main { cost } else { stage.cost }
+    :destination_terminal | :on_carriage => if is_last_main { cost } else { stage.cost }
+    :unloading if is_last => cost
+    // Unloading short of the place of delivery is handling at a terminal.
+    :unloading => if is_last_main { :destination_terminal } else { stage.cost }
   }
-
-  if is_in_place { cost } else { stage.cost }
 }
 
 // No column of the Incoterm table is ignored, whatever stages a routing has or lacks.
 pub proof fn every_cost_has_a_place(routing: Routing, cost: Cost) {
   claim any at in 0..routing.legs.size { routing.cost_of(at, cost) == cost }
 
-  // The destination terminal's place is the last main-carriage leg.
+  // The origin's costs have a place on the first main-carriage leg, and the destination's on the
+  // last.
+  prove routing.legs.find_where(leg => leg.stage == :main_carriage) is some(first)
+    and routing.cost_of(first, :origin_terminal) == :origin_terminal
   prove routing.legs.find_last_where(leg => leg.stage == :main_carriage) is some(last)
     and routing.cost_of(last, :destination_terminal) == :destination_terminal
 }
