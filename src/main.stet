@@ -4,7 +4,7 @@ import io
 import system
 import ./amounts { TooLarge }
 import ./inputs { BadInput, read_exchange, read_incoterm, read_json }
-import ./landed { Landed }
+import ./landed_file { LandedFile }
 import ./legs { Market }
 import ./quotes
 import ./report
@@ -37,8 +37,8 @@ fn run(options: Options) -> (Text, Bool) {
     exchange: if options.exchange is some(file) { read_exchange(file) } else { [] },
   }
 
-  landed: Landed? = if options.landed is some(file) { read_json<Landed>(file) } else { none }
-  comparison = quotes.compare(shipment, incoterm, market, landed) catch TooLarge(e) {
+  landed_file = options.landed.map(file => read_json<LandedFile>(file))
+  comparison = quotes.compare(shipment, incoterm, market, landed_file) catch TooLarge(e) {
     fail BadInput { message: "{e}" }
   }
 

@@ -7,7 +7,7 @@ const shipment_file: Str = embed "../examples/shipment.json"
 const tariff_file: Str = embed "../examples/tariffs.json"
 const exchange_file: Str = embed "../examples/exchange.csv"
 const expected: Str = embed "../examples/quotes.txt"
-const landed_file: Str = embed "../examples/landed.json"
+const landed_json: Str = embed "../examples/landed.json"
 const expected_landed: Str = embed "../examples/landed_quotes.txt"
 const arguments = "shipment.json tariffs.json --incoterms incoterms.csv --exchange exchange.csv"
 const landed_arguments = "{arguments} --landed landed.json --term CIF"
@@ -18,7 +18,7 @@ fn with_examples(scene: fn()) {
     ("tariffs.json", tariff_file),
     ("exchange.csv", exchange_file),
     ("incoterms.csv", incoterm_file),
-    ("landed.json", landed_file),
+    ("landed.json", landed_json),
   ]
   scenarios.run(main, autostart: false, files: files, scene)
 }
@@ -338,7 +338,7 @@ test "landed costs that are missing, huge or given twice are refused" with scena
     expect run_command("{arguments} --landed x") == refused("x: no such file or folder")
     twice = run_command("{landed_arguments} --landed landed.json")
     expect twice.exit_code == 2 and twice.stderr.contains("--landed was given twice")
-    write_file("landed.json", landed_file.replace("30100", "92233720368547758"))
+    write_file("landed.json", landed_json.replace("30100", "92233720368547758"))
     expect run_command(landed_arguments) == refused("an amount is too large to work out exactly")
   })
 }
@@ -407,16 +407,16 @@ test "a mistake in the landed costs is refused, with its place" with scenarios {
     (`"covers": "import_clearance", `, "", `"fees[0].covers": is needed`),
     (`"fees": [`, `"fees": [` + broker, `"fees": must have different names`),
     (`"cif"`, `"fob"`, `"valuation": must be cif or goods_only`),
-    (landed_file, `{}`, `"goods": is needed`),
+    (landed_json, `{}`, `"goods": is needed`),
     (
-      landed_file,
+      landed_json,
       `{"goods": {"currency": "USD", "items": []}}`,
       `"goods.items": must have at least one item`,
     ),
   )
 
   with_examples(() => {
-    write_file("landed.json", landed_file.replace(right, wrong))
+    write_file("landed.json", landed_json.replace(right, wrong))
     expect run_command(landed_arguments) == refused("landed.json: {message}")
   })
 }
@@ -432,8 +432,8 @@ test "no name in a JSON file may start or end with a space" with scenarios {
     ("tariffs.json", tariff_file, "[0].lane.from", "Suzhou"),
     ("tariffs.json", tariff_file, "[0].lane.to", "Shanghai"),
     ("tariffs.json", tariff_file, "[1].surcharges[0].name", "Fuel"),
-    ("landed.json", landed_file, "goods.items[1].name", "Shades"),
-    ("landed.json", landed_file, "fees[0].name", "Brokerage"),
+    ("landed.json", landed_json, "goods.items[1].name", "Shades"),
+    ("landed.json", landed_json, "fees[0].name", "Brokerage"),
   )
 
   space = each(" ", "\t", "\u{a0}")
@@ -533,7 +533,7 @@ test "nor can the name of a carrier, a place or a surcharge" with scenarios {
 
 test "nor can the name of an item or a fee" with scenarios {
   with_examples(() => {
-    write_file("landed.json", landed_file.replace(each("Shades", "Brokerage"), `\u001b\nx`))
+    write_file("landed.json", landed_json.replace(each("Shades", "Brokerage"), `\u001b\nx`))
     outcome = run_command(landed_arguments)
     expect outcome.exit_code == 0 and not outcome.stdout.contains("\u{1b}")
     expect outcome.stdout.lines().size == expected_landed.lines().size

@@ -2,8 +2,8 @@
 import ./border { border_cents, dutiable_cents }
 import ./cargo { Cargo }
 import ./exchange { Currency, ExchangeRate }
-import ./landed { Fee, Landed, LandedRates, Occasion }
-import ./landing { fee_cents, landed_cents, lines_cents }
+import ./landed_costs { fee_cents, landed_cents, lines_cents }
+import ./landed_file { Fee, LandedFile, LandedRates, Occasion }
 import ./legs { Market, PricedLeg, has_every_rate }
 import ./incoterms { Incoterm }
 import ./quotes {
@@ -30,10 +30,10 @@ spec fn have_same_prices(a: Market, b: Market) -> Bool {
 }
 
 // Whether two files of landed costs differ only in what their fees cover, or neither is given.
-spec fn have_same_landed_prices(first: Landed?, second: Landed?) -> Bool {
+spec fn have_same_landed_prices(first: LandedFile?, second: LandedFile?) -> Bool {
   a = first else return second is none
   b = second else return false
-  Landed { ..a, fees: b.fees } == b
+  LandedFile { ..a, fees: b.fees } == b
     and a.fees.size == b.fees.size
     and every i, fee in a.fees { Fee { ..fee, covers: b.fees[i].covers } == b.fees[i] }
 }
@@ -52,27 +52,27 @@ pub proof fn only_the_shares_change(
   other_term: Incoterm,
   a: Market,
   b: Market,
-  landed: Landed?,
-  other_landed: Landed?,
+  landed_file: LandedFile?,
+  other_file: LandedFile?,
 ) {
-  require have_same_prices(a, b), have_same_landed_prices(landed, other_landed)
-  require compare(shipment, term, a, landed) succeeds,
-    compare(shipment, other_term, b, other_landed) succeeds
+  require have_same_prices(a, b), have_same_landed_prices(landed_file, other_file)
+  require compare(shipment, term, a, landed_file) succeeds,
+    compare(shipment, other_term, b, other_file) succeeds
   claim are_same_ranking(
-    compare(shipment, term, a, landed).ranked,
-    compare(shipment, other_term, b, other_landed).ranked,
+    compare(shipment, term, a, landed_file).ranked,
+    compare(shipment, other_term, b, other_file).ranked,
   )
 
-  xs = compare(shipment, term, a, landed).ranked
-  ys = compare(shipment, other_term, b, other_landed).ranked
+  xs = compare(shipment, term, a, landed_file).ranked
+  ys = compare(shipment, other_term, b, other_file).ranked
 
   // Each run ranks every routing that the other does, at the same total.
-  quotes_are_kept(shipment, term, other_term, a, b, landed, other_landed)
-  quotes_are_kept(shipment, other_term, term, b, a, other_landed, landed)
+  quotes_are_kept(shipment, term, other_term, a, b, landed_file, other_file)
+  quotes_are_kept(shipment, other_term, term, b, a, other_file, landed_file)
 
   // Both are sorted by one strict order, so they agree at every rank.
-  ranking_is_in_order(shipment, other_term, b, other_landed)
-  ranking_is_in_order(shipment, term, a, landed)
+  ranking_is_in_order(shipment, other_term, b, other_file)
+  ranking_is_in_order(shipment, term, a, landed_file)
   rankings_agree_up_to(xs.size, xs, ys, shipment.routings)
   rankings_agree_up_to(ys.size, ys, xs, shipment.routings)
 }
@@ -125,8 +125,8 @@ proof fn routing_costs_the_same(
 }
 
 proof fn lacks_the_same_landed_rates(
-  a: Landed,
-  b: Landed,
+  a: LandedFile,
+  b: LandedFile,
   occasion: Occasion,
   exchange: [ExchangeRate],
 ) {
@@ -134,11 +134,11 @@ proof fn lacks_the_same_landed_rates(
   claim a.has_every_rate(occasion, exchange) == b.has_every_rate(occasion, exchange)
 }
 
-proof fn landing_costs_the_same(
+proof fn landed_costs_are_the_same(
   x: LandedRates,
   y: LandedRates,
-  a: Landed,
-  b: Landed,
+  a: LandedFile,
+  b: LandedFile,
   occasion: Occasion,
   exchange: [ExchangeRate],
   carriage: Int,
@@ -158,24 +158,25 @@ proof fn quote_costs_the_same(
   currency: Currency,
   a: Market,
   b: Market,
-  landed: Landed?,
-  other_landed: Landed?,
+  landed_file: LandedFile?,
+  other_file: LandedFile?,
 ) {
   require have_same_prices(a, b),
-    have_same_landed_prices(landed, other_landed),
+    have_same_landed_prices(landed_file, other_file),
     x.routing == y.routing
   require are_prices_of(x.legs, x.routing, cargo, currency, a),
     are_prices_of(y.legs, y.routing, cargo, currency, b)
-  require has_landed_rates(x.routing, currency, a, landed)
-  require x.has_right_landed(currency, a, landed), y.has_right_landed(currency, b, other_landed)
+  require has_landed_rates(x.routing, currency, a, landed_file)
+  require x.has_right_landed(currency, a, landed_file), y.has_right_landed(currency, b, other_file)
   require x.shares.total.units == total_cents(x.legs) + lines_cents(x.landed_lines())
   require y.shares.total.units == total_cents(y.legs) + lines_cents(y.landed_lines())
   claim are_same_entry(x, y)
 
   routing_costs_the_same(x.legs, y.legs, x.routing, cargo, currency, a, b)
-  if (x.landed, y.landed, landed, other_landed) is (some(xs), some(ys), some(first), some(second)) {
+  if (x.landed_costs, y.landed_costs, landed_file, other_file)
+      is (some(xs), some(ys), some(first), some(second)) {
     occasion = occasion_of(x.routing, currency)
-    landing_costs_the_same(
+    landed_costs_are_the_same(
       xs.rates,
       ys.rates,
       first,
@@ -199,19 +200,19 @@ proof fn quotes_are_kept(
   other_term: Incoterm,
   a: Market,
   b: Market,
-  landed: Landed?,
-  other_landed: Landed?,
+  landed_file: LandedFile?,
+  other_file: LandedFile?,
 ) {
-  require have_same_prices(a, b), have_same_landed_prices(landed, other_landed)
-  require compare(shipment, term, a, landed) succeeds,
-    compare(shipment, other_term, b, other_landed) succeeds
+  require have_same_prices(a, b), have_same_landed_prices(landed_file, other_file)
+  require compare(shipment, term, a, landed_file) succeeds,
+    compare(shipment, other_term, b, other_file) succeeds
   claim are_among(
-    compare(shipment, term, a, landed).ranked,
-    compare(shipment, other_term, b, other_landed).ranked,
+    compare(shipment, term, a, landed_file).ranked,
+    compare(shipment, other_term, b, other_file).ranked,
   )
 
-  first = compare(shipment, term, a, landed)
-  second = compare(shipment, other_term, b, other_landed)
+  first = compare(shipment, term, a, landed_file)
+  second = compare(shipment, other_term, b, other_file)
   prove every x in first.ranked {
     any y in second.ranked { are_same_entry(x, y) }
   } by {
@@ -221,7 +222,7 @@ proof fn quotes_are_kept(
       lacks_the_same_rates(leg, first.cargo, shipment.currency, a, b)
     }
 
-    if landed is some(asked) and other_landed is some(other) {
+    if landed_file is some(asked) and other_file is some(other) {
       lacks_the_same_landed_rates(
         asked,
         other,
@@ -230,11 +231,11 @@ proof fn quotes_are_kept(
       )
     }
 
-    is_ranked(x.routing, shipment, other_term, b, other_landed)
+    is_ranked(x.routing, shipment, other_term, b, other_file)
     prove every y in second.ranked {
       if y.routing == x.routing { are_same_entry(x, y) }
     } by {
-      quote_costs_the_same(x, y, first.cargo, shipment.currency, a, b, landed, other_landed)
+      quote_costs_the_same(x, y, first.cargo, shipment.currency, a, b, landed_file, other_file)
     }
   }
 }
@@ -244,17 +245,24 @@ proof fn is_ranked(
   shipment: Shipment,
   term: Incoterm,
   market: Market,
-  landed: Landed?,
+  landed_file: LandedFile?,
 ) {
-  require shipment.routings.has(routing), compare(shipment, term, market, landed) succeeds
+  require shipment.routings.has(routing), compare(shipment, term, market, landed_file) succeeds
   require every leg in routing.legs {
-    has_every_rate(leg, compare(shipment, term, market, landed).cargo, shipment.currency, market)
+    has_every_rate(
+      leg,
+      compare(shipment, term, market, landed_file).cargo,
+      shipment.currency,
+      market,
+    )
   }
 
-  require has_landed_rates(routing, shipment.currency, market, landed)
-  claim any quoted in compare(shipment, term, market, landed).ranked { quoted.routing == routing }
+  require has_landed_rates(routing, shipment.currency, market, landed_file)
+  claim any quoted in compare(shipment, term, market, landed_file).ranked {
+    quoted.routing == routing
+  }
 
-  comparison = compare(shipment, term, market, landed)
+  comparison = compare(shipment, term, market, landed_file)
   prove every refused in comparison.unquotable { refused.routing != routing }
 }
 
@@ -286,11 +294,16 @@ proof fn order_is_transitive(ranked: [Quote], routings: [Routing]) {
   if ranked.size > 1 { order_is_transitive(ranked[..ranked.size - 1], routings) }
 }
 
-proof fn ranking_is_in_order(shipment: Shipment, term: Incoterm, market: Market, landed: Landed?) {
-  require compare(shipment, term, market, landed) succeeds
-  claim is_in_order(compare(shipment, term, market, landed).ranked, shipment.routings)
+proof fn ranking_is_in_order(
+  shipment: Shipment,
+  term: Incoterm,
+  market: Market,
+  landed_file: LandedFile?,
+) {
+  require compare(shipment, term, market, landed_file) succeeds
+  claim is_in_order(compare(shipment, term, market, landed_file).ranked, shipment.routings)
 
-  ranked = compare(shipment, term, market, landed).ranked
+  ranked = compare(shipment, term, market, landed_file).ranked
   prove every i in 1..ranked.size { beats(ranked[i - 1], ranked[i], shipment.routings) } by {
     if ranked[i - 1].shares.total == ranked[i].shares.total {
       earlier_is_found_first(ranked[i - 1].routing, ranked[i].routing, shipment.routings)

@@ -7,8 +7,8 @@ import ./cargo { Cargo }
 import ./customs { Declaration, customs_values_add_up }
 import ./exchange { Currency, ExchangeRate, PositiveRatio, converted_cents }
 import ./incoterms { Incoterm }
-import ./landed { Landed, LandedRates, Occasion }
-import ./landing { fee_cents }
+import ./landed_costs { fee_cents }
+import ./landed_file { LandedFile, LandedRates, Occasion }
 import ./legs { Market, PricedLeg, amounts_fit }
 import ./periods { DatedRate }
 import ./quotes {
@@ -60,17 +60,17 @@ spec fn are_at_most(rates: [DatedRate], limit: Rate) -> Bool {
   every dated in rates { dated.rate <= limit }
 }
 
-spec fn is_ordinary_landed(landed: Landed) -> Bool {
-  landed.goods.items.size <= max_items
-    and (every item in landed.goods.items {
+spec fn is_ordinary_landed_file(landed_file: LandedFile) -> Bool {
+  landed_file.goods.items.size <= max_items
+    and (every item in landed_file.goods.items {
       item.value <= 1_000_000_000 and are_at_most(item.duty_rates, 100)
     })
-    and (if landed.insurance is some(insurance) {
+    and (if landed_file.insurance is some(insurance) {
       insurance.minimum <= 1_000_000_000 and are_at_most(insurance.rates, 100)
     })
-    and (if landed.tax_rates is some(rates) { are_at_most(rates, 100) })
-    and landed.fees.size <= 20
-    and every fee in landed.fees { are_at_most(fee.rates, 100_000) }
+    and (if landed_file.tax_rates is some(rates) { are_at_most(rates, 100) })
+    and landed_file.fees.size <= 20
+    and every fee in landed_file.fees { are_at_most(fee.rates, 100_000) }
 }
 
 // Whether the routing's legs come to at most a trillion, if they have prices.
@@ -91,14 +91,14 @@ pub proof fn ordinary_amounts_are_never_refused(
   shipment: Shipment,
   incoterm: Incoterm,
   market: Market,
-  landed: Landed?,
+  landed_file: LandedFile?,
 ) {
   require shipment.pieces.sum(piece => piece.count * piece.weight_kg.units) <= max_grams
   require shipment.pieces.sum(piece => piece.exact_volume()) <= max_volume
   require every routing in shipment.routings { routing.legs.size <= 20 }
   require is_ordinary_market(market)
-  require if landed is some(asked) {
-    is_ordinary_landed(asked) and every routing in shipment.routings {
+  require if landed_file is some(asked) {
+    is_ordinary_landed_file(asked) and every routing in shipment.routings {
       every cargo: Cargo {
         if cargo.is_total_of(shipment.pieces) {
           has_ordinary_freight(routing, cargo, shipment.currency, market)
@@ -107,9 +107,9 @@ pub proof fn ordinary_amounts_are_never_refused(
     }
   }
 
-  claim compare(shipment, incoterm, market, landed) succeeds
+  claim compare(shipment, incoterm, market, landed_file) succeeds
 
-  if landed is some(asked) {
+  if landed_file is some(asked) {
     prove every routing in shipment.routings {
       every cargo: Cargo {
         if cargo.is_total_of(shipment.pieces) {
@@ -284,17 +284,17 @@ proof fn landed_routing_fits(
   cargo: Cargo,
   currency: Currency,
   market: Market,
-  landed: Landed,
+  landed_file: LandedFile,
 ) {
-  require is_ordinary_market(market), is_ordinary_landed(landed)
+  require is_ordinary_market(market), is_ordinary_landed_file(landed_file)
   require has_ordinary_freight(routing, cargo, currency, market)
-  claim not landed_overflows(routing, cargo, currency, market, landed)
+  claim not landed_overflows(routing, cargo, currency, market, landed_file)
 
   occasion = occasion_of(routing, currency)
   prove every legs: List<PricedLeg> {
     every rates: LandedRates {
       if total_cents(legs) <= max_freight_cents
-          and rates.are_of(landed, occasion, market.exchange) {
+          and rates.are_of(landed_file, occasion, market.exchange) {
         landed_quote_fits(legs, rates)
       }
     }

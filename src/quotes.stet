@@ -6,17 +6,22 @@ import ./border {
 import ./cargo { Cargo, measure, totals_fit }
 import ./exchange { Currency }
 import ./incoterms { Incoterm }
-import ./landed { Landed, LandedRates, NoLandedRate, Occasion }
-import ./landing { LandedCosts, Line, landed_amounts_fit, landed_cents, price_landed }
+import ./landed_costs { LandedCosts, Line, landed_amounts_fit, landed_cents, price_landed }
+import ./landed_file { LandedFile, LandedRates, NoLandedRate, Occasion }
 import ./legs { Market, NoRate, PricedLeg, has_every_rate, is_too_large, price_leg }
 import ./shares { Shares, split, total_cents }
 import ./shipments { Leg, Routing, Shipment }
 
-pub data Quote { routing: Routing, legs: List<PricedLeg>, landed: LandedCosts?, shares: Shares }
+pub data Quote {
+  routing: Routing,
+  legs: List<PricedLeg>,
+  landed_costs: LandedCosts?,
+  shares: Shares,
+}
 
 // `at` is the position of the leg in its routing.
 pub data Obstacle { at: Size, reason: NoRate }
-pub data Unquotable { routing: Routing, obstacles: List<Obstacle>, landed: NoLandedRate? }
+pub data Unquotable { routing: Routing, obstacles: List<Obstacle>, no_landed_rate: NoLandedRate? }
 
 // `ranked` starts with the cheapest. Ties, and the unquotable routings, keep the shipment's order.
 pub data Comparison { cargo: Cargo, ranked: List<Quote>, unquotable: List<Unquotable> }
@@ -31,7 +36,7 @@ pub fn occasion_of(routing: Routing, currency: Currency) -> Occasion {
 }
 
 pub spec fn Quote.landed_lines(self) -> [Line] {
-  if @landed is some(costs) { costs.lines } else { [] }
+  if @landed_costs is some(costs) { costs.lines } else { [] }
 }
 
 pub spec fn are_prices_of(
@@ -56,9 +61,9 @@ pub spec fn has_landed_rates(
   routing: Routing,
   currency: Currency,
   market: Market,
-  landed: Landed?,
+  landed_file: LandedFile?,
 ) -> Bool {
-  if landed is some(asked) {
+  if landed_file is some(asked) {
     asked.has_every_rate(occasion_of(routing, currency), market.exchange)
   }
 }
@@ -68,10 +73,10 @@ pub spec fn Quote.has_right_landed(
   self,
   currency: Currency,
   market: Market,
-  landed: Landed?,
+  landed_file: LandedFile?,
 ) -> Bool {
-  asked = landed else return @landed is none
-  costs = @landed else return false
+  asked = landed_file else return @landed_costs is none
+  costs = @landed_costs else return false
   costs.rates.are_of(asked, occasion_of(@routing, currency), market.exchange)
     and costs.carriage.units == border_cents(@legs)
     and costs.is_right()
@@ -80,7 +85,7 @@ pub spec fn Quote.has_right_landed(
 
 // Whether the customs values add up to the goods plus what's spread over them.
 spec fn Quote.customs_add_up(self) -> Bool {
-  if @landed is some(costs) {
+  if @landed_costs is some(costs) {
     costs.assessment.adds_up(costs.rates.declaration.valuation, border_cents(@legs))
   }
 }
@@ -88,7 +93,7 @@ spec fn Quote.customs_add_up(self) -> Bool {
 // Whether duty is charged on no more than the goods, the premium and the legs before the
 // on-carriage.
 spec fn Quote.spares_on_carriage(self) -> Bool {
-  if @landed is some(costs) {
+  if @landed_costs is some(costs) {
     assessed = costs.assessment
     assessed.duties.sum(duty => duty.base.units)
       <= assessed.goods.units
@@ -130,11 +135,11 @@ pub spec fn landed_overflows(
   cargo: Cargo,
   currency: Currency,
   market: Market,
-  landed: Landed,
+  landed_file: LandedFile,
 ) -> Bool {
   any legs: List<PricedLeg> {
     are_prices_of(legs, routing, cargo, currency, market) and any rates: LandedRates {
-      rates.are_of(landed, occasion_of(routing, currency), market.exchange)
+      rates.are_of(landed_file, occasion_of(routing, currency), market.exchange)
         and not landed_quote_fits(legs, rates)
     }
   }
@@ -176,16 +181,16 @@ spec fn Unquotable.is_right(
   cargo: Cargo,
   currency: Currency,
   market: Market,
-  landed: Landed?,
+  landed_file: LandedFile?,
 ) -> Bool {
-  has_right_reason = match @landed {
-    some(reason) => not has_landed_rates(@routing, currency, market, landed)
-      and landed is some(asked)
+  has_right_reason = match @no_landed_rate {
+    some(reason) => not has_landed_rates(@routing, currency, market, landed_file)
+      and landed_file is some(asked)
       and reason.is_first(asked, occasion_of(@routing, currency), market.exchange)
-    none => has_landed_rates(@routing, currency, market, landed)
+    none => has_landed_rates(@routing, currency, market, landed_file)
   }
 
-  (@obstacles.size > 0 or @landed is not none)
+  (@obstacles.size > 0 or @no_landed_rate is not none)
     and are_obstacles_of(@obstacles, @routing.legs, cargo, currency, market)
     and has_right_reason
 }
@@ -197,11 +202,11 @@ fn quote(
   currency: Currency,
   incoterm: Incoterm,
   market: Market,
-  landed: Landed?,
+  landed_file: LandedFile?,
 ) -> Outcome {
   claim if fails {
     overflows(routing, cargo, currency, market)
-      or (landed is some(asked) and landed_overflows(routing, cargo, currency, market, asked))
+      or (landed_file is some(asked) and landed_overflows(routing, cargo, currency, market, asked))
   }
 
   claim if succeeds {
@@ -210,14 +215,14 @@ fn quote(
         quoted.routing == routing
           and (every leg in quoted.legs { leg.skips_only_out_of_season() })
           and quoted.is_right(cargo, currency, market)
-          and has_landed_rates(routing, currency, market, landed)
-          and quoted.has_right_landed(currency, market, landed)
+          and has_landed_rates(routing, currency, market, landed_file)
+          and quoted.has_right_landed(currency, market, landed_file)
           and quoted.customs_add_up()
           and quoted.spares_on_carriage()
           and quoted.shares.is_split_of(quoted.legs, quoted.landed_lines(), incoterm)
       }
       :unquotable(refused) =>
-        refused.routing == routing and refused.is_right(cargo, currency, market, landed)
+        refused.routing == routing and refused.is_right(cargo, currency, market, landed_file)
     }
   }
 
@@ -241,38 +246,38 @@ fn quote(
   }
 
   var rates: LandedRates? = none
-  if landed is some(asked) {
+  if landed_file is some(asked) {
     rates = asked.find_rates(occasion_of(routing, currency), market.exchange) catch reason {
-      return :unquotable(Unquotable { routing, obstacles, landed: reason })
+      return :unquotable(Unquotable { routing, obstacles, no_landed_rate: reason })
     }
   }
 
   if not obstacles.is_empty() {
-    return :unquotable(Unquotable { routing, obstacles, landed: none })
+    return :unquotable(Unquotable { routing, obstacles, no_landed_rate: none })
   }
 
   // If the total is too large, these are the prices that show it.
   prove are_prices_of(legs, routing, cargo, currency, market)
   found = rates else {
     shares = split(legs, [], incoterm)
-    return :quoted(Quote { routing, legs, landed: none, shares })
+    return :quoted(Quote { routing, legs, landed_costs: none, shares })
   }
 
   proof border_comes_before_on_carriage(legs)
   costs = price_landed(found, carriage_to_border(legs))
   shares = split(legs, costs.lines, incoterm)
-  :quoted(Quote { routing, legs, landed: costs, shares })
+  :quoted(Quote { routing, legs, landed_costs: costs, shares })
 }
 
 pub spec fn is_listed_before(first: Routing, second: Routing, routings: [Routing]) -> Bool {
   any at, routing in routings { routing == second and routings[..at].has(first) }
 }
 
-spec fn has_overflow(shipment: Shipment, market: Market, landed: Landed?) -> Bool {
+spec fn has_overflow(shipment: Shipment, market: Market, landed_file: LandedFile?) -> Bool {
   not totals_fit(shipment.pieces) or any cargo: Cargo {
     cargo.is_total_of(shipment.pieces) and any routing in shipment.routings {
       overflows(routing, cargo, shipment.currency, market)
-        or (landed is some(asked)
+        or (landed_file is some(asked)
           and landed_overflows(routing, cargo, shipment.currency, market, asked))
     }
   }
@@ -282,23 +287,23 @@ pub fn compare(
   shipment: Shipment,
   incoterm: Incoterm,
   market: Market,
-  landed: Landed?,
+  landed_file: LandedFile?,
 ) -> Comparison {
   claim never panics
   claim terminates
-  claim if fails { has_overflow(shipment, market, landed) }
+  claim if fails { has_overflow(shipment, market, landed_file) }
 
   claim if succeeds { result.cargo.is_total_of(shipment.pieces) }
   claim if succeeds {
     every refused in result.unquotable {
-      refused.is_right(result.cargo, shipment.currency, market, landed)
+      refused.is_right(result.cargo, shipment.currency, market, landed_file)
     }
   }
 
   claim if succeeds {
     every quoted in result.ranked {
       quoted.is_right(result.cargo, shipment.currency, market)
-        and quoted.has_right_landed(shipment.currency, market, landed)
+        and quoted.has_right_landed(shipment.currency, market, landed_file)
         and quoted.shares.is_split_of(quoted.legs, quoted.landed_lines(), incoterm)
     }
   }
@@ -306,7 +311,7 @@ pub fn compare(
   // No routing looks cheap because a premium, a duty, a tax or a fee has no rate.
   claim if succeeds {
     every quoted in result.ranked {
-      has_landed_rates(quoted.routing, shipment.currency, market, landed)
+      has_landed_rates(quoted.routing, shipment.currency, market, landed_file)
     }
   }
 
@@ -368,7 +373,7 @@ pub fn compare(
       }
     }
 
-    match quote(routing, cargo, shipment.currency, incoterm, market, landed) {
+    match quote(routing, cargo, shipment.currency, incoterm, market, landed_file) {
       :quoted(quoted) => ranked.push(quoted)
       :unquotable(refused) => unquotable.push(refused)
     }

@@ -1,7 +1,7 @@
 import ./amounts { Money, TooLarge }
 import ./breaks { Break }
 import ./incoterms { Cost }
-import ./landed { Goods, Item }
+import ./landed_file { Goods, Item }
 import ./periods { DatedRate }
 import ./samples { crate, days, flat_tariff, flight, incoterm, jan, truck }
 import ./shipments { Routings }
@@ -29,10 +29,10 @@ fn january() -> List<Tariff> {
 fn compare_crate(
   routings: Routings,
   tariffs: [Tariff] = january(),
-  landed: Landed? = none,
+  landed_file: LandedFile? = none,
 ) -> Comparison {
   shipment = Shipment { incoterm: "CPT", currency: "USD", pieces: [crate], routings }
-  compare(shipment, incoterm("CPT"), Market { tariffs }, landed)
+  compare(shipment, incoterm("CPT"), Market { tariffs }, landed_file)
 }
 
 fn Comparison.totals(self) -> Text {
@@ -160,9 +160,9 @@ test "an amount that's too large stops the run, though its routing has no price 
 }
 
 // Their duty is 100% up to the 20th.
-fn coats(value: Money = 1000) -> Landed {
+fn coats(value: Money = 1000) -> LandedFile {
   item = Item { name: "Coats", value, duty_rates: [DatedRate { rate: 100, valid: days(1, 20) }] }
-  Landed { goods: Goods { currency: "USD", items: [item] } }
+  LandedFile { goods: Goods { currency: "USD", items: [item] } }
 }
 
 test "landed costs count in the total, the shares and the ranking" {
@@ -177,23 +177,23 @@ test "landed costs count in the total, the shares and the ranking" {
 }
 
 test "a routing that lacks a landed rate isn't ranked, and keeps its legs' reasons" {
-  var landed = coats()
-  landed.tax_rates = [DatedRate { rate: 0, valid: days(1, 10) }]
+  var landed_file = coats()
+  landed_file.tax_rates = [DatedRate { rate: 0, valid: days(1, 10) }]
   routings: Routings = [
     fly_and_drive("a", 1, 11),
     fly_and_drive("b", 1, 10),
     fly_and_drive("c", 1, 21),
   ]
-  comparison = compare_crate(routings, landed: landed)
+  comparison = compare_crate(routings, landed_file: landed_file)
   expect comparison.totals() == "b 1850.00"
   [a, c] = comparison.unquotable else panic("two lack a rate")
-  expect a.obstacles.is_empty() and a.landed == :rate(:tax, :expired(jan(10)))
-  expect c.obstacles.size == 1 and c.landed == :rate(:duty("Coats"), :expired(jan(20)))
+  expect a.obstacles.is_empty() and a.no_landed_rate == :rate(:tax, :expired(jan(10)))
+  expect c.obstacles.size == 1 and c.no_landed_rate == :rate(:duty("Coats"), :expired(jan(20)))
 }
 
 test "a total with landed costs is exact up to the last cent that fits, and then refused" {
   most = Money.units(Int.max_value())
   routings: Routings = [fly_and_drive("a", 1, 2)]
-  expect compare_crate(routings, landed: coats(most - 850)).ranked[0].shares.total == most
-  expect compare_crate(routings, landed: coats(most - 849.99)) fails TooLarge {}
+  expect compare_crate(routings, landed_file: coats(most - 850)).ranked[0].shares.total == most
+  expect compare_crate(routings, landed_file: coats(most - 849.99)) fails TooLarge {}
 }

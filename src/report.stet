@@ -4,8 +4,8 @@ import unicode
 import ./amounts { Kg, Money, Rate }
 import ./exchange { Currency, Ratio }
 import ./incoterms { Incoterm }
-import ./landed { NoLandedRate, Row }
-import ./landing { LandedCosts, Line, Working }
+import ./landed_costs { LandedCosts, Line, Working }
+import ./landed_file { NoLandedRate, Row }
 import ./legs { Charge, NoRate, PricedLeg }
 import ./periods { Gap }
 import ./quotes { Comparison, Quote, Unquotable }
@@ -129,10 +129,10 @@ fn landed_rows(lines: [Line], currency: Currency, incoterm: Incoterm) -> List<Li
     and every i, row in result { shows(row, lines[i].charge, incoterm) }
 
   var rows = List<List<Text>>()
-  for landed in lines {
-    from = if landed.working is :per_shipment(its_own) { its_own } else { currency }
-    cells: List<Text> = [row_name(landed.row), landed_working(landed.working)]
-    rows.push(cells + amount_cells(landed.charge, from, currency, incoterm))
+  for charged in lines {
+    from = if charged.working is :per_shipment(its_own) { its_own } else { currency }
+    cells: List<Text> = [row_name(charged.row), landed_working(charged.working)]
+    rows.push(cells + amount_cells(charged.charge, from, currency, incoterm))
   }
 
   rows
@@ -151,7 +151,7 @@ fn landed_terms(costs: LandedCosts, currency: Currency) -> Text {
 fn itemized(rank: Int, quote: Quote, currency: Currency, incoterm: Incoterm) -> Text {
   // The charges of all the legs and the landed costs are one table, so that their columns line up.
   var rows = quote.legs.map(priced => charge_rows(priced, currency, incoterm))
-  if quote.landed is some(costs) { rows.push(landed_rows(costs.lines, currency, incoterm)) }
+  if quote.landed_costs is some(costs) { rows.push(landed_rows(costs.lines, currency, incoterm)) }
   table = unicode.format_table(rows.flat_map(of_leg => of_leg), [:left, :left, :right, :right])
   charges = table.lines()
 
@@ -162,7 +162,7 @@ fn itemized(rank: Int, quote: Quote, currency: Currency, incoterm: Incoterm) -> 
     done += rows[at].size
   }
 
-  if quote.landed is some(costs) {
+  if quote.landed_costs is some(costs) {
     text += line("  {landed_title(quote.routing)}") + landed_terms(costs, currency)
     for charge in charges[done..] { text += "    {charge}\n" }
   }
@@ -201,7 +201,7 @@ fn refusal(refused: Unquotable) -> Text {
     text += line("    {explain(obstacle.reason)}")
   }
 
-  if refused.landed is some(reason) {
+  if refused.no_landed_rate is some(reason) {
     text += line("  {landed_title(refused.routing)}") + line("    {explain_landed(reason)}")
   }
 

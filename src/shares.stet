@@ -1,7 +1,7 @@
 // Divides a quote between the seller and the buyer.
 import ./amounts { Money, Price, add, fits, nearest }
 import ./incoterms { Cost, Incoterm }
-import ./landing { Line, lines_cents }
+import ./landed_costs { Line, lines_cents }
 import ./legs { Charge, PricedLeg }
 
 pub type Shares { pub readonly total: Price, pub readonly seller: Price, pub readonly buyer: Price }
@@ -26,8 +26,8 @@ spec fn owed(legs: [PricedLeg], incoterm: Incoterm, party: Party) -> Int {
   legs.sum(leg => leg.charges.sum(charge => cents_owed(charge, incoterm, party)))
 }
 
-spec fn landed_owed(landed: [Line], incoterm: Incoterm, party: Party) -> Int {
-  landed.sum(line => cents_owed(line.charge, incoterm, party))
+spec fn landed_owed(landed_lines: [Line], incoterm: Incoterm, party: Party) -> Int {
+  landed_lines.sum(line => cents_owed(line.charge, incoterm, party))
 }
 
 pub spec fn total_cents(legs: [PricedLeg]) -> Int {
@@ -37,12 +37,13 @@ pub spec fn total_cents(legs: [PricedLeg]) -> Int {
 pub spec fn Shares.is_split_of(
   self,
   legs: [PricedLeg],
-  landed: [Line],
+  landed_lines: [Line],
   incoterm: Incoterm,
 ) -> Bool {
-  @total.units == total_cents(legs) + lines_cents(landed)
-    and @seller.units == owed(legs, incoterm, :seller) + landed_owed(landed, incoterm, :seller)
-    and @buyer.units == owed(legs, incoterm, :buyer) + landed_owed(landed, incoterm, :buyer)
+  @total.units == total_cents(legs) + lines_cents(landed_lines)
+    and @seller.units
+      == owed(legs, incoterm, :seller) + landed_owed(landed_lines, incoterm, :seller)
+    and @buyer.units == owed(legs, incoterm, :buyer) + landed_owed(landed_lines, incoterm, :buyer)
 }
 
 // Divides one line. If it's shared, the seller pays any odd cent.
@@ -81,9 +82,9 @@ pub proof fn other_costs_are_left_alone(
 }
 
 // Each line is divided by itself, so the shares are the sums of what the rows show.
-pub fn split(legs: [PricedLeg], landed: [Line], incoterm: Incoterm) -> Shares {
-  claim succeeds == fits(total_cents(legs) + lines_cents(landed))
-  claim if succeeds { result.is_split_of(legs, landed, incoterm) }
+pub fn split(legs: [PricedLeg], landed_lines: [Line], incoterm: Incoterm) -> Shares {
+  claim succeeds == fits(total_cents(legs) + lines_cents(landed_lines))
+  claim if succeeds { result.is_split_of(legs, landed_lines, incoterm) }
 
   var seller: Price = 0, buyer: Price = 0
   for at, leg in legs {
@@ -101,8 +102,8 @@ pub fn split(legs: [PricedLeg], landed: [Line], incoterm: Incoterm) -> Shares {
     }
   }
 
-  for at, line in landed {
-    invariant seller.units + buyer.units == total_cents(legs) + lines_cents(landed[..at])
+  for at, line in landed_lines {
+    invariant seller.units + buyer.units == total_cents(legs) + lines_cents(landed_lines[..at])
 
     parts = split_charge(line.charge, incoterm)
     seller = add(seller, parts.seller)

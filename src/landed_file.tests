@@ -19,10 +19,10 @@ fn exchange_rates() -> List<ExchangeRate> {
   [early, ExchangeRate { ..early, rate: 3, valid_from: jan(11), valid_to: jan(20) }]
 }
 
-fn everything() -> Landed {
+fn everything() -> LandedFile {
   coats = Item { name: "Coats", value: 100, duty_rates: changing(11, 12) }
   broker = Fee { name: "Broker", currency: "EUR", covers: :unloading, rates: changing(41, 42) }
-  Landed {
+  LandedFile {
     goods: Goods { currency: "EUR", items: [coats, Item { ..coats, name: "Hats" }] },
     insurance: Insurance { rates: changing(21, 22), minimum: 7 },
     tax_rates: changing(31, 32),
@@ -38,7 +38,7 @@ test "duty, tax and the goods go by the import day, and the rest by the first le
   expect rates.fees[0].rate == 41 and rates.fees[0].ratio == 2
 }
 
-fn Landed.expect_reason(self, reason: NoLandedRate) {
+fn LandedFile.expect_reason(self, reason: NoLandedRate) {
   _ = @find_rates(occasion, exchange_rates()) catch found {
     expect found == reason
     return
@@ -48,28 +48,28 @@ fn Landed.expect_reason(self, reason: NoLandedRate) {
 }
 
 test "the reason is the goods' exchange rate, or else the first row's" {
-  var landed = everything()
-  landed.fees[1].currency = "CHF"
-  landed.expect_reason(:exchange("CHF", "USD", :missing))
-  landed.fees[0].rates = [DatedRate { rate: 1, valid: days(6, 20) }]
-  landed.expect_reason(:rate(:fee("Broker"), :not_yet(jan(6))))
-  landed.fees[0].currency = "GBP"
-  landed.expect_reason(:exchange("GBP", "USD", :missing))
-  landed.tax_rates = List<DatedRate>()
-  landed.expect_reason(:rate(:tax, :missing))
-  landed.goods.items[1].duty_rates.push(DatedRate { rate: 12 })
-  landed.expect_reason(:rate(:duty("Hats"), :conflict))
-  landed.goods.items[0].duty_rates = [DatedRate { rate: 1, valid: days(1, 14) }]
-  landed.expect_reason(:rate(:duty("Coats"), :expired(jan(14))))
-  landed.insurance = Insurance { rates: [] }
-  landed.expect_reason(:rate(:insurance, :missing))
-  landed.goods.currency = "CNY"
-  landed.expect_reason(:exchange("CNY", "USD", :missing))
+  var file = everything()
+  file.fees[1].currency = "CHF"
+  file.expect_reason(:exchange("CHF", "USD", :missing))
+  file.fees[0].rates = [DatedRate { rate: 1, valid: days(6, 20) }]
+  file.expect_reason(:rate(:fee("Broker"), :not_yet(jan(6))))
+  file.fees[0].currency = "GBP"
+  file.expect_reason(:exchange("GBP", "USD", :missing))
+  file.tax_rates = List<DatedRate>()
+  file.expect_reason(:rate(:tax, :missing))
+  file.goods.items[1].duty_rates.push(DatedRate { rate: 12 })
+  file.expect_reason(:rate(:duty("Hats"), :conflict))
+  file.goods.items[0].duty_rates = [DatedRate { rate: 1, valid: days(1, 14) }]
+  file.expect_reason(:rate(:duty("Coats"), :expired(jan(14))))
+  file.insurance = Insurance { rates: [] }
+  file.expect_reason(:rate(:insurance, :missing))
+  file.goods.currency = "CNY"
+  file.expect_reason(:exchange("CNY", "USD", :missing))
 }
 
 test "only the goods are needed" {
   text = `{"goods": {"currency": "USD", "items": [{"name": "A", "value": 1, "duty_rates": []}]}}`
-  landed = json.decode_strict<Landed>(text)
-  expect landed.insurance is none and landed.tax_rates is none and landed.fees.is_empty()
-  expect landed.valuation == :cif
+  file = json.decode_strict<LandedFile>(text)
+  expect file.insurance is none and file.tax_rates is none and file.fees.is_empty()
+  expect file.valuation == :cif
 }

@@ -3,7 +3,7 @@ import ./amounts { Price, fits, flat_cents, flat_price }
 import ./customs { Assessment, Percentage }
 import ./exchange { Currency, convert, converted_cents }
 import ./incoterms { Cost }
-import ./landed { LandedRates, RatedFee, Row }
+import ./landed_file { LandedRates, RatedFee, Row }
 import ./legs { Charge }
 
 // How a line was worked out. A fee's is in its own currency.

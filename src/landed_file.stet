@@ -1,4 +1,5 @@
-// The file of landed costs, and which of its rates are in force for a routing.
+// The user's `--landed` file, and which of its rates are in force for a routing. landed_costs.stet
+// prices them.
 import json { Json }
 import time { Date }
 import ./amounts { Price, Rate }
@@ -22,7 +23,7 @@ pub data Fee { name: Name, currency: Currency, covers: Cost, rates: List<DatedRa
 pub type Fees = List<Fee> where are_distinct(it.map(fee => fee.name)), "must have different names"
 
 // No tax is due if `tax_rates` is left out, but an empty list is a missing rate.
-pub data Landed {
+pub data LandedFile {
   goods: Goods,
   insurance: Insurance? = none,
   tax_rates: List<DatedRate>? = none,
@@ -30,7 +31,7 @@ pub data Landed {
   valuation: Valuation = :cif,
 }
 
-pub Landed is Json { null_is_none = false }
+pub LandedFile is Json { null_is_none = false }
 
 // What a routing's landed rates go by: the quote's currency, the day that its first leg departs,
 // and its import day.
@@ -105,7 +106,7 @@ spec fn Fee.has_rates(self, occasion: Occasion, exchange: [ExchangeRate]) -> Boo
 }
 
 // Whether just one of each rate and exchange rate is in force on its day.
-pub spec fn Landed.has_every_rate(self, occasion: Occasion, exchange: [ExchangeRate]) -> Bool {
+pub spec fn LandedFile.has_every_rate(self, occasion: Occasion, exchange: [ExchangeRate]) -> Bool {
   has_rate(exchange, @goods.currency, occasion.currency, occasion.imported)
     and (if @insurance is some(insurance) { has_one(insurance.rates, occasion.departs) })
     and (every item in @goods.items { has_one(item.duty_rates, occasion.imported) })
@@ -117,16 +118,16 @@ pub spec fn Landed.has_every_rate(self, occasion: Occasion, exchange: [ExchangeR
 // row that lacks a rate.
 pub spec fn NoLandedRate.is_first(
   self,
-  landed: Landed,
+  file: LandedFile,
   occasion: Occasion,
   exchange: [ExchangeRate],
 ) -> Bool {
-  goods = landed.goods
+  goods = file.goods
   if not has_rate(exchange, goods.currency, occasion.currency, occasion.imported) {
     return @is_about_exchange(exchange, goods.currency, occasion.currency, occasion.imported)
   }
 
-  if landed.insurance is some(insurance) and not has_one(insurance.rates, occasion.departs) {
+  if file.insurance is some(insurance) and not has_one(insurance.rates, occasion.departs) {
     return @is_about_rate(:insurance, insurance.rates, occasion.departs)
   }
 
@@ -135,11 +136,11 @@ pub spec fn NoLandedRate.is_first(
     return @is_about_rate(:duty(item.name), item.duty_rates, occasion.imported)
   }
 
-  if landed.tax_rates is some(rates) and not has_one(rates, occasion.imported) {
+  if file.tax_rates is some(rates) and not has_one(rates, occasion.imported) {
     return @is_about_rate(:tax, rates, occasion.imported)
   }
 
-  fee = landed.fees.first_where(fee => not fee.has_rates(occasion, exchange)) else return false
+  fee = file.fees.first_where(fee => not fee.has_rates(occasion, exchange)) else return false
   if has_rate(exchange, fee.currency, occasion.currency, occasion.departs) {
     @is_about_rate(:fee(fee.name), fee.rates, occasion.departs)
   } else {
@@ -162,38 +163,38 @@ spec fn RatedFee.is_of(self, fee: Fee, occasion: Occasion, exchange: [ExchangeRa
 // Whether these are the file's goods and fees, each with the rates of its day.
 pub spec fn LandedRates.are_of(
   self,
-  landed: Landed,
+  file: LandedFile,
   occasion: Occasion,
   exchange: [ExchangeRate],
 ) -> Bool {
   declared = @declaration
-  has_right_cover = match landed.insurance {
+  has_right_cover = match file.insurance {
     some(insurance) => declared.cover is some(cover)
       and cover.minimum == insurance.minimum
       and is_in_force(cover.rate, insurance.rates, occasion.departs)
     none => declared.cover is none
   }
 
-  has_right_tax = match landed.tax_rates {
+  has_right_tax = match file.tax_rates {
     some(rates) => declared.tax_rate is some(rate) and is_in_force(rate, rates, occasion.imported)
     none => declared.tax_rate is none
   }
 
-  @currency == landed.goods.currency
+  @currency == file.goods.currency
     and is_rate(declared.ratio, exchange, @currency, occasion.currency, occasion.imported)
-    and declared.valuation == landed.valuation
+    and declared.valuation == file.valuation
     and has_right_cover
     and has_right_tax
-    and declared.items.size == landed.goods.items.size
-    and (every at, item in landed.goods.items {
+    and declared.items.size == file.goods.items.size
+    and (every at, item in file.goods.items {
       item.is_rated_as(declared.items[at], occasion.imported)
     })
-    and @fees.size == landed.fees.size
-    and every at, fee in @fees { fee.is_of(landed.fees[at], occasion, exchange) }
+    and @fees.size == file.fees.size
+    and every at, fee in @fees { fee.is_of(file.fees[at], occasion, exchange) }
 }
 
 // The order here decides which reason is given, if several rates are lacking.
-pub fn Landed.find_rates(self, occasion: Occasion, exchange: [ExchangeRate]) -> LandedRates {
+pub fn LandedFile.find_rates(self, occasion: Occasion, exchange: [ExchangeRate]) -> LandedRates {
   claim succeeds == @has_every_rate(occasion, exchange)
   claim if succeeds { result.are_of(self, occasion, exchange) }
   claim if fails NoLandedRate(reason) { reason.is_first(self, occasion, exchange) }
