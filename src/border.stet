@@ -2,13 +2,12 @@
 // duty.
 import ./amounts { Price, add, fits }
 import ./legs { PricedLeg }
+import ./lines { lines_cents }
 
-// A leg's first line is its freight, and the others are its surcharges'.
 pub spec fn dutiable_cents(priced: PricedLeg) -> Int {
-  range_list(0, priced.charges.size).sum(at => {
-    is_left_out = priced.leg.stage == :on_carriage
-      or (priced.tariff.surcharges.get(at - 1) is some(surcharge) and not surcharge.dutiable)
-    if is_left_out { 0 } else { priced.charges.get(at)?.amount.units else 0 }
+  priced.lines.sum(line => {
+    is_left_out = priced.leg.stage == :on_carriage or not line.is_dutiable_carriage
+    if is_left_out { 0 } else { line.amount.units }
   })
 }
 
@@ -16,13 +15,7 @@ pub spec fn border_cents(legs: [PricedLeg]) -> Int { legs.sum(priced => dutiable
 
 // All the lines of the pre-carriage and main-carriage legs.
 pub spec fn cents_before_on_carriage(legs: [PricedLeg]) -> Int {
-  legs.sum(priced => {
-    if priced.leg.stage == :on_carriage {
-      0
-    } else {
-      priced.charges.sum(charge => charge.amount.units)
-    }
-  })
+  legs.sum(priced => if priced.leg.stage == :on_carriage { 0 } else { lines_cents(priced.lines) })
 }
 
 pub proof fn border_comes_before_on_carriage(legs: [PricedLeg]) {
@@ -40,21 +33,19 @@ pub proof fn on_carriage_is_left_out(xs: [PricedLeg], ys: [PricedLeg]) {
 }
 
 fn dutiable_part(priced: PricedLeg) -> Price {
-  require priced.charges.size == 1 + priced.tariff.surcharges.size
   claim succeeds == fits(dutiable_cents(priced))
   claim if succeeds { result.units == dutiable_cents(priced) }
 
   if priced.leg.stage == :on_carriage { return 0 }
-  var part = priced.charges[0].amount
-  for i, surcharge in priced.tariff.surcharges {
-    if surcharge.dutiable { part = add(part, priced.charges[1 + i].amount) }
+  var part: Price = 0
+  for line in priced.lines {
+    if line.is_dutiable_carriage { part = add(part, line.amount) }
   }
 
   part
 }
 
 pub fn carriage_to_border(legs: [PricedLeg]) -> Price {
-  require every priced in legs { priced.charges.size == 1 + priced.tariff.surcharges.size }
   claim succeeds == fits(border_cents(legs))
   claim if succeeds { result.units == border_cents(legs) }
 

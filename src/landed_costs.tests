@@ -16,7 +16,7 @@ fn coats() -> LandedRates {
 }
 
 fn summary(rates: LandedRates) -> List<Text> {
-  price_landed(rates, 100).lines.map(line => "{line.charge.amount} {line.charge.cost.name}")
+  price_landed(rates, 100, "USD").lines.map(line => "{line.amount} {line.cost.name}")
 }
 
 test "what the file leaves out has no line, and nor have the goods" {
@@ -32,7 +32,7 @@ test "the premium, the duties, the tax and the fees each come under their own co
 }
 
 test "a fee is rounded in its own currency, and again when it's converted" {
-  charge = fee_line(RatedFee { ..permit, rate: 0.005, ratio: 2.5 }).charge
-  expect charge.local == 0.01 and charge.amount == 0.03
+  line = fee_line(RatedFee { ..permit, rate: 0.005, ratio: 2.5 })
+  expect line.local == 0.01 and line.amount == 0.03
   expect fee_line(RatedFee { ..permit, rate: 100_000_000_000_000, ratio: 1000 }) fails TooLarge {}
 }

@@ -8,6 +8,7 @@ import ./exchange {
   Currency, ExchangeRate, PositiveRatio, find_rate, has_rate, is_rate, rate_periods,
 }
 import ./incoterms { Cost }
+import ./lines { Subject }
 import ./names { Name, are_distinct }
 import ./periods { DatedRate, Gap, find_in_force }
 
@@ -42,11 +43,8 @@ pub data RatedFee { name: Name, currency: Currency, covers: Cost, rate: Rate, ra
 // `currency` is that of the goods.
 pub data LandedRates { currency: Currency, declaration: Declaration, fees: List<RatedFee> }
 
-// A row of the landed costs.
-pub type Row = insurance | duty(item: Name) | tax | fee(Name)
-
 // Why a routing has no landed costs.
-pub type NoLandedRate = rate(Row, Gap) | exchange(from: Currency, into: Currency, gap: Gap)
+pub type NoLandedRate = rate(Subject, Gap) | exchange(from: Currency, into: Currency, gap: Gap)
 
 spec fn has_one(rates: [DatedRate], day: Date) -> Bool {
   rates.count(dated => dated.valid.has(day)) == 1
@@ -56,9 +54,11 @@ pub spec fn is_in_force(rate: Rate, rates: [DatedRate], day: Date) -> Bool {
   has_one(rates, day) and any dated in rates { dated.valid.has(day) and dated.rate == rate }
 }
 
-// Whether this says just how the row lacks a rate on that day.
-spec fn NoLandedRate.is_about_rate(self, row: Row, rates: [DatedRate], day: Date) -> Bool {
-  self is :rate(named, gap) and named == row and gap.is_true(rates.map(dated => dated.valid), day)
+// Whether this says just how the subject lacks a rate on that day.
+spec fn NoLandedRate.is_about_rate(self, subject: Subject, rates: [DatedRate], day: Date) -> Bool {
+  self is :rate(named, gap)
+    and named == subject
+    and gap.is_true(rates.map(dated => dated.valid), day)
 }
 
 spec fn NoLandedRate.is_about_exchange(
@@ -74,14 +74,14 @@ spec fn NoLandedRate.is_about_exchange(
     and gap.is_true(rate_periods(exchange, currency, into), day)
 }
 
-fn rate_for(row: Row, rates: [DatedRate], day: Date) -> Rate {
+fn rate_for(subject: Subject, rates: [DatedRate], day: Date) -> Rate {
   claim succeeds == has_one(rates, day)
   claim if succeeds { is_in_force(result, rates, day) }
-  claim if fails NoLandedRate(reason) { reason.is_about_rate(row, rates, day) }
+  claim if fails NoLandedRate(reason) { reason.is_about_rate(subject, rates, day) }
 
   match find_in_force(rates.map(dated => dated.valid), day) {
     :at(at) => rates[at].rate
-    :gap(gap) => fail NoLandedRate.rate(row, gap)
+    :gap(gap) => fail NoLandedRate.rate(subject, gap)
   }
 }
 
@@ -115,7 +115,7 @@ pub spec fn LandedFile.has_every_rate(self, occasion: Occasion, exchange: [Excha
 }
 
 // Whether this is about the goods' exchange rate if that's lacking, and otherwise about the first
-// row that lacks a rate.
+// line that lacks a rate.
 pub spec fn NoLandedRate.is_first(
   self,
   file: LandedFile,

@@ -47,7 +47,7 @@ fn LandedFile.expect_reason(self, reason: NoLandedRate) {
   panic("it has every rate")
 }
 
-test "the reason is the goods' exchange rate, or else the first row's" {
+test "the reason is the goods' exchange rate, or else the first line's" {
   var file = everything()
   file.fees[1].currency = "CHF"
   file.expect_reason(:exchange("CHF", "USD", :missing))

@@ -7,29 +7,29 @@ import ./exchange {
   Currency, ExchangeRate, PositiveRatio, convert, converted_cents, find_rate, has_rate, is_rate,
   rate_periods,
 }
-import ./incoterms { Cost }
+import ./lines { Line, lines_cents }
 import ./names { Name }
 import ./periods { Gap }
 import ./shipments { Leg, Routing }
-import ./surcharges { Base, Levy, NoSurchargeRate }
+import ./surcharges { Base, NoSurchargeRate, Surcharge }
 import ./tariffs { Tariff, find_tariff, tariff_periods }
 
 // All the rates that the agent has.
 pub data Market { tariffs: List<Tariff>, exchange: List<ExchangeRate> = [] }
-
-// One line of a quote. `local` is in the tariff's currency, and `amount` is in the quote's.
-pub data Charge { cost: Cost, local: Price, amount: Price }
 
 pub data PricedLeg {
   leg: Leg,
   tariff: Tariff,
   volumetric: Kg,
   chargeable: PositiveKg,
-  freight: Freight,
-  levies: List<Levy>,  // one for each of the tariff's surcharges
   ratio: PositiveRatio,
-  charges: List<Charge>,  // the freight's, and then each levy's
-}
+  lines: List<Line>,  // the freight's, and then one for each of the tariff's surcharges
+} where lines.size > 0
+
+pub spec fn PricedLeg.freight_line(self) -> Line { @lines[0] }
+pub spec fn PricedLeg.surcharge_lines(self) -> [Line] { @lines[1..] }
+
+pub spec fn total_cents(legs: [PricedLeg]) -> Int { legs.sum(leg => lines_cents(leg.lines)) }
 
 // Whether just one tariff is in force for the leg, with all that's needed to price it.
 pub spec fn has_every_rate(leg: Leg, cargo: Cargo, currency: Currency, market: Market) -> Bool {
@@ -88,45 +88,64 @@ pub spec fn NoRate.is_true(
   }
 }
 
-spec fn PricedLeg.has_right_freight(self, cargo: Cargo, market: Market) -> Bool {
+spec fn PricedLeg.has_right_terms(self, cargo: Cargo, currency: Currency, market: Market) -> Bool {
   market.tariffs.count(tariff => tariff.applies(@leg.lane, @leg.departs)) == 1
     and market.tariffs.has(@tariff)
     and @tariff.applies(@leg.lane, @leg.departs)
     and cargo.is_volumetric(@volumetric.units, @tariff.volumetric)
     and cargo.is_chargeable(@chargeable.units, @tariff.volumetric, @tariff.round_up_to_kg)
-    and @tariff.freight.is_best(@freight, @chargeable)
+    and has_rate(market.exchange, @tariff.currency, currency, @leg.departs)
+    and is_rate(@ratio, market.exchange, @tariff.currency, currency, @leg.departs)
 }
 
-spec fn PricedLeg.has_right_levies(self, cargo: Cargo) -> Bool {
-  base = Base { actual: cargo.weight, chargeable: @chargeable, freight: @freight.amount }
-  @levies.size == @tariff.surcharges.size and every i, surcharge in @tariff.surcharges {
-    surcharge.is_known(@leg.departs) and surcharge.is_due(@levies[i], @leg.departs, base)
+spec fn PricedLeg.has_right_freight(self) -> Bool {
+  line = @freight_line()
+  line.subject == :freight
+    and line.is_dutiable_carriage
+    and line.working is :by_weight(freight, per, chargeable)
+    and per == @tariff.freight.per
+    and chargeable == @chargeable
+    and @tariff.freight.is_best(freight, @chargeable)
+    and line.local == freight.amount
+}
+
+spec fn is_surcharge_line(line: Line, surcharge: Surcharge, day: Date, base: Base) -> Bool {
+  line.subject == :surcharge(surcharge.name)
+    and line.is_dutiable_carriage == surcharge.dutiable
+    and line.working is :levied(basis, levy)
+    and basis == surcharge.basis
+    and surcharge.is_known(day)
+    and surcharge.is_due(levy, day, base)
+    and line.local == levy.amount()
+}
+
+spec fn PricedLeg.has_right_surcharges(self, cargo: Cargo) -> Bool {
+  base = Base { actual: cargo.weight, chargeable: @chargeable, freight: @freight_line().local }
+  @surcharge_lines().size == @tariff.surcharges.size and every i, surcharge in @tariff.surcharges {
+    is_surcharge_line(@surcharge_lines()[i], surcharge, @leg.departs, base)
   }
 }
 
-spec fn PricedLeg.has_right_charges(self, currency: Currency, market: Market) -> Bool {
-  has_rate(market.exchange, @tariff.currency, currency, @leg.departs)
-    and is_rate(@ratio, market.exchange, @tariff.currency, currency, @leg.departs)
-    and @charges.size == 1 + @levies.size
-    and @charges[0].local == @freight.amount
-    and (every i, levy in @levies { @charges[1 + i].local == levy.amount() })
-    and every charge in @charges {
-      charge.amount.units == converted_cents(charge.local.units, @ratio)
-    }
+spec fn PricedLeg.is_converted(self) -> Bool {
+  every line in @lines {
+    line.currency == @tariff.currency
+      and line.amount.units == converted_cents(line.local.units, @ratio)
+  }
 }
 
 pub spec fn PricedLeg.is_right(self, cargo: Cargo, currency: Currency, market: Market) -> Bool {
-  @has_right_freight(cargo, market)
-    and @has_right_levies(cargo)
-    and @has_right_charges(currency, market)
+  @has_right_terms(cargo, currency, market)
+    and @has_right_freight()
+    and @has_right_surcharges(cargo)
+    and @is_converted()
 }
 
 // Whether a surcharge is left out only if it isn't required, and the leg departs outside the dates
 // that it has rates for.
 pub spec fn PricedLeg.skips_only_out_of_season(self) -> Bool {
-  @levies.size == @tariff.surcharges.size and every i, levy in @levies {
-    if levy is :not_in_force(gap) {
-      not @tariff.surcharges[i].required and gap is :expired(_) | :not_yet(_)
+  @surcharge_lines().size == @tariff.surcharges.size and every i, surcharge in @tariff.surcharges {
+    if @surcharge_lines()[i].working is :levied(_, :not_in_force(gap)) {
+      not surcharge.required and gap is :expired(_) | :not_yet(_)
     }
   }
 }
@@ -141,27 +160,27 @@ pub proof fn only_a_rate_of_zero_waives_the_minimum(
 ) {
   require priced.is_right(cargo, currency, market)
   claim every i, surcharge in priced.tariff.surcharges {
-    charge = priced.charges[1 + i]
+    line = priced.surcharge_lines()[i]
     every dated in surcharge.rates {
       if dated.valid.has(priced.leg.departs) {
         if dated.rate == 0 {
-          charge.local == 0 and charge.amount == 0
+          line.local == 0 and line.amount == 0
         } else {
-          charge.local >= surcharge.minimum
+          line.local >= surcharge.minimum
         }
       }
     }
   }
 }
 
-// Whether this is the leg at `at`, with each charge under the cost that it has there.
+// Whether this is the leg at `at`, with each line under the cost that it has there.
 pub spec fn PricedLeg.is_in_place(self, routing: Routing, at: Size) -> Bool {
   at < routing.legs.size
     and @leg == routing.legs[at]
-    and @charges.size == 1 + @tariff.surcharges.size
-    and @charges[0].cost == @leg.stage.cost
+    and @surcharge_lines().size == @tariff.surcharges.size
+    and @freight_line().cost == @leg.stage.cost
     and every i, surcharge in @tariff.surcharges {
-      @charges[1 + i].cost == routing.cost_of(at, surcharge.covers)
+      @surcharge_lines()[i].cost == routing.cost_of(at, surcharge.covers)
     }
 }
 
@@ -235,8 +254,16 @@ pub fn price_leg(
   volumetric = cargo.volumetric_weight(tariff.volumetric)
   chargeable = cargo.chargeable_weight(tariff.volumetric, tariff.round_up_to_kg)
   freight = tariff.freight.freight(chargeable) else fail NoRate.weight(chargeable)
-  var charges: List<Charge> = [
-    Charge { cost: leg.stage.cost, local: freight.amount, amount: convert(freight.amount, ratio) },
+  var lines: List<Line> = [
+    Line {
+      subject: :freight,
+      working: :by_weight(freight, tariff.freight.per, chargeable),
+      cost: leg.stage.cost,
+      is_dutiable_carriage: true,
+      currency: tariff.currency,
+      local: freight.amount,
+      amount: convert(freight.amount, ratio),
+    },
   ]
 
   // A heavier break doesn't raise the weight here, or it could make the whole leg dearer.
@@ -245,16 +272,21 @@ pub fn price_leg(
   // Once the freight is known, `all_fit` says something of each surcharge.
   prove if all_fit { surcharges_fit(tariff, leg.departs, base, ratio) }
 
-  var levies = List<Levy>()
   for surcharge in tariff.surcharges {
     levy = surcharge.levy(leg.departs, base) catch NoSurchargeRate(e) {
       fail NoRate.surcharge(surcharge.name, e.gap)
     }
 
-    cost = routing.cost_of(at, surcharge.covers)
-    charges.push(Charge { cost, local: levy.amount(), amount: convert(levy.amount(), ratio) })
-    levies.push(levy)
+    lines.push(Line {
+      subject: :surcharge(surcharge.name),
+      working: :levied(surcharge.basis, levy),
+      cost: routing.cost_of(at, surcharge.covers),
+      is_dutiable_carriage: surcharge.dutiable,
+      currency: tariff.currency,
+      local: levy.amount(),
+      amount: convert(levy.amount(), ratio),
+    })
   }
 
-  PricedLeg { leg, tariff, volumetric, chargeable, freight, levies, ratio, charges }
+  PricedLeg { leg, tariff, volumetric, chargeable, ratio, lines }
 }

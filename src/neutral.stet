@@ -2,14 +2,14 @@
 import ./border { border_cents, dutiable_cents }
 import ./cargo { Cargo }
 import ./exchange { Currency, ExchangeRate }
-import ./landed_costs { fee_cents, landed_cents, lines_cents }
+import ./landed_costs { fee_cents, landed_cents }
 import ./landed_file { Fee, LandedFile, LandedRates, Occasion }
-import ./legs { Market, PricedLeg, has_every_rate }
+import ./legs { Market, PricedLeg, has_every_rate, total_cents }
+import ./lines { lines_cents }
 import ./incoterms { Incoterm }
 import ./quotes {
   Comparison, Quote, are_prices_of, compare, has_landed_rates, is_listed_before, occasion_of,
 }
-import ./shares { total_cents }
 import ./shipments { Leg, Routing, Routings, Shipment }
 import ./surcharges { Base, Surcharge }
 import ./tariffs { Tariff }
@@ -92,14 +92,14 @@ proof fn leg_costs_the_same(
 ) {
   require have_same_prices(a, b), x.leg == y.leg
   require x.is_right(cargo, currency, a), y.is_right(cargo, currency, b)
-  claim x.charges.sum(charge => charge.amount.units) == y.charges.sum(charge => charge.amount.units)
+  claim lines_cents(x.lines) == lines_cents(y.lines)
   claim dutiable_cents(x) == dutiable_cents(y)
 
   prove are_alike(x.tariff, y.tariff)
   prove x.chargeable == y.chargeable
-  prove x.freight.amount == y.freight.amount
+  prove x.freight_line().local == y.freight_line().local
   prove x.ratio == y.ratio
-  prove every i, levy in x.levies { levy.amount() == y.levies[i].amount() }
+  prove every i, line in x.surcharge_lines() { line.local == y.surcharge_lines()[i].local }
 }
 
 proof fn routing_costs_the_same(
@@ -117,8 +117,7 @@ proof fn routing_costs_the_same(
   claim total_cents(xs) == total_cents(ys) and border_cents(xs) == border_cents(ys)
 
   prove every i, x in xs {
-    x.charges.sum(charge => charge.amount.units) == ys[i].charges.sum(charge => charge.amount.units)
-      and dutiable_cents(x) == dutiable_cents(ys[i])
+    lines_cents(x.lines) == lines_cents(ys[i].lines) and dutiable_cents(x) == dutiable_cents(ys[i])
   } by {
     leg_costs_the_same(x, ys[i], cargo, currency, a, b)
   }

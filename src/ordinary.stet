@@ -9,12 +9,12 @@ import ./exchange { Currency, ExchangeRate, PositiveRatio, converted_cents }
 import ./incoterms { Incoterm }
 import ./landed_costs { fee_cents }
 import ./landed_file { LandedFile, LandedRates, Occasion }
-import ./legs { Market, PricedLeg, amounts_fit }
+import ./legs { Market, PricedLeg, amounts_fit, total_cents }
+import ./lines { lines_cents }
 import ./periods { DatedRate }
 import ./quotes {
   are_prices_of, compare, landed_overflows, landed_quote_fits, occasion_of, overflows,
 }
-import ./shares { total_cents }
 import ./shipments { Routing, Shipment }
 import ./surcharges { Base, Surcharge }
 import ./tariffs { Tariff }
@@ -172,18 +172,22 @@ proof fn priced_leg_is_bounded(leg: PricedLeg, cargo: Cargo, currency: Currency,
   require is_ordinary_market(market),
     is_ordinary_cargo(cargo),
     leg.is_right(cargo, currency, market)
-  claim leg.charges.sum(charge => charge.amount.units) <= 21 * max_line_cents
+  claim lines_cents(leg.lines) <= 21 * max_line_cents
 
   freight_is_bounded(leg.tariff, leg.chargeable)
-  base = Base { actual: cargo.weight, chargeable: leg.chargeable, freight: leg.freight.amount }
-  prove every i, levy in leg.levies { levy.amount().units <= max_local_cents } by {
+  base = Base {
+    actual: cargo.weight,
+    chargeable: leg.chargeable,
+    freight: leg.freight_line().local,
+  }
+
+  prove every i, line in leg.surcharge_lines() { line.local.units <= max_local_cents } by {
     surcharge_is_bounded(leg.tariff.surcharges[i], base)
   }
 
   // The freight and at most 20 surcharges make the leg's lines, and each is small once converted.
-  prove leg.charges.size <= 21
-    and every charge in leg.charges { charge.amount.units <= max_line_cents }
-  sum_bounds(leg.charges, charge => charge.amount.units, 0, max_line_cents)
+  prove leg.lines.size <= 21 and every line in leg.lines { line.amount.units <= max_line_cents }
+  sum_bounds(leg.lines, line => line.amount.units, 0, max_line_cents)
 }
 
 proof fn routing_fits(routing: Routing, cargo: Cargo, currency: Currency, market: Market) {
@@ -201,9 +205,7 @@ proof fn routing_fits(routing: Routing, cargo: Cargo, currency: Currency, market
   }
 
   prove every leg: PricedLeg {
-    if leg.is_right(cargo, currency, market) {
-      leg.charges.sum(charge => charge.amount.units) <= 21 * max_line_cents
-    }
+    if leg.is_right(cargo, currency, market) { lines_cents(leg.lines) <= 21 * max_line_cents }
   } by {
     priced_leg_is_bounded(leg, cargo, currency, market)
   }
@@ -211,7 +213,7 @@ proof fn routing_fits(routing: Routing, cargo: Cargo, currency: Currency, market
   prove every legs: List<PricedLeg> {
     if are_prices_of(legs, routing, cargo, currency, market) { fits(total_cents(legs)) }
   } by {
-    sum_bounds(legs, leg => leg.charges.sum(charge => charge.amount.units), 0, 21 * max_line_cents)
+    sum_bounds(legs, leg => lines_cents(leg.lines), 0, 21 * max_line_cents)
   }
 }
 

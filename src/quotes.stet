@@ -6,10 +6,11 @@ import ./border {
 import ./cargo { Cargo, measure, totals_fit }
 import ./exchange { Currency }
 import ./incoterms { Incoterm }
-import ./landed_costs { LandedCosts, Line, landed_amounts_fit, landed_cents, price_landed }
+import ./landed_costs { LandedCosts, landed_amounts_fit, landed_cents, price_landed }
 import ./landed_file { LandedFile, LandedRates, NoLandedRate, Occasion }
-import ./legs { Market, NoRate, PricedLeg, has_every_rate, is_too_large, price_leg }
-import ./shares { Shares, split, total_cents }
+import ./legs { Market, NoRate, PricedLeg, has_every_rate, is_too_large, price_leg, total_cents }
+import ./lines { Line, lines_cents }
+import ./shares { Shares, split }
 import ./shipments { Leg, Routing, Shipment }
 
 pub data Quote {
@@ -37,6 +38,14 @@ pub fn occasion_of(routing: Routing, currency: Currency) -> Occasion {
 
 pub spec fn Quote.landed_lines(self) -> [Line] {
   if @landed_costs is some(costs) { costs.lines } else { [] }
+}
+
+pub spec fn Quote.lines(self) -> [Line] { @legs.flat_map(leg => leg.lines) + @landed_lines() }
+
+fn all_lines(legs: [PricedLeg], landed_costs: LandedCosts?) -> List<Line> {
+  var lines = legs.flat_map(leg => leg.lines)
+  if landed_costs is some(costs) { lines.extend(costs.lines) }
+  lines
 }
 
 pub spec fn are_prices_of(
@@ -79,7 +88,7 @@ pub spec fn Quote.has_right_landed(
   costs = @landed_costs else return false
   costs.rates.are_of(asked, occasion_of(@routing, currency), market.exchange)
     and costs.carriage.units == border_cents(@legs)
-    and costs.is_right()
+    and costs.is_right(currency)
     and @shares.total.units == total_cents(@legs) + landed_cents(costs.rates, border_cents(@legs))
 }
 
@@ -105,19 +114,20 @@ spec fn Quote.spares_on_carriage(self) -> Bool {
 // Whether, on a leg before or after the main carriage, one party pays for both the freight and any
 // insurance, or else both are shared.
 spec fn insures_own_inland_leg(priced: PricedLeg, incoterm: Incoterm) -> Bool {
-  priced.charges.size == 1 + priced.tariff.surcharges.size
+  priced.surcharge_lines().size == priced.tariff.surcharges.size
     and every i, surcharge in priced.tariff.surcharges {
       if priced.leg.stage != :main_carriage and surcharge.covers == :insurance {
-        incoterm.payer(priced.charges[1 + i].cost) == incoterm.payer(priced.charges[0].cost)
+        incoterm.payer(priced.surcharge_lines()[i].cost)
+          == incoterm.payer(priced.freight_line().cost)
       }
     }
 }
 
 // Whether no charge on an inland leg comes under the inland carriage at the other end.
 spec fn stays_at_own_end(priced: PricedLeg) -> Bool {
-  every charge in priced.charges {
-    (if priced.leg.stage == :on_carriage { charge.cost != :pre_carriage })
-      and (if priced.leg.stage == :pre_carriage { charge.cost != :on_carriage })
+  every line in priced.lines {
+    (if priced.leg.stage == :on_carriage { line.cost != :pre_carriage })
+      and (if priced.leg.stage == :pre_carriage { line.cost != :on_carriage })
   }
 }
 
@@ -219,7 +229,7 @@ fn quote(
           and quoted.has_right_landed(currency, market, landed_file)
           and quoted.customs_add_up()
           and quoted.spares_on_carriage()
-          and quoted.shares.is_split_of(quoted.legs, quoted.landed_lines(), incoterm)
+          and quoted.shares.is_split_of(quoted.lines(), incoterm)
       }
       :unquotable(refused) =>
         refused.routing == routing and refused.is_right(cargo, currency, market, landed_file)
@@ -259,13 +269,13 @@ fn quote(
   // If the total is too large, these are the prices that show it.
   prove are_prices_of(legs, routing, cargo, currency, market)
   found = rates else {
-    shares = split(legs, [], incoterm)
+    shares = split(all_lines(legs, none), incoterm)
     return :quoted(Quote { routing, legs, landed_costs: none, shares })
   }
 
   proof border_comes_before_on_carriage(legs)
-  costs = price_landed(found, carriage_to_border(legs))
-  shares = split(legs, costs.lines, incoterm)
+  costs = price_landed(found, carriage_to_border(legs), currency)
+  shares = split(all_lines(legs, costs), incoterm)
   :quoted(Quote { routing, legs, landed_costs: costs, shares })
 }
 
@@ -304,7 +314,7 @@ pub fn compare(
     every quoted in result.ranked {
       quoted.is_right(result.cargo, shipment.currency, market)
         and quoted.has_right_landed(shipment.currency, market, landed_file)
-        and quoted.shares.is_split_of(quoted.legs, quoted.landed_lines(), incoterm)
+        and quoted.shares.is_split_of(quoted.lines(), incoterm)
     }
   }
 

@@ -1,4 +1,4 @@
-import ./amounts { Money, TooLarge }
+import ./amounts { Money, Rate, TooLarge }
 import ./breaks { Break }
 import ./incoterms { Cost }
 import ./landed_file { Goods, Item }
@@ -39,9 +39,14 @@ fn Comparison.totals(self) -> Text {
   @ranked.map(quoted => "{quoted.routing.name} {quoted.shares.total}").join(", ")
 }
 
+fn freight_rate(leg: PricedLeg) -> Rate {
+  :by_weight(freight, _, _) = leg.lines[0].working else panic("the freight comes first")
+  freight.rate
+}
+
 test "each leg goes by its own factor, and by its own day" {
   [quoted] = compare_crate([fly_and_drive("a", 10, 11)]).ranked else panic("it has a price")
-  expect quoted.legs.map(leg => "{leg.chargeable} kg at {leg.freight.rate}")
+  expect quoted.legs.map(leg => "{leg.chargeable} kg at {freight_rate(leg)}")
     == ["100.000 kg at 4.0000", "50.000 kg at 2.0000"]
 }
 
@@ -109,7 +114,7 @@ test "a heavier break is billed as written, and doesn't raise a per-kilo surchar
     Surcharge { name: "Fuel", basis: :per_chargeable_kg, covers: none, rates },
   ]
   flown = compare_crate([fly_and_drive("a", 1, 2)], tariffs).ranked[0].legs[0]
-  expect flown.charges.map(charge => "{charge.amount}") == ["303.00", "100.00"]
+  expect flown.lines.map(line => "{line.amount}") == ["303.00", "100.00"]
 }
 
 // What the seller and the buyer pay for one flight, whose freight is 400, with a fee of 30.

@@ -4,14 +4,15 @@ import unicode
 import ./amounts { Kg, Money, Rate }
 import ./exchange { Currency, Ratio }
 import ./incoterms { Incoterm }
-import ./landed_costs { LandedCosts, Line, Working }
-import ./landed_file { NoLandedRate, Row }
-import ./legs { Charge, NoRate, PricedLeg }
+import ./landed_costs { LandedCosts }
+import ./landed_file { NoLandedRate }
+import ./legs { NoRate, PricedLeg }
+import ./lines { Line, Subject, Working }
 import ./periods { Gap }
 import ./quotes { Comparison, Quote, Unquotable }
-import ./shares { Shares, split_charge }
+import ./shares { Shares, split_line }
 import ./shipments { Leg, Routing, Shipment }
-import ./surcharges { Levy, Surcharge }
+import ./surcharges { Basis }
 
 fn money(amount: Money) -> Text { amount.text().with_commas() }
 fn kg(weight: Kg) -> Text { "{weight.text().without_trailing_zeros().with_commas()} kg" }
@@ -19,34 +20,50 @@ fn rate(value: Rate) -> Text { value.text().without_trailing_zeros().with_commas
 fn ratio(value: Ratio) -> Text { value.text().without_trailing_zeros() }
 
 // Names come from other people's files, so they mustn't reach the terminal as control codes.
-fn line(text: Str) -> Text { "{printf.replace_control_chars(text)}\n" }
+fn safe_line(text: Str) -> Text { "{printf.replace_control_chars(text)}\n" }
 
 fn leg_title(at: Int, leg: Leg) -> Text {
   lane = leg.lane
   "Leg {at + 1}: {lane.from} to {lane.to} by {lane.mode.name}, {lane.carrier}, departs {leg.departs}"
 }
 
-fn freight_working(priced: PricedLeg) -> Text {
-  freight = priced.freight
-  working = "{kg(freight.billed)} at {rate(freight.rate)}/{priced.tariff.freight.per.label}"
-  remark = if freight.billed > priced.chargeable { ", heavier break" } else { "" }
-  "{working}{remark}{if freight.is_minimum { ", minimum" } else { "" }}"
+fn name_of(subject: Subject) -> Text {
+  match subject {
+    :freight => "Freight"
+    :insurance => "Insurance"
+    :duty(item) => "Duty on {item}"
+    :tax => "Import tax"
+    :surcharge(name) | :fee(name) => name
+  }
 }
 
-fn surcharge_working(surcharge: Surcharge, levy: Levy) -> Text {
-  match levy {
-    :charged(value, _, is_minimum) => {
-      working = match surcharge.basis {
-        :per_shipment => "per shipment"
-        :per_actual_kg => "{rate(value)}/kg of actual weight"
-        :per_chargeable_kg => "{rate(value)}/kg of chargeable weight"
-        :per_chargeable_tonne => "{rate(value)}/t of chargeable weight"
-        :percent_of_freight => "{rate(value)}% of the freight"
-      }
+fn surcharge_rate(basis: Basis, value: Rate) -> Text {
+  match basis {
+    :per_shipment => "per shipment"
+    :per_actual_kg => "{rate(value)}/kg of actual weight"
+    :per_chargeable_kg => "{rate(value)}/kg of chargeable weight"
+    :per_chargeable_tonne => "{rate(value)}/t of chargeable weight"
+    :percent_of_freight => "{rate(value)}% of the freight"
+  }
+}
 
-      if is_minimum { "{working}, minimum" } else { working }
+fn minimum_remark(is_minimum: Bool) -> Str {
+  if is_minimum { ", minimum" } else { "" }
+}
+
+fn describe(working: Working) -> Text {
+  match working {
+    :by_weight(freight, per, chargeable) => {
+      billed = "{kg(freight.billed)} at {rate(freight.rate)}/{per.label}"
+      break_remark = if freight.billed > chargeable { ", heavier break" } else { "" }
+      "{billed}{break_remark}{minimum_remark(freight.is_minimum)}"
     }
-    :not_in_force(gap) => "none: {gap.describe()}"
+    :levied(basis, :charged(value, _, is_minimum)) =>
+      surcharge_rate(basis, value) + minimum_remark(is_minimum)
+    :levied(_, :not_in_force(gap)) => "none: {gap.describe()}"
+    :percent(worked) =>
+      "{rate(worked.rate)}% of {money(worked.base)}{minimum_remark(worked.is_minimum)}"
+    :per_shipment => "per shipment"
   }
 }
 
@@ -54,46 +71,32 @@ fn halves(parts: Shares) -> Text { "seller {money(parts.seller)}, buyer {money(p
 
 // Whether a row ends with the amount, and the party or the halves, that the shares were added up
 // from.
-spec fn shows(row: [Text], charge: Charge, incoterm: Incoterm) -> Bool {
-  row.size == 5 and row[3] == money(charge.amount) and match incoterm.payer(charge.cost) {
+spec fn shows(row: [Text], line: Line, incoterm: Incoterm) -> Bool {
+  row.size == 5 and row[3] == money(line.amount) and match incoterm.payer(line.cost) {
     :seller => row[4].starts_with("seller (")
     :buyer => row[4].starts_with("buyer (")
-    :shared => row[4].starts_with(halves(split_charge(charge, incoterm)))
+    :shared => row[4].starts_with(halves(split_line(line, incoterm)))
   }
 }
 
-// The last three cells of a row. `from` is the currency that the charge was priced in.
-fn amount_cells(charge: Charge, from: Currency, into: Currency, incoterm: Incoterm) -> List<Text> {
-  local = if from == into { "" } else { "{money(charge.local)} {from}" }
-  payer = incoterm.payer(charge.cost)
-  cost = charge.cost.name.replace("_", " ")
+fn row_of(line: Line, currency: Currency, incoterm: Incoterm) -> List<Text> {
+  claim shows(result, line, incoterm)
+
+  local = if line.currency == currency { "" } else { "{money(line.local)} {line.currency}" }
+  payer = incoterm.payer(line.cost)
+  cost = line.cost.name.replace("_", " ")
   paid_by = match payer {
     :seller | :buyer => "{payer.name} ({cost})"
-    :shared => "{halves(split_charge(charge, incoterm))} ({cost})"
+    :shared => "{halves(split_line(line, incoterm))} ({cost})"
   }
 
-  [local, money(charge.amount), paid_by]
+  [name_of(line.subject), describe(line.working), local, money(line.amount), paid_by]
 }
 
-fn charge_rows(priced: PricedLeg, currency: Currency, incoterm: Incoterm) -> List<List<Text>> {
-  claim result.size == priced.charges.size
-    and every i, row in result { shows(row, priced.charges[i], incoterm) }
+fn rows_of(lines: [Line], currency: Currency, incoterm: Incoterm) -> List<List<Text>> {
+  claim result.size == lines.size and every i, row in result { shows(row, lines[i], incoterm) }
 
-  var workings: List<List<Text>> = [["Freight", freight_working(priced)]]
-  for i, surcharge in priced.tariff.surcharges {
-    invariant every working in workings { working.size == 2 }
-
-    workings.push([surcharge.name, surcharge_working(surcharge, priced.levies[i])])
-  }
-
-  var rows = List<List<Text>>()
-  for i, charge in priced.charges {
-    invariant rows.size == i and every j, row in rows { shows(row, priced.charges[j], incoterm) }
-
-    rows.push(workings[i] + amount_cells(charge, priced.tariff.currency, currency, incoterm))
-  }
-
-  rows
+  lines.map(line => row_of(line, currency, incoterm))
 }
 
 fn leg_terms(priced: PricedLeg, currency: Currency) -> Text {
@@ -105,38 +108,6 @@ fn leg_terms(priced: PricedLeg, currency: Currency) -> Text {
 }
 
 fn landed_title(routing: Routing) -> Text { "Landed costs, imported on {routing.import_day()}" }
-
-fn row_name(row: Row) -> Text {
-  match row {
-    :insurance => "Insurance"
-    :duty(item) => "Duty on {item}"
-    :tax => "Import tax"
-    :fee(name) => name
-  }
-}
-
-fn landed_working(working: Working) -> Text {
-  match working {
-    :percent(worked) => {
-      "{rate(worked.rate)}% of {money(worked.base)}{if worked.is_minimum { ", minimum" } else { "" }}"
-    }
-    :per_shipment(_) => "per shipment"
-  }
-}
-
-fn landed_rows(lines: [Line], currency: Currency, incoterm: Incoterm) -> List<List<Text>> {
-  claim result.size == lines.size
-    and every i, row in result { shows(row, lines[i].charge, incoterm) }
-
-  var rows = List<List<Text>>()
-  for charged in lines {
-    from = if charged.working is :per_shipment(its_own) { its_own } else { currency }
-    cells: List<Text> = [row_name(charged.row), landed_working(charged.working)]
-    rows.push(cells + amount_cells(charged.charge, from, currency, incoterm))
-  }
-
-  rows
-}
 
 fn landed_terms(costs: LandedCosts, currency: Currency) -> Text {
   var goods = money(costs.assessment.goods)
@@ -150,20 +121,20 @@ fn landed_terms(costs: LandedCosts, currency: Currency) -> Text {
 
 fn itemized(rank: Int, quote: Quote, currency: Currency, incoterm: Incoterm) -> Text {
   // The charges of all the legs and the landed costs are one table, so that their columns line up.
-  var rows = quote.legs.map(priced => charge_rows(priced, currency, incoterm))
-  if quote.landed_costs is some(costs) { rows.push(landed_rows(costs.lines, currency, incoterm)) }
+  var rows = quote.legs.map(priced => rows_of(priced.lines, currency, incoterm))
+  if quote.landed_costs is some(costs) { rows.push(rows_of(costs.lines, currency, incoterm)) }
   table = unicode.format_table(rows.flat_map(of_leg => of_leg), [:left, :left, :right, :right])
   charges = table.lines()
 
-  var text = line("{rank}. {quote.routing.name}"), done = 0
+  var text = safe_line("{rank}. {quote.routing.name}"), done = 0
   for at, priced in quote.legs {
-    text += line("  {leg_title(at, priced.leg)}") + leg_terms(priced, currency)
+    text += safe_line("  {leg_title(at, priced.leg)}") + leg_terms(priced, currency)
     for charge in charges[done..done + rows[at].size] { text += "    {charge}\n" }
     done += rows[at].size
   }
 
   if quote.landed_costs is some(costs) {
-    text += line("  {landed_title(quote.routing)}") + landed_terms(costs, currency)
+    text += safe_line("  {landed_title(quote.routing)}") + landed_terms(costs, currency)
     for charge in charges[done..] { text += "    {charge}\n" }
   }
 
@@ -189,20 +160,21 @@ fn explain(reason: NoRate) -> Text {
 
 fn explain_landed(reason: NoLandedRate) -> Text {
   match reason {
-    :rate(row, gap) => no_rate(row_name(row), gap)
+    :rate(subject, gap) => no_rate(name_of(subject), gap)
     :exchange(from, into, gap) => no_exchange_rate(from, into, gap)
   }
 }
 
 fn refusal(refused: Unquotable) -> Text {
-  var text = line("Unquotable: {refused.routing.name}")
+  var text = safe_line("Unquotable: {refused.routing.name}")
   for obstacle in refused.obstacles {
-    text += line("  {leg_title(obstacle.at, refused.routing.legs[obstacle.at])}")
-    text += line("    {explain(obstacle.reason)}")
+    text += safe_line("  {leg_title(obstacle.at, refused.routing.legs[obstacle.at])}")
+    text += safe_line("    {explain(obstacle.reason)}")
   }
 
   if refused.no_landed_rate is some(reason) {
-    text += line("  {landed_title(refused.routing)}") + line("    {explain_landed(reason)}")
+    text += safe_line("  {landed_title(refused.routing)}")
+      + safe_line("    {explain_landed(reason)}")
   }
 
   text
@@ -224,7 +196,7 @@ fn heading(shipment: Shipment, incoterm: Incoterm, comparison: Comparison) -> Te
   volume = comparison.cargo.volume.text().without_trailing_zeros().with_commas()
   cargo = "{kg(comparison.cargo.weight)}, {volume} m³"
   terms = "{incoterm.term}, in {shipment.currency}"
-  line("{routing.origin()} to {routing.destination()}: {cargo}, {terms}")
+  safe_line("{routing.origin()} to {routing.destination()}: {cargo}, {terms}")
 }
 
 pub fn render(shipment: Shipment, incoterm: Incoterm, comparison: Comparison) -> Text {

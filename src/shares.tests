@@ -1,9 +1,19 @@
 import ./samples { incoterm }
 
-// What the seller and the buyer pay of a shared line, which was 1.00 in its tariff's currency.
+// What the seller and the buyer pay of a shared line, which was 1.00 in its own currency.
 fn halves_of(amount: Price) -> Text {
   term = Incoterm { ..incoterm("FOB"), loading: :shared }
-  parts = split_charge(Charge { cost: :loading, local: 1, amount }, term)
+  line = Line {
+    subject: :fee("Crane"),
+    working: :per_shipment,
+    cost: :loading,
+    is_dutiable_carriage: false,
+    currency: "EUR",
+    local: 1,
+    amount,
+  }
+
+  parts = split_line(line, term)
   "{parts.seller} and {parts.buyer}"
 }
 
