@@ -119,28 +119,44 @@ fn landed_terms(costs: LandedCosts, currency: Currency) -> Text {
   "    Goods {goods}, carriage to the border {money(costs.carriage)}\n"
 }
 
-fn itemized(rank: Int, quote: Quote, currency: Currency, incoterm: Incoterm) -> Text {
-  // The charges of all the legs and the landed costs are one table, so that their columns line up.
-  var rows = quote.legs.map(priced => rows_of(priced.lines, currency, incoterm))
-  if quote.landed_costs is some(costs) { rows.push(rows_of(costs.lines, currency, incoterm)) }
-  table = unicode.format_table(rows.flat_map(of_leg => of_leg), [:left, :left, :right, :right])
-  charges = table.lines()
+// A quote's rows are laid out as one table, so that the columns line up across its sections.
+data Sections {
+  rows: List<List<Text>> = [],
+  headings: Map<Size, Text> = Map(),  // by the position of the row that each goes above
+}
 
-  var text = safe_line("{rank}. {quote.routing.name}"), done = 0
+fn Sections.add(edit self, heading: Str, take rows: List<List<Text>>) {
+  @headings.get_or_insert(@rows.size, "").add(heading)
+  @rows.append(rows)
+}
+
+fn Sections.laid_out(self) -> Text {
+  table = unicode.format_table(@rows, [:left, :left, :right, :right])
+  var text = ""
+  for at, row in table.lines() {
+    if @headings.get(at) is some(heading) { text += heading }
+    text += "    {row}\n"
+  }
+
+  text
+}
+
+fn itemized(rank: Int, quote: Quote, currency: Currency, incoterm: Incoterm) -> Text {
+  var sections = Sections {}
   for at, priced in quote.legs {
-    text += safe_line("  {leg_title(at, priced.leg)}") + leg_terms(priced, currency)
-    for charge in charges[done..done + rows[at].size] { text += "    {charge}\n" }
-    done += rows[at].size
+    heading = safe_line("  {leg_title(at, priced.leg)}") + leg_terms(priced, currency)
+    sections.add(heading, rows_of(priced.lines, currency, incoterm))
   }
 
   if quote.landed_costs is some(costs) {
-    text += safe_line("  {landed_title(quote.routing)}") + landed_terms(costs, currency)
-    for charge in charges[done..] { text += "    {charge}\n" }
+    heading = safe_line("  {landed_title(quote.routing)}") + landed_terms(costs, currency)
+    sections.add(heading, rows_of(costs.lines, currency, incoterm))
   }
 
   shares = quote.shares
   parties = "the seller pays {money(shares.seller)}, and the buyer {money(shares.buyer)}"
-  text + "  Total {money(shares.total)} {currency}: {parties}\n"
+  total = "  Total {money(shares.total)} {currency}: {parties}\n"
+  safe_line("{rank}. {quote.routing.name}") + sections.laid_out() + total
 }
 
 fn no_rate(name: Str, gap: Gap) -> Text { "The rate for {name} {gap.describe()}" }
@@ -191,7 +207,7 @@ fn ranking(ranked: [Quote]) -> Text {
   unicode.format_table(rows, [:right, :left, :right, :right, :right])
 }
 
-fn heading(shipment: Shipment, incoterm: Incoterm, comparison: Comparison) -> Text {
+fn headline(shipment: Shipment, incoterm: Incoterm, comparison: Comparison) -> Text {
   routing = shipment.routings[0]
   volume = comparison.cargo.volume.text().without_trailing_zeros().with_commas()
   cargo = "{kg(comparison.cargo.weight)}, {volume} m³"
@@ -200,7 +216,7 @@ fn heading(shipment: Shipment, incoterm: Incoterm, comparison: Comparison) -> Te
 }
 
 pub fn render(shipment: Shipment, incoterm: Incoterm, comparison: Comparison) -> Text {
-  var parts: List<Text> = [heading(shipment, incoterm, comparison), ranking(comparison.ranked)]
+  var parts: List<Text> = [headline(shipment, incoterm, comparison), ranking(comparison.ranked)]
   for at, quote in comparison.ranked {
     parts.push(itemized(at + 1, quote, shipment.currency, incoterm))
   }
