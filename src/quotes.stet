@@ -42,12 +42,6 @@ pub spec fn Quote.landed_lines(self) -> [Line] {
 
 pub spec fn Quote.lines(self) -> [Line] { @legs.flat_map(leg => leg.lines) + @landed_lines() }
 
-fn all_lines(legs: [PricedLeg], landed_costs: LandedCosts?) -> List<Line> {
-  var lines = legs.flat_map(leg => leg.lines)
-  if landed_costs is some(costs) { lines.extend(costs.lines) }
-  lines
-}
-
 pub spec fn are_prices_of(
   legs: [PricedLeg],
   routing: Routing,
@@ -205,6 +199,56 @@ spec fn Unquotable.is_right(
     and has_right_reason
 }
 
+// Returns the legs that have a price, and an obstacle for each of the others.
+fn price_legs(
+  routing: Routing,
+  cargo: Cargo,
+  currency: Currency,
+  market: Market,
+) -> (List<PricedLeg>, List<Obstacle>) {
+  var legs = List<PricedLeg>(), obstacles = List<Obstacle>()
+  for at in 0..routing.legs.size {
+    invariant legs.size + obstacles.size == at
+    invariant are_obstacles_of(obstacles, routing.legs[..at], cargo, currency, market)
+
+    // Each leg that has a price has the right one.
+    invariant every done in legs { done.is_right(cargo, currency, market) }
+    invariant if obstacles.is_empty() {
+      every i, done in legs { done.is_in_place(routing, i) }
+    }
+
+    priced = price_leg(routing, at, cargo, currency, market) catch NoRate(reason) {
+      obstacles.push(Obstacle { at, reason })
+      continue
+    }
+
+    legs.push(priced)
+  }
+
+  (legs, obstacles)
+}
+
+// Returns either the rates or why there are none. With no file, it returns neither.
+fn find_landed_rates(
+  routing: Routing,
+  currency: Currency,
+  market: Market,
+  landed_file: LandedFile?,
+) -> (LandedRates?, NoLandedRate?) {
+  file = landed_file else return (none, none)
+  rates = file.find_rates(occasion_of(routing, currency), market.exchange) catch reason {
+    return (none, reason)
+  }
+
+  (rates, none)
+}
+
+fn all_lines(legs: [PricedLeg], landed_costs: LandedCosts?) -> List<Line> {
+  var lines = legs.flat_map(leg => leg.lines)
+  if landed_costs is some(costs) { lines.extend(costs.lines) }
+  lines
+}
+
 // Tries every leg and the landed costs, so that the agent hears of each one that lacks a rate.
 fn quote(
   routing: Routing,
@@ -236,47 +280,23 @@ fn quote(
     }
   }
 
-  var legs = List<PricedLeg>(), obstacles = List<Obstacle>()
-  for at in 0..routing.legs.size {
-    invariant legs.size + obstacles.size == at
-    invariant are_obstacles_of(obstacles, routing.legs[..at], cargo, currency, market)
-
-    // Each leg that has a price has the right one.
-    invariant every done in legs { done.is_right(cargo, currency, market) }
-    invariant if obstacles.is_empty() {
-      every i, done in legs { done.is_in_place(routing, i) }
-    }
-
-    priced = price_leg(routing, at, cargo, currency, market) catch NoRate(reason) {
-      obstacles.push(Obstacle { at, reason })
-      continue
-    }
-
-    legs.push(priced)
-  }
-
-  var rates: LandedRates? = none
-  if landed_file is some(asked) {
-    rates = asked.find_rates(occasion_of(routing, currency), market.exchange) catch reason {
-      return :unquotable(Unquotable { routing, obstacles, no_landed_rate: reason })
-    }
-  }
-
-  if not obstacles.is_empty() {
-    return :unquotable(Unquotable { routing, obstacles, no_landed_rate: none })
+  (legs, obstacles) = price_legs(routing, cargo, currency, market)
+  (rates, no_landed_rate) = find_landed_rates(routing, currency, market, landed_file)
+  if not obstacles.is_empty() or no_landed_rate is not none {
+    return :unquotable(Unquotable { routing, obstacles, no_landed_rate })
   }
 
   // If the total is too large, these are the prices that show it.
   prove are_prices_of(legs, routing, cargo, currency, market)
-  found = rates else {
-    shares = split(all_lines(legs, none), incoterm)
-    return :quoted(Quote { routing, legs, landed_costs: none, shares })
+  proof border_comes_before_on_carriage(legs)
+
+  var landed_costs: LandedCosts? = none
+  if rates is some(found) {
+    landed_costs = price_landed(found, carriage_to_border(legs), currency)
   }
 
-  proof border_comes_before_on_carriage(legs)
-  costs = price_landed(found, carriage_to_border(legs), currency)
-  shares = split(all_lines(legs, costs), incoterm)
-  :quoted(Quote { routing, legs, landed_costs: costs, shares })
+  shares = split(all_lines(legs, landed_costs), incoterm)
+  :quoted(Quote { routing, legs, landed_costs, shares })
 }
 
 pub spec fn is_listed_before(first: Routing, second: Routing, routings: [Routing]) -> Bool {
