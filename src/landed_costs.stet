@@ -126,7 +126,19 @@ pub fn price_landed(rates: LandedRates, carriage: Price, currency: Currency) -> 
     lines.push(percent_line(:insurance, :insurance, premium, currency))
   }
 
+  spec first_duty = lines.size
   for at, item in rates.declaration.items {
+    invariant lines.size == first_duty + at and every i in 0..at {
+      subject = Subject.duty(rates.declaration.items[i].name)
+      is_percent_line(
+        lines[first_duty + i],
+        subject,
+        :import_clearance,
+        assessment.duties[i],
+        currency,
+      )
+    }
+
     // The lines so far add up to the premium and the duties that have been seen.
     invariant lines_cents(lines)
       == (assessment.premium?.amount.units else 0)

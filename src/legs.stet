@@ -31,6 +31,12 @@ pub spec fn PricedLeg.surcharge_lines(self) -> [Line] { @lines[1..] }
 
 pub spec fn total_cents(legs: [PricedLeg]) -> Int { legs.sum(leg => lines_cents(leg.lines)) }
 
+pub proof fn lines_add_up_to_total(legs: [PricedLeg]) {
+  claim lines_cents(legs.flat_map(leg => leg.lines)) == total_cents(legs)
+
+  if legs.size > 0 { lines_add_up_to_total(legs[..legs.size - 1]) }
+}
+
 // Whether just one tariff is in force for the leg, with all that's needed to price it.
 pub spec fn has_every_rate(leg: Leg, cargo: Cargo, currency: Currency, market: Market) -> Bool {
   day = leg.departs

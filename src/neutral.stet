@@ -4,7 +4,7 @@ import ./cargo { Cargo }
 import ./exchange { Currency, ExchangeRate }
 import ./landed_costs { fee_cents, landed_cents }
 import ./landed_file { Fee, LandedFile, LandedRates, Occasion }
-import ./legs { Market, PricedLeg, has_every_rate, total_cents }
+import ./legs { Market, PricedLeg, has_every_rate, lines_add_up_to_total, total_cents }
 import ./lines { lines_cents }
 import ./incoterms { Incoterm }
 import ./quotes {
@@ -167,10 +167,12 @@ proof fn quote_costs_the_same(
     are_prices_of(y.legs, y.routing, cargo, currency, b)
   require has_landed_rates(x.routing, currency, a, landed_file)
   require x.has_right_landed(currency, a, landed_file), y.has_right_landed(currency, b, other_file)
-  require x.shares.total.units == total_cents(x.legs) + lines_cents(x.landed_lines())
-  require y.shares.total.units == total_cents(y.legs) + lines_cents(y.landed_lines())
+  require x.shares.total.units == lines_cents(x.lines())
+  require y.shares.total.units == lines_cents(y.lines())
   claim are_same_entry(x, y)
 
+  lines_add_up_to_total(x.legs)
+  lines_add_up_to_total(y.legs)
   routing_costs_the_same(x.legs, y.legs, x.routing, cargo, currency, a, b)
   if (x.landed_costs, y.landed_costs, landed_file, other_file)
       is (some(xs), some(ys), some(first), some(second)) {

@@ -8,8 +8,11 @@ import ./exchange { Currency }
 import ./incoterms { Incoterm }
 import ./landed_costs { LandedCosts, landed_amounts_fit, landed_cents, price_landed }
 import ./landed_file { LandedFile, LandedRates, NoLandedRate, Occasion }
-import ./legs { Market, NoRate, PricedLeg, has_every_rate, is_too_large, price_leg, total_cents }
-import ./lines { Line, lines_cents }
+import ./legs {
+  Market, NoRate, PricedLeg, has_every_rate, is_too_large, lines_add_up_to_total, price_leg,
+  total_cents,
+}
+import ./lines { Line }
 import ./shares { Shares, split }
 import ./shipments { Leg, Routing, Shipment }
 
@@ -36,11 +39,10 @@ pub fn occasion_of(routing: Routing, currency: Currency) -> Occasion {
   Occasion { currency, departs: routing.legs[0].departs, imported: routing.import_day() }
 }
 
-pub spec fn Quote.landed_lines(self) -> [Line] {
-  if @landed_costs is some(costs) { costs.lines } else { [] }
+pub spec fn Quote.lines(self) -> [Line] {
+  of_legs = @legs.flat_map(leg => leg.lines)
+  if @landed_costs is some(costs) { of_legs + costs.lines } else { of_legs }
 }
-
-pub spec fn Quote.lines(self) -> [Line] { @legs.flat_map(leg => leg.lines) + @landed_lines() }
 
 pub spec fn are_prices_of(
   legs: [PricedLeg],
@@ -289,6 +291,7 @@ fn quote(
   // If the total is too large, these are the prices that show it.
   prove are_prices_of(legs, routing, cargo, currency, market)
   proof border_comes_before_on_carriage(legs)
+  proof lines_add_up_to_total(legs)
 
   var landed_costs: LandedCosts? = none
   if rates is some(found) {
