@@ -1,12 +1,15 @@
 # Multileg Freight Quoter
 
-`freight` prices a shipment's candidate air, sea and road routings from carriers' tariffs. It ranks them by total, itemizes each quote, and splits it between the seller and the buyer by Incoterm. It divides costs only, and says nothing about risk or liability.
+`freight` is a terminal command for freight agents. You give it a shipment, some candidate routings by air, sea and road, and the carriers' tariffs, which are their price lists. It prices each routing, ranks the quotes by total, and itemizes them. It also splits each quote between the seller and the buyer by its Incoterm, a standard trade term such as FOB that says who pays for what. It divides costs only, and says nothing about risk or liability.
+
+## Quoting a shipment
+Run these two commands from the top of the project. The first builds the program, and the second quotes the example shipment.
 
     stet release -o out/freight
     out/freight examples/shipment.json examples/tariffs.json \
       --incoterms examples/incoterms.csv --exchange examples/exchange.csv
 
-That prints [examples/quotes.txt](examples/quotes.txt), which starts:
+That prints [examples/quotes.txt](examples/quotes.txt), which starts with the ranking:
 
     Suzhou to Munich: 67.5 kg, 0.546 m³, FOB, in USD
 
@@ -14,12 +17,24 @@ That prints [examples/quotes.txt](examples/quotes.txt), which starts:
        1  Sea via Hamburg    443.86   92.56  351.30
        2  Air via Frankfurt  772.80   91.18  681.62
 
-A routing with a missing or expired rate is listed last as unquotable, with a reason for each leg that lacks one. Add `--term DAP` to try another Incoterm. You may name several files of tariffs, but each option only once. `--exchange` is only needed for tariffs, goods or fees in another currency.
+Each quote follows, leg by leg. A leg is charged on the greater of the cargo's actual weight and its volumetric weight, which is its volume converted by the tariff's factor. Each line shows how it was worked out, and who pays it:
 
-It exits with 0 if any routing has a quote, 1 if none has, 2 for a mistake in the input, and 3 if the output was lost.
+    Leg 2: Shanghai to Hamburg by sea, Blue Line, departs 2027-01-15
+      Tariff of 2027-01-01 to 2027-01-31, in USD
+      Volumetric 546 kg, chargeable 546 kg
+      Freight         546 kg at 95/t                          51.87  buyer (main carriage)
+      Bunker          12.5% of the freight                     6.48  buyer (main carriage)
+      Stuffing        30/t of chargeable weight               16.38  seller (origin terminal)
+      Unstuffing      per shipment                            85.00  buyer (destination terminal)
+
+A routing with a missing or expired rate is listed last as unquotable, with a reason for each leg that lacks one.
+
+To quote your own shipment, copy the files in examples/ and edit them. [The files](#the-files) describes every field. Add `--term DAP` to try another Incoterm. You may name several files of tariffs, but each option only once. You only need `--exchange` for tariffs, goods or fees in another currency.
+
+The program exits with 0 if any routing has a quote, 1 if none has, 2 for a mistake in the input, and 3 if the output was lost.
 
 ## Who pays
-Every line of a quote comes under one of ten costs, which the report shows in brackets. Your Incoterm table has a column for each cost and a row for each term, and each cell says `seller`, `buyer` or `shared`. No term is built in. [examples/incoterms.csv](examples/incoterms.csv) is a usual reading of the eleven 2020 terms, so check it against your contract.
+Every line of a quote comes under one of ten costs, which the report shows in parentheses. Your Incoterm table has a column for each cost and a row for each term, and each cell says `seller`, `buyer` or `shared`. No term is built in. [examples/incoterms.csv](examples/incoterms.csv) is a usual reading of the eleven 2020 terms, so check it against your contract.
 
 A leg's freight comes under the leg's stage, which the shipment gives as `pre_carriage`, `main_carriage` or `on_carriage`. A surcharge does too, unless its tariff says that it `covers` another cost, and that cost counts on this leg:
 
@@ -94,7 +109,7 @@ A routing is unquotable if any of these rates is missing, expired, not yet start
         The rate for Duty on Shades expired on 2027-02-28
 
 ## The files
-Start from those in examples/. Names have to match exactly. In a JSON file, a name can't start or end with white space, including a tab or a no-break space. Spaces and tabs around a CSV cell are dropped. A period includes its first and last days.
+Names have to match exactly. In a JSON file, a name can't start or end with white space, including a tab or a no-break space. Spaces and tabs around a CSV cell are dropped. A period includes its first and last days.
 
 **The shipment** (JSON)
 
@@ -123,7 +138,7 @@ Start from those in examples/. Names have to match exactly. In a JSON file, a na
 | a surcharge's `rates` | Each has a `rate`, and a `valid` period unless it always applies. If there are none, the routing is unquotable |
 | a surcharge's `minimum` | The least that it costs at any rate above 0, however small (default 0). A rate of exactly 0 waives the surcharge, which keeps its row at 0.00. Freight and the insurance premium keep their minimums even at a rate of 0 |
 | a surcharge's `required` | By default it's true, and a day that none of its rates covers makes the routing unquotable. Mark a seasonal surcharge with `"required": false`, as the example's Peak season is, and nothing is charged on such a day |
-| a surcharge's `covers` | The cost that it comes under, which is a column of the Incoterm table. By default, that's its leg's stage. "Who pays" above says which legs each cost counts on |
+| a surcharge's `covers` | The cost that it comes under, which is a column of the Incoterm table. By default, that's its leg's stage. [Who pays](#who-pays) says which legs each cost counts on |
 | a surcharge's `dutiable` | By default it's true. Mark such things as handling at the arrival port with `"dutiable": false`, to keep them out of the carriage to the border. Nothing on an on-carriage leg is part of that, however it's marked |
 
 **Landed costs** (JSON). Only `goods` is needed, and what's left out has no row. Each list of rates is written like a surcharge's, and an empty one is a missing rate. All but a fee's are percentages.
@@ -137,7 +152,7 @@ Start from those in examples/. Names have to match exactly. In a JSON file, a na
 | `fees` | Each has a `name` of its own, a `currency`, `rates`, and the column of the Incoterm table that it `covers` |
 | `valuation` | `cif` (the default), or `goods_only`, as in the US |
 
-**Incoterms** (CSV) has a `term` column, and a column for each of the ten costs under "Who pays". Any other column is ignored.
+**Incoterms** (CSV) has a `term` column, and a column for each of the ten costs under [Who pays](#who-pays). Any other column is ignored.
 
 **Exchange rates** (CSV) has `currency`, `into`, `rate`, `valid_from` and `valid_to`. One unit of `currency` is worth `rate` of `into`, so divide a rate per 100 units by 100. A `note` column is ignored, and so is a wholly empty one with no heading. Any other column is a mistake in the input.
 
@@ -151,7 +166,22 @@ Start from those in examples/. Names have to match exactly. In a JSON file, a na
 - If `rate` is the last column of the exchange rates, a file that's cut short inside its last number is read as it stands, so 0.1385 could become 0.1.
 
 ## What's proved
-The proofs cover working out the quotes. They start after the files are read, and stop before the report is laid out, except for the last rule under "Who pays".
+The compiler proves these main points for every input, and [the full list](#everything-thats-proved) is at the end of this page.
+
+- Each leg is priced by its own tariff, with the rates of the day that it departs. It's charged on the greater of the actual and the volumetric weight, at the cheapest break that the tariff allows.
+- A routing that lacks a rate that it needs is reported as unquotable, and is never ranked. Every other routing is ranked, with the cheapest first.
+- Each line is paid as the Incoterm table says for its cost, and the two shares add up to the total, to the cent.
+- The term decides only who pays, and changes no total or rank.
+
+The proofs cover working out the quotes. They start after the files are read, and stop before the report is laid out, except for one rule about its rows. They rely on checks that run as the files are read: that each input is in its range, and that a routing's legs and a shipment's routings fit together.
+
+## What's only tested
+- Reading the files, and passing on what was read, is only tested. That includes the defaults of fields that are left out, such as a surcharge being required unless it says otherwise, and refusing an extra column in the exchange rates or a stray space in a name.
+- The report as it's printed is only tested. That means how amounts and halves are written, the rest of each row (its name, its working, its amount in another currency and its cost), the ranking table, the totals and the wording of reasons. Two tests compare every printed line with a separate model's, on generated shipments, tariffs, Incoterm tables and landed costs.
+- Only tests check which items get the leftover cents in step 4 of the landed costs, that unquotable routings are listed in the shipment's order, and the exit codes.
+- The table in examples/incoterms.csv is only tested against a programmer's reading of the terms.
+
+## Everything that's proved
 
 **Prices**
 - A leg's chargeable weight is the greater of the actual and the volumetric weight, by its own tariff's factor, rounded up to that tariff's step.
@@ -177,7 +207,7 @@ The proofs cover working out the quotes. They start after the files are read, an
 - A quote's total is the sum of its lines, including its landed costs. Each party's share is the sum of its lines and halves, and the two shares add up to the total.
 - A line is paid in full by the party that the term names for its cost. If that cost is shared, the two halves add up to the line's amount in the quote's currency. They're equal but for an odd cent, which is the seller's.
 - Changing one cost's cell in the Incoterm table never changes who pays a line under another cost.
-- Freight comes under its leg's stage. A surcharge does too, unless it `covers` a cost that can arise on that leg. The table under "Who pays" says where each cost can arise.
+- Freight comes under its leg's stage. A surcharge does too, unless it `covers` a cost that can arise on that leg. The table under [Who pays](#who-pays) says where each cost can arise.
 - There's one exception: if another leg follows the main carriage, unloading at its last port comes under the destination terminal. Apart from that, adding pre-carriage or on-carriage legs moves no main-carriage surcharge to another cost.
 - No charge on an on-carriage leg comes under pre-carriage, and none on a pre-carriage leg under on-carriage.
 - Whoever pays the freight of a pre-carriage or on-carriage leg also pays for the insurance billed on it, whatever the table says under `insurance`. If one is shared, so is the other.
@@ -196,14 +226,3 @@ The proofs cover working out the quotes. They start after the files are read, an
   | A price | 100,000 for a rate, 100 for a percentage, and a billion for a minimum |
   | An exchange rate | 1,000 |
   | With `--landed` | 1,000 items worth a billion each, 20 fees, and a trillion for all the legs of a routing |
-
-## What's only tested
-- Reading the files, and passing on what was read. That includes the defaults of fields that are left out, such as a surcharge being required unless it says otherwise, and refusing an extra column in the exchange rates or a stray space in a name.
-- Which items get the leftover cents in step 4.
-- The report as it's printed: how amounts and halves are written, the rest of each row (its name, its working, its amount in another currency and its cost), the ranking table, the totals and the wording of reasons. Two tests compare every printed line with a separate model's, on generated shipments, tariffs, Incoterm tables and landed costs.
-- That unquotable routings are listed in the shipment's order.
-- The exit codes.
-- That examples/incoterms.csv is right, by a programmer's reading of the terms.
-
-## What's checked as it runs
-The ranges of the inputs, and the rules that a routing's legs and a shipment's routings have to fit together, are checked as the files are read. The proofs rely on those checks.
