@@ -166,7 +166,7 @@ Names have to match exactly. In a JSON file, a name can't start or end with whit
 - If `rate` is the last column of the exchange rates, a file that's cut short inside its last number is read as it stands, so 0.1385 could become 0.1.
 
 ## What's proved
-The compiler proves these main points for every input, and [the full list](#everything-thats-proved) is at the end of this page.
+The compiler proves these main points for every run that isn't refused for a mistake in the input, such as an amount that's too large. [The full list](#everything-thats-proved) is at the end of this page.
 
 - Each leg is priced by its own tariff, with the rates of the day that it departs. It's charged on the greater of the actual and the volumetric weight, at the cheapest break that the tariff allows.
 - A routing that lacks a rate that it needs is reported as unquotable, and is never ranked. Every other routing is ranked, with the cheapest first.
